@@ -1,0 +1,56 @@
+// Sizes and rectangles, in the pixels of the meeting's window.
+import json { Json }
+
+// This is far more than any screen has, and small enough that no sum of them overflows.
+type Pixels = Int where -1_000_000 <= it <= 1_000_000
+
+pub data Extent { width: Pixels, height: Pixels }
+
+pub fn Extent.holds(self, other: Extent) -> Bool {
+  @width >= other.width and @height >= other.height
+}
+
+pub fn Extent.at(self, x: Int, y: Int) -> Rect { Rect { x, y, width: @width, height: @height } }
+
+pub fn Extent.label(self) -> Text { "{@width} × {@height}" }
+
+pub data Rect { x: Pixels, y: Pixels, width: Pixels, height: Pixels }
+pub Rect is Json
+
+pub fn Rect.new(x: Int, y: Int, width: Int, height: Int) -> Rect { Rect { x, y, width, height } }
+
+pub fn Rect.right(self) -> Int { @x + @width }
+pub fn Rect.bottom(self) -> Int { @y + @height }
+pub fn Rect.extent(self) -> Extent { Extent { width: @width, height: @height } }
+
+// Rectangles that only touch along an edge are apart.
+pub fn Rect.is_apart_from(self, other: Rect) -> Bool {
+  @right() <= other.x or other.right() <= @x or @bottom() <= other.y or other.bottom() <= @y
+}
+
+pub fn Rect.is_inside(self, outer: Rect) -> Bool {
+  outer.x <= @x and @right() <= outer.right() and outer.y <= @y and @bottom() <= outer.bottom()
+}
+
+pub fn Rect.is_on(self, screen: Extent) -> Bool { @is_inside(screen.at(0, 0)) }
+
+// The nearest rectangle that's on the screen, grown to `least` if the screen has room for that.
+pub fn Rect.kept_on(self, screen: Extent, least: Extent) -> Rect {
+  claim result.is_on(screen)
+  claim if screen.holds(least) { result.extent().holds(least) }
+  claim if @is_on(screen) and @extent().holds(least) { result == self }
+
+  width = min(max(@width, least.width), screen.width)
+  height = min(max(@height, least.height), screen.height)
+  Rect(@x.clamp(0, screen.width - width), @y.clamp(0, screen.height - height), width, height)
+}
+
+spec fn has_pixel(rect: Rect, x: Int, y: Int) -> Bool {
+  rect.x <= x < rect.x + rect.width and rect.y <= y < rect.y + rect.height
+}
+
+// Every claim about covering rests on "apart" and "inside", so this ties those words to pixels.
+pub proof fn words_match_pixels(a: Rect, b: Rect, x: Int, y: Int) {
+  claim if a.is_apart_from(b) { not (has_pixel(a, x, y) and has_pixel(b, x, y)) }
+  claim if a.is_inside(b) and has_pixel(a, x, y) { has_pixel(b, x, y) }
+}

@@ -1,0 +1,79 @@
+// Finds room for a block among those that have been placed already.
+import ./geometry { Extent, Rect }
+
+pub fn is_free(rect: Rect, screen: Extent, taken: [Rect]) -> Bool {
+  rect.is_on(screen) and taken.all(other => rect.is_apart_from(other))
+}
+
+// The free place that's most like `wish` and no smaller than `least`, if there is one.
+pub fn nearest_free(wish: Rect, least: Extent, screen: Extent, taken: [Rect]) -> Rect? {
+  claim if result is some(rect) { is_free(rect, screen, taken) and rect.extent().holds(least) }
+  claim if is_free(wish, screen, taken) and wish.extent().holds(least) { result == wish }
+
+  if is_free(wish, screen, taken) and wish.extent().holds(least) { return wish }
+
+  var best: Rect? = none
+  for room in free_rooms(screen, taken) {
+    invariant if best is some(rect) { is_free(rect, screen, taken) and rect.extent().holds(least) }
+
+    if not room.extent().holds(least) { continue }
+
+    place = squeeze(wish, least, room)
+    if best is some(rival) and disturbance(wish, rival) <= disturbance(wish, place) { continue }
+    best = place
+  }
+
+  best
+}
+
+// The rooms overlap each other, so that any free rectangle lies wholly within one of them.
+fn free_rooms(screen: Extent, taken: [Rect]) -> List<Rect> {
+  claim every room in result { is_free(room, screen, taken) }
+
+  var rooms: List<Rect> = [screen.at(0, 0)]
+  for done, obstacle in taken {
+    invariant every room in rooms { is_free(room, screen, taken[..done]) }
+
+    rooms = rooms.flat_map(room => rooms_around(obstacle, room))
+  }
+
+  rooms
+}
+
+fn rooms_around(obstacle: Rect, room: Rect) -> List<Rect> {
+  claim every part in result { part.is_inside(room) and part.is_apart_from(obstacle) }
+
+  if room.is_apart_from(obstacle) { return [room] }
+
+  sides = [
+    Rect { ..room, width: obstacle.x - room.x },
+    Rect { ..room, height: obstacle.y - room.y },
+    Rect { ..room, x: obstacle.right(), width: room.right() - obstacle.right() },
+    Rect { ..room, y: obstacle.bottom(), height: room.bottom() - obstacle.bottom() },
+  ]
+  sides.filter(side => side.width > 0 and side.height > 0)
+}
+
+fn squeeze(wish: Rect, least: Extent, room: Rect) -> Rect {
+  claim result.is_inside(room)
+  claim if room.extent().holds(least) { result.extent().holds(least) }
+
+  (x, width) = squeeze_span(wish.x, wish.width, least.width, room.x, room.right())
+  (y, height) = squeeze_span(wish.y, wish.height, least.height, room.y, room.bottom())
+  Rect(x, y, width, height)
+}
+
+// Along one axis, a span that reaches into the room is trimmed to it. One that lies outside has to
+// move anyway, so it keeps what it can of its length. Returns the new start and length.
+fn squeeze_span(start: Int, length: Int, least: Int, low: Int, high: Int) -> (Int, Int) {
+  overlap = min(start + length, high) - max(start, low)
+  kept = min(max(if overlap > 0 { overlap } else { length }, least), high - low)
+  (start.clamp(low, high - kept), kept)
+}
+
+// Losing size counts for more than moving does.
+fn disturbance(wish: Rect, rect: Rect) -> Int {
+  moved = (rect.x - wish.x).abs() + (rect.y - wish.y).abs()
+  lost = max(wish.width - rect.width, 0) + max(wish.height - rect.height, 0)
+  moved + 3 * lost
+}
