@@ -1,0 +1,82 @@
+// The anchors are the three places that nothing may cover: the interpreter, the captions, and the
+// spot where a second interpreter appears. They're chosen before the meeting starts, and without
+// looking at it, which is what keeps them steady.
+import ./geometry { Extent, Rect }
+import ./space
+
+pub data Minimums { interpreter: Extent, captions: Extent }
+  where interpreter.width > 0
+    and interpreter.height > 0
+    and captions.width > 0
+    and captions.height > 0
+
+pub data Anchors { interpreter: Rect, captions: Rect, partner: Rect }
+
+pub fn Anchors.is_sound(self, screen: Extent, least: Minimums) -> Bool {
+  is_on_screen = @interpreter.is_on(screen) and @captions.is_on(screen) and @partner.is_on(screen)
+  is_large_enough = @interpreter.extent().holds(least.interpreter)
+    and @partner.extent().holds(least.interpreter)
+    and @captions.extent().holds(least.captions)
+  is_uncovered = @interpreter.is_apart_from(@captions)
+    and @interpreter.is_apart_from(@partner)
+    and @captions.is_apart_from(@partner)
+
+  is_on_screen and is_large_enough and is_uncovered
+}
+
+// Places the anchors as near to where they were drawn as the minimums allow.
+pub fn place(drawn: Anchors, screen: Extent, least: Minimums) -> Anchors? {
+  claim if result is some(anchors) { anchors.is_sound(screen, least) }
+  claim if drawn.is_sound(screen, least) { result == drawn }
+
+  // "Impossible" is never said when some arrangement would have worked.
+  claim if result is none {
+    every other: Anchors { not other.is_sound(screen, least) }
+  }
+
+  if drawn.is_sound(screen, least) { return drawn }
+
+  packed = try pack(screen, least)
+  smallest = least.interpreter.at(drawn.interpreter.x, drawn.interpreter.y)
+  if around(drawn.interpreter, drawn, screen, least) is some(anchors) { return anchors }
+  around(smallest, drawn, screen, least) else packed
+}
+
+// Puts the interpreter at `wish`, and has the other two make way.
+fn around(wish: Rect, drawn: Anchors, screen: Extent, least: Minimums) -> Anchors? {
+  require screen.holds(least.interpreter)
+  claim if result is some(anchors) { anchors.is_sound(screen, least) }
+
+  interpreter = wish.kept_on(screen, least.interpreter)
+  captions = try space.nearest_free(drawn.captions, least.captions, screen, [interpreter])
+  spot = space.nearest_free(drawn.partner, least.interpreter, screen, [interpreter, captions])
+  if spot is some(partner) { return Anchors { interpreter, captions, partner } }
+
+  // The captions left no room for a handover, so this time they choose last.
+  partner = try space.nearest_free(drawn.partner, least.interpreter, screen, [interpreter])
+  trimmed = try space.nearest_free(drawn.captions, least.captions, screen, [interpreter, partner])
+  Anchors { interpreter, captions: trimmed, partner }
+}
+
+// Packs the anchors into a corner at their minimum sizes. A straight cut can always part one of
+// three rectangles from the other two, and two are alike, so if they fit at all, they fit in one
+// of four ways.
+pub fn pack(screen: Extent, least: Minimums) -> Anchors? {
+  claim if result is some(anchors) { anchors.is_sound(screen, least) }
+  claim if result is none {
+    every other: Anchors { not other.is_sound(screen, least) }
+  }
+
+  (signer, text) = (least.interpreter, least.captions)
+  (width, height) = (signer.width, signer.height)
+  interpreter = signer.at(0, 0)
+  packings = [
+    // The two interpreters side by side, with the captions below or beside them.
+    Anchors { interpreter, partner: signer.at(width, 0), captions: text.at(0, height) },
+    Anchors { interpreter, partner: signer.at(width, 0), captions: text.at(2 * width, 0) },
+    // One above the other, with the captions beside or below them.
+    Anchors { interpreter, partner: signer.at(0, height), captions: text.at(width, 0) },
+    Anchors { interpreter, partner: signer.at(0, height), captions: text.at(0, 2 * height) },
+  ]
+  packings.first_where(packing => packing.is_sound(screen, least))
+}
