@@ -1,0 +1,16 @@
+import json { Json }
+
+// The things that can be arranged on a screen.
+pub table Block | label: Str {
+  interpreter   | "Interpreter"
+  captions      | "Captions"
+  partner       | "Second interpreter"
+  slides        | "Slides"
+  speaker       | "Speaker"
+  gallery       | "Everyone else"
+}
+
+pub Block is Json
+
+// An anchor keeps its place for the whole meeting. The other blocks share what's left.
+pub fn Block.is_anchor(self) -> Bool { self is :interpreter | :captions | :partner }
