@@ -1,6 +1,7 @@
 // The anchors are the three places that nothing may cover: the interpreter, the captions, and the
 // spot where a second interpreter appears. They're chosen before the meeting starts, and without
 // looking at it, which is what keeps them steady.
+import json { Json }
 import ./geometry { Extent, Rect }
 import ./space
 
@@ -11,6 +12,7 @@ pub data Minimums { interpreter: Extent, captions: Extent }
     and captions.height > 0
 
 pub data Anchors { interpreter: Rect, captions: Rect, partner: Rect }
+pub Anchors is Json
 
 pub fn Anchors.is_sound(self, screen: Extent, least: Minimums) -> Bool {
   is_on_screen = @interpreter.is_on(screen) and @captions.is_on(screen) and @partner.is_on(screen)

@@ -1,0 +1,49 @@
+// Where she has drawn each block on one screen. These are wishes: they may overlap or be too small,
+// and layout.stet works out what's really shown.
+import json { Json }
+import ./anchors { Anchors }
+import ./blocks { Block }
+import ./geometry { Extent, Rect }
+
+pub type ScreenSide = Int where 300 <= it <= 4000, "Use a size from 300 to 4000."
+
+pub data People { speaker: Rect, gallery: Rect }
+pub People is Json
+
+// The anchors are drawn once, but people can sit differently while slides are shared.
+pub data Arrangement {
+  width: ScreenSide,
+  height: ScreenSide,
+  anchors: Anchors,
+  slides: Rect,
+  talking: People,
+  sharing: People,
+}
+
+pub Arrangement is Json
+
+pub fn Arrangement.screen(self) -> Extent { Extent { width: @width, height: @height } }
+
+pub fn Arrangement.drawn(self, block: Block, is_sharing: Bool) -> Rect {
+  people = if is_sharing { @sharing } else { @talking }
+  match block {
+    :interpreter => @anchors.interpreter
+    :captions => @anchors.captions
+    :partner => @anchors.partner
+    :slides => @slides
+    :speaker => people.speaker
+    :gallery => people.gallery
+  }
+}
+
+pub fn Arrangement.draw(edit self, block: Block, is_sharing: Bool, rect: Rect) {
+  edit people = if is_sharing { @sharing } else { @talking }
+  match block {
+    :interpreter => @anchors.interpreter = rect
+    :captions => @anchors.captions = rect
+    :partner => @anchors.partner = rect
+    :slides => @slides = rect
+    :speaker => people.speaker = rect
+    :gallery => people.gallery = rect
+  }
+}

@@ -1,0 +1,141 @@
+// What's on the screen at one moment of a meeting. The page's promises are claimed here.
+import ./anchors { Anchors }
+import ./arrangement { Arrangement }
+import ./blocks { Block }
+import ./geometry { Extent, Rect }
+import ./meeting { Interpreter, Meeting }
+import ./needs { Needs }
+import ./seating { Seating }
+import ./space
+
+pub data Signer { interpreter: Interpreter, rect: Rect }
+
+// The blocks that share what the anchors leave. One is none if there's no room for it.
+pub data Shared { slides: Rect? = none, speaker: Rect? = none, gallery: Rect? = none }
+
+pub data Layout {
+  signer: Signer,
+  partner: Signer?,
+  captions: Rect,
+  shared: Shared,
+  seating: Seating,
+}
+
+pub fn Layout.place_of(self, block: Block) -> Rect? {
+  match block {
+    :interpreter => @signer.rect
+    :captions => @captions
+    :partner => @partner?.rect
+    :slides => @shared.slides
+    :speaker => @shared.speaker
+    :gallery => @shared.gallery
+  }
+}
+
+// Returns none if her minimums are impossible on this screen.
+pub fn lay_out(plan: Arrangement, wanted: Needs, now: Meeting) -> Layout? {
+  spec screen = plan.screen()
+  spec placed = anchors.place(plan.anchors, screen, wanted.minimums())
+  claim if result is none {
+    every other: Anchors { not other.is_sound(screen, wanted.minimums()) }
+  }
+
+  claim if result is some(layout) { is_large_enough(layout, screen, wanted) }
+  claim if result is some(layout) { is_uncovered(layout) }
+  claim if result is some(layout) { shows_interpreters(layout, now) }
+  claim if result is some(layout) { accounts_for_everyone(layout.seating, now) }
+
+  // `placed` doesn't depend on the meeting, so nothing that happens there moves these two.
+  claim result?.signer.rect == placed?.interpreter and result?.captions == placed?.captions
+
+  fixed = try anchors.place(plan.anchors, plan.screen(), wanted.minimums())
+  var taken: List<Rect> = [fixed.interpreter, fixed.captions]
+  var partner: Signer? = none
+  if now.handover != :solo {
+    partner = Signer { interpreter: now.signer.partner(), rect: fixed.partner }
+    taken.push(fixed.partner)
+  }
+
+  shared = share_out(plan, wanted, now.is_sharing, taken)
+  Layout {
+    signer: Signer { interpreter: now.signer, rect: fixed.interpreter },
+    partner,
+    captions: fixed.captions,
+    shared,
+    seating: seating.seat(now.present, shared.speaker, shared.gallery, wanted.least(:gallery)),
+  }
+}
+
+// Each block, in order of priority, takes the free place that's nearest to where she drew it.
+fn share_out(plan: Arrangement, wanted: Needs, is_sharing: Bool, anchored: [Rect]) -> Shared {
+  claim avoids(result, anchored)
+
+  var shared = Shared {}, taken: List<Rect> = anchored
+  for block in wanted.priorities {
+    invariant avoids(shared, anchored) and every rect in anchored { taken.has(rect) }
+
+    if block == :slides and not is_sharing { continue }
+
+    wish = plan.drawn(block, is_sharing)
+    rect = space.nearest_free(wish, wanted.least(block), plan.screen(), taken) else continue
+    taken.push(rect)
+    match block {
+      :slides => shared.slides = rect
+      :speaker => shared.speaker = rect
+      else => shared.gallery = rect
+    }
+  }
+
+  shared
+}
+
+spec fn avoids(shared: Shared, anchored: [Rect]) -> Bool {
+  every rect in anchored {
+    misses(shared.slides, rect) and misses(shared.speaker, rect) and misses(shared.gallery, rect)
+  }
+}
+
+spec fn misses(tile: Rect?, rect: Rect) -> Bool {
+  if tile is some(other) { other.is_apart_from(rect) } else { true }
+}
+
+spec fn is_large_enough(layout: Layout, screen: Extent, wanted: Needs) -> Bool {
+  is_shown_at(layout.signer.rect, screen, wanted.least(:interpreter))
+    and is_shown_at(layout.captions, screen, wanted.least(:captions))
+    and if layout.partner is some(partner) {
+      is_shown_at(partner.rect, screen, wanted.least(:interpreter))
+    } else {
+      true
+    }
+}
+
+spec fn is_shown_at(rect: Rect, screen: Extent, least: Extent) -> Bool {
+  rect.is_on(screen) and rect.width >= least.width and rect.height >= least.height
+}
+
+spec fn is_uncovered(layout: Layout) -> Bool {
+  is_clear(layout, layout.signer.rect)
+    and is_clear(layout, layout.captions)
+    and layout.signer.rect.is_apart_from(layout.captions)
+    and misses(layout.partner?.rect, layout.signer.rect)
+    and misses(layout.partner?.rect, layout.captions)
+    and if layout.partner is some(partner) { is_clear(layout, partner.rect) } else { true }
+}
+
+// No slide, face or counter is on any part of `rect`.
+spec fn is_clear(layout: Layout, rect: Rect) -> Bool {
+  misses(layout.shared.slides, rect)
+    and misses(layout.seating.counter, rect)
+    and every face in layout.seating.faces { face.rect.is_apart_from(rect) }
+}
+
+spec fn shows_interpreters(layout: Layout, now: Meeting) -> Bool {
+  layout.signer.interpreter == now.signer
+    and (now.handover == :solo or every interpreter: Interpreter {
+      interpreter == layout.signer.interpreter or layout.partner?.interpreter == interpreter
+    })
+}
+
+spec fn accounts_for_everyone(seated: Seating, now: Meeting) -> Bool {
+  seated.faces.map(face => face.person) + seated.overflow == now.present
+}

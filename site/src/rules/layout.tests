@@ -1,0 +1,53 @@
+import ./arrangement { People }
+
+// The second interpreter is drawn where the speaker sits while slides are shared.
+const plan = Arrangement {
+  width: 1200,
+  height: 700,
+  anchors: Anchors {
+    interpreter: Rect(0, 300, 400, 400),
+    captions: Rect(400, 600, 800, 100),
+    partner: Rect(0, 0, 400, 300),
+  },
+  slides: Rect(400, 100, 800, 500),
+  talking: People { speaker: Rect(400, 300, 800, 300), gallery: Rect(0, 0, 1200, 300) },
+  sharing: People { speaker: Rect(0, 0, 300, 300), gallery: Rect(400, 0, 800, 100) },
+}
+
+fn layout_after(events: [meeting.Event], wanted: Needs = Needs {}) -> Layout {
+  lay_out(plan, wanted, meeting.after(events)) else panic("this plan is possible")
+}
+
+test "blocks are where she drew them, and slides only while they're shared" {
+  expect layout_after([]).shared
+    == Shared { speaker: plan.talking.speaker, gallery: plan.talking.gallery }
+  expect layout_after([:share]).shared
+    == Shared { slides: plan.slides, speaker: plan.sharing.speaker, gallery: plan.sharing.gallery }
+}
+
+test "the gallery makes way for a handover" {
+  layout = layout_after([:advance_handover])
+  expect layout.partner == Signer { interpreter: :theo, rect: Rect(0, 0, 400, 300) }
+  expect layout.shared.gallery == Rect(400, 0, 800, 300)
+}
+
+test "with slides first, a speaker who's displaced joins the gallery" {
+  layout = layout_after([:join(3), :speak(2), :share, :advance_handover])
+  expect layout.shared == Shared { slides: plan.slides, gallery: plan.sharing.gallery }
+  expect layout.seating.faces.map(face => face.person) == [2, 1, 0, 3]
+}
+
+test "with the speaker first, it's the slides that give way" {
+  layout = layout_after([:share, :advance_handover], wanted: Needs {
+    priorities: [:speaker, :slides, :gallery],
+  })
+
+  expect layout.shared.speaker == Rect(400, 0, 300, 300)
+
+  // Below the speaker a slide is 533 px wide, and beside it only 500.
+  expect layout.shared.slides == Rect(400, 300, 800, 300)
+}
+
+test "a screen with room for only one interpreter is impossible before any handover" {
+  expect lay_out(plan, Needs { signer_height: 500 }, Meeting()) is none
+}
