@@ -47,3 +47,18 @@ pub fn Arrangement.draw(edit self, block: Block, is_sharing: Bool, rect: Rect) {
     :gallery => people.gallery = rect
   }
 }
+
+pub fn Arrangement.mirrored(self) -> Arrangement {
+  @map_blocks(rect => Rect { ..rect, x: @width - rect.right() })
+}
+
+fn Arrangement.map_blocks(self, change: fn(Rect) -> Rect) -> Arrangement {
+  var changed = self
+  for block in Block.all {
+    for is_sharing in [false, true] {
+      changed.draw(block, is_sharing, change(@drawn(block, is_sharing)))
+    }
+  }
+
+  changed
+}

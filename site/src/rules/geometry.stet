@@ -45,6 +45,19 @@ pub fn Rect.kept_on(self, screen: Extent, least: Extent) -> Rect {
   Rect(@x.clamp(0, screen.width - width), @y.clamp(0, screen.height - height), width, height)
 }
 
+// Each cut returns the left part and then the right, or the upper and then the lower.
+pub fn Rect.cut_left(self, width: Int) -> (Rect, Rect) {
+  cut = width.clamp(0, @width)
+  (Rect { ..self, width: cut }, Rect { ..self, x: @x + cut, width: @width - cut })
+}
+
+pub fn Rect.cut_top(self, height: Int) -> (Rect, Rect) {
+  cut = height.clamp(0, @height)
+  (Rect { ..self, height: cut }, Rect { ..self, y: @y + cut, height: @height - cut })
+}
+
+pub fn Rect.cut_bottom(self, height: Int) -> (Rect, Rect) { @cut_top(@height - height) }
+
 spec fn has_pixel(rect: Rect, x: Int, y: Int) -> Bool {
   rect.x <= x < rect.x + rect.width and rect.y <= y < rect.y + rect.height
 }
