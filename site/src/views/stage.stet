@@ -1,0 +1,65 @@
+// The meeting's window, drawn to scale.
+import icons { Icon }
+import ../rules/cast
+import ../rules/geometry { Extent, Rect }
+import ../rules/layout { Layout, Signer }
+import ../rules/seating { Seating }
+
+pub view Stage(shown: Layout, screen: Extent) {
+  <div class="window" style.--width={screen.width} style.--height={screen.height}>
+    <div class="stage" role="group" aria-label="Meeting screen">
+      if shown.shared.slides is some(rect) { <Placed rect={rect} class="tile slides"></Placed> }
+      for face in shown.seating.faces {
+        <Placed rect={face.rect} class="tile person">
+          <span class="name">{cast.name(face.person)}</span>
+        </Placed>
+      }
+      if shown.seating.counter is some(rect) {
+        <Placed rect={rect} class="tile counter">"+{shown.seating.overflow.size}"</Placed>
+      }
+
+      // These come last, so that a tile that's sliding to a new place passes under them.
+      if shown.partner is some(partner) { <InterpreterTile signer={partner} is_active={false}/> }
+      <InterpreterTile signer={shown.signer} is_active/>
+      <Placed rect={shown.captions} class="tile captions"></Placed>
+    </div>
+    <HeadCount seated={shown.seating}/>
+  </div>
+}
+
+// A box at a place on the stage, which is given in the meeting's own pixels.
+pub view Placed(rect: Rect, children: view(), ...div) {
+  <div
+    class="placed"
+    style.--x={rect.x}
+    style.--y={rect.y}
+    style.--w={rect.width}
+    style.--h={rect.height}
+    ...
+  >
+    children()
+  </div>
+}
+
+view InterpreterTile(signer: Signer, is_active: Bool) {
+  <Placed
+    rect={signer.rect}
+    class={if is_active { "tile signer active" } else { "tile signer partner" }}
+  >
+    <span class="name">
+      "{signer.interpreter.label} · {if is_active { "signing" } else { "watching" }}"
+    </span>
+  </Placed>
+}
+
+// This is outside the stage, so the count shows even when there's no room for a gallery.
+view HeadCount(seated: Seating) {
+  <p class="head-count">
+    <Icon name={icons.users}/>
+    <span>"{seated.faces.size} shown"</span>
+    if not seated.overflow.is_empty() {
+      <strong>"+{seated.overflow.size} more"</strong>
+      <span class="who">{seated.overflow.map(cast.name).join(", ")}</span>
+    }
+  </p>
+}

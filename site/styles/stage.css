@@ -1,0 +1,68 @@
+/* The meeting's window. --px is one of its pixels, at the scale that it's drawn. */
+.window {
+  --night: #12181f;
+  container-type: inline-size;
+  width: min(100%, max(100dvh - 19.5rem, 26rem) * var(--width) / var(--height));
+  margin-inline: auto;
+  border-radius: 10px;
+  background: var(--night);
+  color: #f4f6f8;
+  box-shadow: 0 0 0 5px var(--night), 0 18px 36px -14px rgb(10 25 35 / 0.55);
+}
+
+.stage {
+  --px: calc(100cqw / var(--width));
+  position: relative;
+  height: calc(var(--height) * var(--px));
+  user-select: none;
+}
+
+.placed {
+  position: absolute;
+  left: calc(var(--x) * var(--px));
+  top: calc(var(--y) * var(--px));
+  width: calc(var(--w) * var(--px));
+  height: calc(var(--h) * var(--px));
+}
+
+/* The gap between tiles is cut from their corners and edges, so it doesn't change their sizes. */
+.tile {
+  overflow: hidden;
+  background: #26303b;
+  clip-path: inset(calc(3 * var(--px)) round calc(10 * var(--px)));
+}
+
+.tile > svg { position: absolute; inset: 0; width: 100%; height: 100%; }
+
+.name {
+  position: absolute;
+  left: calc(7 * var(--px));
+  bottom: calc(7 * var(--px));
+  padding: 0.1em 0.5em;
+  border-radius: 0.45em;
+  background: rgb(10 14 18 / 0.72);
+  font-size: calc(14 * var(--px));
+  line-height: 1.3;
+  white-space: nowrap;
+}
+
+.counter {
+  display: grid;
+  place-content: center;
+  font-size: calc(30 * var(--px));
+  font-weight: 700;
+}
+
+.head-count {
+  display: flex;
+  align-items: center;
+  gap: 0.5rem;
+  height: 2rem;
+  margin: 0;
+  padding: 0.2rem 0.5rem 0;
+  font-size: 0.8rem;
+  white-space: nowrap;
+
+  strong { padding: 0 0.5em; border-radius: 1em; background: #36434f; }
+  .who { overflow: hidden; text-overflow: ellipsis; color: #aab6c2; }
+}
