@@ -10,7 +10,7 @@ view Page() {
     <DevicePicker/>
     if layout.lay_out(workspace.plan, workspace.wanted, meeting.after([:join(10), :share]))
         is some(shown) {
-      <Stage shown={shown} screen={workspace.plan.screen()}/>
+      <Stage shown={shown} screen={workspace.plan.screen()} wanted={workspace.wanted}/>
     }
   </main>
 }

@@ -8,3 +8,9 @@ test "the stage shows or counts all eleven people" {
   expect tab.texts(css(".counter")) == ["+5"]
   expect tab.texts(css(".head-count .who")) == ["Amara, Felix, Noor, Oscar, Mei"]
 }
+
+test "the interpreter is drawn in her signing space" {
+  tab = open_tab("/")
+  expect tab.attribute(css(".signer.active .figure"), "viewBox") == "-50 -10 100 90"
+  expect tab.count(css(".signer.active .hand")) == 2
+}

@@ -46,6 +46,31 @@
   white-space: nowrap;
 }
 
+.speaking::after {
+  content: "";
+  position: absolute;
+  inset: calc(3 * var(--px));
+  border: calc(4 * var(--px)) solid #2fb8a6;
+  border-radius: calc(10 * var(--px));
+}
+
+/* An interpreter's tile gives up nothing to the gap. */
+.signer {
+  clip-path: none;
+  border-radius: calc(10 * var(--px));
+  background: radial-gradient(circle at 50% 40%, #3a78a8, #24527c);
+
+  &.partner { background: radial-gradient(circle at 50% 40%, #56738b, #3a5165); }
+  &.active .name { background: var(--amber); color: #2a1c00; font-weight: 600; }
+}
+
+.signing-space {
+  fill: rgb(255 255 255 / 0.06);
+  stroke: var(--amber);
+  stroke-width: 0.6;
+  stroke-dasharray: 2 1.6;
+}
+
 .counter {
   display: grid;
   place-content: center;

@@ -3,24 +3,25 @@ import icons { Icon }
 import ../rules/cast
 import ../rules/geometry { Extent, Rect }
 import ../rules/layout { Layout, Signer }
-import ../rules/seating { Seating }
+import ../rules/needs { Needs }
+import ../rules/poses
+import ../rules/seating { Face, Seating }
+import ./figures { Portrait, SignerFigure, SigningOutline }
 
-pub view Stage(shown: Layout, screen: Extent) {
+pub view Stage(shown: Layout, screen: Extent, wanted: Needs) {
   <div class="window" style.--width={screen.width} style.--height={screen.height}>
     <div class="stage" role="group" aria-label="Meeting screen">
       if shown.shared.slides is some(rect) { <Placed rect={rect} class="tile slides"></Placed> }
-      for face in shown.seating.faces {
-        <Placed rect={face.rect} class="tile person">
-          <span class="name">{cast.name(face.person)}</span>
-        </Placed>
-      }
+      for at, face in shown.seating.faces { <PersonTile face={face} is_speaker={at == 0}/> }
       if shown.seating.counter is some(rect) {
         <Placed rect={rect} class="tile counter">"+{shown.seating.overflow.size}"</Placed>
       }
 
       // These come last, so that a tile that's sliding to a new place passes under them.
-      if shown.partner is some(partner) { <InterpreterTile signer={partner} is_active={false}/> }
-      <InterpreterTile signer={shown.signer} is_active/>
+      if shown.partner is some(partner) {
+        <InterpreterTile signer={partner} is_active={false} wanted={wanted}/>
+      }
+      <InterpreterTile signer={shown.signer} is_active wanted={wanted}/>
       <Placed rect={shown.captions} class="tile captions"></Placed>
     </div>
     <HeadCount seated={shown.seating}/>
@@ -41,14 +42,31 @@ pub view Placed(rect: Rect, children: view(), ...div) {
   </div>
 }
 
-view InterpreterTile(signer: Signer, is_active: Bool) {
+// The name comes before the figure, so that it can't hide a hand.
+view InterpreterTile(signer: Signer, is_active: Bool, wanted: Needs) {
+  live arms = if is_active { poses.signing(0.0, wanted) } else { (poses.resting, poses.resting) }
+
   <Placed
     rect={signer.rect}
     class={if is_active { "tile signer active" } else { "tile signer partner" }}
   >
+    <SigningOutline wanted={wanted}/>
     <span class="name">
       "{signer.interpreter.label} · {if is_active { "signing" } else { "watching" }}"
     </span>
+    <SignerFigure interpreter={signer.interpreter} arms={@arms} wanted={wanted}/>
+  </Placed>
+}
+
+view PersonTile(face: Face, is_speaker: Bool) {
+  <Placed
+    rect={face.rect}
+    class="tile person"
+    class.speaking={is_speaker}
+    style.background-color={figures.wall_color(face.person)}
+  >
+    <Portrait person={face.person} is_talking={is_speaker}/>
+    <span class="name">{cast.name(face.person)}</span>
   </Placed>
 }
 
