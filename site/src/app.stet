@@ -10,7 +10,12 @@ view Page() {
     <DevicePicker/>
     if layout.lay_out(workspace.plan, workspace.wanted, meeting.after([:join(10), :share]))
         is some(shown) {
-      <Stage shown={shown} screen={workspace.plan.screen()} wanted={workspace.wanted}/>
+      <Stage
+        shown={shown}
+        screen={workspace.plan.screen()}
+        wanted={workspace.wanted}
+        speech="Priya: Captions appear here, right beside the interpreter."
+      />
     }
   </main>
 }

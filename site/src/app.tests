@@ -14,3 +14,9 @@ test "the interpreter is drawn in her signing space" {
   expect tab.attribute(css(".signer.active .figure"), "viewBox") == "-50 -10 100 90"
   expect tab.count(css(".signer.active .hand")) == 2
 }
+
+test "captions wrap to their block" {
+  tab = open_tab("/")
+  expect tab.texts(css(".captions div"))
+    == ["Priya: Captions appear here, right", "beside the interpreter."]
+}

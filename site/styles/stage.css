@@ -71,6 +71,16 @@
   stroke-dasharray: 2 1.6;
 }
 
+.captions {
+  align-content: center;
+  padding: calc(10 * var(--px)) 0 calc(10 * var(--px)) calc(16 * var(--px));
+  background: #000;
+  color: #fff;
+  font-size: calc(var(--text) * var(--px));
+  line-height: 1.3;
+  white-space: nowrap;
+}
+
 .counter {
   display: grid;
   place-content: center;

@@ -11,6 +11,10 @@ pub const shoulders_cm = 44
 
 pub const caption_padding = 10
 
+// A generous width for a character of a caption, and a line's height, in tenths of the text's size.
+pub const character_tenths = 6
+pub const line_tenths = 13
+
 pub table Setting | label: Str                  | unit: Str | least: Int | most: Int | step: Int {
   signer_height   | "Signer's height"           | "px"      | 120        | 520       | 10
   side_room       | "Room beside each shoulder" | "cm"      | 10         | 45        | 1
@@ -91,17 +95,13 @@ pub fn Needs.changed(self, setting: Setting, value: Int) -> Needs {
 pub fn Needs.signing_width_cm(self) -> Int { shoulders_cm + 2 * @side_room }
 pub fn Needs.signing_height_cm(self) -> Int { body_height_cm + @head_room }
 
-// A generous width for an average character, in tenths of a pixel.
-pub fn Needs.character_tenths(self) -> Int { @text_size * 6 }
-pub fn Needs.line_height(self) -> Int { (@text_size * 13).ceil_div(10) }
-
 // The smallest that a block may be. For the gallery, that's one face.
 pub fn Needs.least(self, block: Block) -> Extent {
   match block {
     :interpreter | :partner => @least_interpreter()
     :captions => Extent {
-      width: (@line_length * @character_tenths()).ceil_div(10) + 2 * caption_padding,
-      height: @lines * @line_height() + 2 * caption_padding,
+      width: (@line_length * @text_size * character_tenths).ceil_div(10) + 2 * caption_padding,
+      height: (@lines * @text_size * line_tenths).ceil_div(10) + 2 * caption_padding,
     }
     :slides => Extent { width: @slides_width, height: (@slides_width * 9).ceil_div(16) }
     :speaker => Extent { width: @speaker_width, height: (@speaker_width * 3).ceil_div(4) }

@@ -1,5 +1,6 @@
 // The meeting's window, drawn to scale.
 import icons { Icon }
+import ../rules/captions
 import ../rules/cast
 import ../rules/geometry { Extent, Rect }
 import ../rules/layout { Layout, Signer }
@@ -7,11 +8,14 @@ import ../rules/needs { Needs }
 import ../rules/poses
 import ../rules/seating { Face, Seating }
 import ./figures { Portrait, SignerFigure, SigningOutline }
+import ./slides { Slide }
 
-pub view Stage(shown: Layout, screen: Extent, wanted: Needs) {
+pub view Stage(shown: Layout, screen: Extent, wanted: Needs, speech: Str, slide: Int = 1) {
   <div class="window" style.--width={screen.width} style.--height={screen.height}>
     <div class="stage" role="group" aria-label="Meeting screen">
-      if shown.shared.slides is some(rect) { <Placed rect={rect} class="tile slides"></Placed> }
+      if shown.shared.slides is some(rect) {
+        <Placed rect={rect} class="tile slides"><Slide number={slide}/></Placed>
+      }
       for at, face in shown.seating.faces { <PersonTile face={face} is_speaker={at == 0}/> }
       if shown.seating.counter is some(rect) {
         <Placed rect={rect} class="tile counter">"+{shown.seating.overflow.size}"</Placed>
@@ -22,7 +26,7 @@ pub view Stage(shown: Layout, screen: Extent, wanted: Needs) {
         <InterpreterTile signer={partner} is_active={false} wanted={wanted}/>
       }
       <InterpreterTile signer={shown.signer} is_active wanted={wanted}/>
-      <Placed rect={shown.captions} class="tile captions"></Placed>
+      <CaptionsTile rect={shown.captions} speech={speech} wanted={wanted}/>
     </div>
     <HeadCount seated={shown.seating}/>
   </div>
@@ -55,6 +59,16 @@ view InterpreterTile(signer: Signer, is_active: Bool, wanted: Needs) {
       "{signer.interpreter.label} · {if is_active { "signing" } else { "watching" }}"
     </span>
     <SignerFigure interpreter={signer.interpreter} arms={@arms} wanted={wanted}/>
+  </Placed>
+}
+
+view CaptionsTile(rect: Rect, speech: Str, wanted: Needs) {
+  <Placed
+    rect={rect}
+    class="tile captions"
+    style.--text={captions.text_size(rect.extent(), wanted)}
+  >
+    for at, row in captions.rows(speech, rect.extent(), wanted) key at { <div>{row}</div> }
   </Placed>
 }
 

@@ -1,0 +1,35 @@
+// How captions are set in their block.
+import ./geometry { Extent }
+import ./needs { Needs, caption_padding }
+
+// The text grows with its block, for as long as her lines still fit.
+pub fn text_size(block: Extent, wanted: Needs) -> Int {
+  claim if block.holds(wanted.least(:captions)) { result >= wanted.text_size }
+
+  by_width = (block.width - 2 * caption_padding) * 10 / wanted.line_length / needs.character_tenths
+  by_height = (block.height - 2 * caption_padding) * 10 / wanted.lines / needs.line_tenths
+  min(by_width, by_height)
+}
+
+// The rows that show once `speech` has been said. Older ones roll off the top, as live captions do.
+pub fn rows(speech: Str, block: Extent, wanted: Needs) -> List<Text> {
+  size = text_size(block, wanted)
+  columns = (block.width - 2 * caption_padding) * 10 / (size * needs.character_tenths)
+  row_count = (block.height - 2 * caption_padding) * 10 / (size * needs.line_tenths)
+  wrapped = wrap(speech, columns)
+  wrapped[max(wrapped.size - row_count, 0)..]
+}
+
+fn wrap(speech: Str, columns: Int) -> List<Text> {
+  var wrapped = List<Text>(), row = ""
+  for word in speech.words() {
+    if not row.is_empty() and row.char_count() + 1 + word.char_count() > columns {
+      wrapped.push(replace(edit row, ""))
+    }
+
+    row.add(if row.is_empty() { word } else { " {word}" })
+  }
+
+  if not row.is_empty() { wrapped.push(row) }
+  wrapped
+}
