@@ -1,4 +1,5 @@
 import test_tabs { css, open_tab }
+import ./helpers { place_of, raise_priority }
 
 with test_tabs
 
@@ -19,4 +20,24 @@ test "captions wrap to their block" {
   tab = open_tab("/")
   expect tab.texts(css(".captions div"))
     == ["Priya: Captions appear here, right", "beside the interpreter."]
+}
+
+test "asking for more room for hands raises the minimum, and the interpreter grows to it" {
+  tab = open_tab("/")
+  tab.type("Signer's height", "300")
+  tab.type("Room beside each shoulder", "42")
+  expect tab.texts(css(".minimum")) == ["At least 480 × 338", "At least 520 × 88"]
+  expect place_of(tab, ".signer.active") == [0, 300, 480, 420]
+  expect place_of(tab, ".captions") == [480, 610, 800, 110]
+  expect tab.attribute(css(".signer.active .figure"), "viewBox") == "-64 -10 128 90"
+}
+
+test "priorities decide who gives way when two blocks want the same room" {
+  tab = open_tab("/")
+  tab.type("Gallery: minimum face width", "200")
+  expect place_of(tab, ".slides") == [450, 110, 830, 500]
+  expect tab.texts(css(".head-count strong")) == ["+10 more"]
+  raise_priority(tab, "Gallery", 2)
+  expect place_of(tab, ".slides") == [450, 150, 830, 460]
+  expect tab.texts(css(".head-count strong")) == ["+7 more"]
 }

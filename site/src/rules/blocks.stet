@@ -7,7 +7,7 @@ pub table Block | label: Str {
   partner       | "Second interpreter"
   slides        | "Slides"
   speaker       | "Speaker"
-  gallery       | "Everyone else"
+  gallery       | "Gallery"
 }
 
 pub Block is Json

@@ -15,16 +15,16 @@ pub const caption_padding = 10
 pub const character_tenths = 6
 pub const line_tenths = 13
 
-pub table Setting | label: Str                  | unit: Str | least: Int | most: Int | step: Int {
-  signer_height   | "Signer's height"           | "px"      | 120        | 520       | 10
-  side_room       | "Room beside each shoulder" | "cm"      | 10         | 45        | 1
-  head_room       | "Room above the head"       | "cm"      | 0          | 30        | 1
-  text_size       | "Text size"                 | "px"      | 14         | 56        | 1
-  lines           | "Lines"                     | ""        | 1          | 5         | 1
-  line_length     | "Characters in a line"      | ""        | 20         | 64        | 1
-  slides_width    | "Slide width"               | "px"      | 240        | 1280      | 20
-  speaker_width   | "Speaker's width"           | "px"      | 120        | 640       | 10
-  face_width      | "Width of other faces"      | "px"      | 80         | 320       | 10
+pub table Setting | label: Str                    | unit: Str | least: Int | most: Int | step: Int {
+  signer_height   | "Signer's height"             | "px"      | 120        | 520       | 10
+  side_room       | "Room beside each shoulder"   | "cm"      | 10         | 45        | 1
+  head_room       | "Room above the head"         | "cm"      | 0          | 30        | 1
+  text_size       | "Text size"                   | "px"      | 14         | 56        | 1
+  lines           | "Lines"                       | ""        | 1          | 5         | 1
+  line_length     | "Characters in a line"        | ""        | 20         | 64        | 1
+  slides_width    | "Slides: minimum width"       | "px"      | 240        | 1280      | 20
+  speaker_width   | "Speaker: minimum width"      | "px"      | 120        | 640       | 10
+  face_width      | "Gallery: minimum face width" | "px"      | 80         | 320       | 10
 }
 
 pub fn Setting.allows(self, value: Int) -> Bool { @least <= value <= @most }
@@ -73,22 +73,22 @@ pub fn Needs.get(self, setting: Setting) -> Int {
   }
 }
 
-pub fn Needs.changed(self, setting: Setting, value: Int) -> Needs {
+pub fn Needs.set(edit self, setting: Setting, value: Int) {
   require setting.allows(value)
   claim every other: Setting {
-    result.get(other) == if other == setting { value } else { @get(other) }
+    @get(other) == if other == setting { value } else { old @get(other) }
   }
 
   match setting {
-    :signer_height => Needs { ..self, signer_height: value }
-    :side_room => Needs { ..self, side_room: value }
-    :head_room => Needs { ..self, head_room: value }
-    :text_size => Needs { ..self, text_size: value }
-    :lines => Needs { ..self, lines: value }
-    :line_length => Needs { ..self, line_length: value }
-    :slides_width => Needs { ..self, slides_width: value }
-    :speaker_width => Needs { ..self, speaker_width: value }
-    :face_width => Needs { ..self, face_width: value }
+    :signer_height => @signer_height = value
+    :side_room => @side_room = value
+    :head_room => @head_room = value
+    :text_size => @text_size = value
+    :lines => @lines = value
+    :line_length => @line_length = value
+    :slides_width => @slides_width = value
+    :speaker_width => @speaker_width = value
+    :face_width => @face_width = value
   }
 }
 

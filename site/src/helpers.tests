@@ -1,0 +1,16 @@
+import test_tabs { BrowserTab, css }
+
+// The x, y, width and height that an element of the stage is drawn at.
+pub fn place_of(tab: BrowserTab, selector: Str) -> List<Int> {
+  style = tab.attribute(css(selector), "style") else panic("it isn't placed")
+  ["--x:", "--y:", "--w:", "--h:"].map(name => {
+    rest = style.cut_text(name).1 else panic("it has no such property")
+    rest.cut(';').0.trim().to_int() else panic("that isn't a number")
+  })
+}
+
+pub fn raise_priority(tab: BrowserTab, block: Str, places: Int) {
+  tab.press_in("Move {block}", "space")
+  for _ in 0..places { tab.press("up") }
+  tab.press("space")
+}
