@@ -3,6 +3,7 @@ import ./rules/layout
 import ./rules/meeting
 import ./state/workspace
 import ./views/devices { DevicePicker }
+import ./views/impossible { Impossible }
 import ./views/needs_panel { NeedsPanel }
 import ./views/stage { Stage }
 
@@ -28,6 +29,8 @@ view Page() {
             wanted={workspace.wanted}
             speech="Priya: Captions appear here, right beside the interpreter."
           />
+        } else {
+          <Impossible/>
         }
       </div>
       <aside aria-label="Your needs"><NeedsPanel/></aside>

@@ -41,3 +41,15 @@ test "priorities decide who gives way when two blocks want the same room" {
   expect place_of(tab, ".slides") == [450, 150, 830, 460]
   expect tab.texts(css(".head-count strong")) == ["+7 more"]
 }
+
+test "an impossible layout is reported and not drawn, and a remedy mends it" {
+  tab = open_tab("/")
+  tab.click("Phone")
+  expect tab.texts(css(".impossible [role=alert] p"))
+    == ["The captions need 520 × 88 px, and the screen is only 390 × 780 px."]
+  expect tab.count(css(".stage")) == 0
+  expect tab.texts(css(".impossible button")) == ["Text size: 19 px", "Characters in a line: 23"]
+  tab.click("Characters in a line: 23")
+  expect tab.count(css(".impossible")) == 0 and tab.value("Characters in a line") == "23"
+  expect place_of(tab, ".captions") == [0, 680, 390, 100]
+}

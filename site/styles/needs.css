@@ -1,4 +1,4 @@
-/* The sliders for her minimums, and the list of priorities. */
+/* The sliders for her minimums, the list of priorities, and the report that they don't fit. */
 .minimum {
   display: inline-flex;
   align-items: center;
@@ -29,4 +29,24 @@
   gap: 0.4rem;
 
   .slider { padding-left: 0.6rem; border-left: 4px solid var(--block); }
+}
+
+.impossible {
+  display: grid;
+  grid-template-columns: repeat(auto-fit, minmax(min(17rem, 100%), 1fr));
+  align-items: center;
+  gap: 1.5rem 2.5rem;
+  min-height: 26rem;
+  padding: clamp(1rem, 3vw, 2.5rem);
+  border: 2px solid var(--destructive);
+  border-radius: 0.9rem;
+  background: var(--card);
+
+  h2 { display: flex; align-items: center; gap: 0.4em; margin-bottom: 0.5rem; font-size: 1.35rem; }
+  h2 svg { color: var(--destructive); }
+  > svg { width: 100%; max-height: 22rem; }
+  rect { vector-effect: non-scaling-stroke; stroke: var(--card); stroke-width: 2; }
+  .screen { fill: #36434f; }
+  .needed { fill: var(--amber); }
+  .spills { fill: #ff8f85; fill-opacity: 0.88; }
 }
