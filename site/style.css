@@ -2,6 +2,7 @@
 @import "./styles/frame.css";
 @import "./styles/needs.css";
 @import "./styles/stage.css";
+@import "./styles/arrange.css";
 
 @palette { color: #0f6470; gray: warm }
 

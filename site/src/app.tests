@@ -19,7 +19,7 @@ test "the interpreter is drawn in her signing space" {
 test "captions wrap to their block" {
   tab = open_tab("/")
   expect tab.texts(css(".captions div"))
-    == ["Priya: Captions appear here, right", "beside the interpreter."]
+    == ["Priya: Captions appear here, and", "nothing is allowed to cover them."]
 }
 
 test "asking for more room for hands raises the minimum, and the interpreter grows to it" {
@@ -52,4 +52,31 @@ test "an impossible layout is reported and not drawn, and a remedy mends it" {
   tab.click("Characters in a line: 23")
   expect tab.count(css(".impossible")) == 0 and tab.value("Characters in a line") == "23"
   expect place_of(tab, ".captions") == [0, 680, 390, 100]
+}
+
+test "each situation says what had to give way" {
+  tab = open_tab("/")
+  expect tab.texts(css(".adjustments li")) == ["Everything fits as you drew it."]
+  tab.click("Handover")
+  expect tab.texts(css(".signer .name")) == ["Theo · watching", "Maya · signing"]
+  expect tab.texts(css(".adjustments li")) == ["Gallery: trimmed to 830 × 300 to make room."]
+  tab.click("Handover with slides")
+  expect tab.texts(css(".adjustments li"))
+    == ["Speaker: no room, so they come first in the gallery."]
+  tab.type("Slides: minimum width", "900")
+  tab.type("Lines", "3")
+  expect tab.texts(css(".adjustments li")) == [
+    "Captions: set to 830 × 122 to meet your minimum.",
+    "Slides: no room at your minimum, so they aren't shown.",
+    "Speaker: moved to make room.",
+    "Gallery: moved to make room.",
+  ]
+}
+
+test "starting afresh changes only the screen that's showing" {
+  tab = open_tab("/")
+  tab.click("Right")
+  expect place_of(tab, ".signer.active") == [830, 300, 450, 420]
+  tab.click("Monitor")
+  expect place_of(tab, ".signer.active") == [0, 450, 680, 630]
 }

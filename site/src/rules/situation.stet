@@ -1,0 +1,58 @@
+// The four situations that an arrangement has to cope with. Only these move its blocks, since joins
+// and speakers just change who's in them.
+import ./arrangement { Arrangement }
+import ./blocks { Block }
+import ./layout { Layout }
+import ./meeting { Meeting }
+import ./needs { Needs }
+
+pub table Situation | label: Str             | is_sharing: Bool | is_handover: Bool {
+  discussion        | "Discussion"           | false            | false
+  presentation      | "Presentation"         | true             | false
+  handover          | "Handover"             | false            | true
+  busiest           | "Handover with slides" | true             | true
+}
+
+pub fn Situation.has(self, block: Block) -> Bool {
+  match block {
+    :slides => @is_sharing
+    :partner => @is_handover
+    else => true
+  }
+}
+
+// A meeting in this situation, with `guests` besides the host.
+pub fn Situation.sample(self, guests: u8) -> Meeting {
+  var sample = meeting.after([:join(guests)])
+  if @is_sharing { sample.apply(:share) }
+  if @is_handover { sample.apply(:advance_handover) }
+
+  sample
+}
+
+// A sentence for each block that isn't shown as she drew it.
+pub fn Situation.adjustments(self, plan: Arrangement, wanted: Needs, shown: Layout) -> List<Text> {
+  Block.all.filter(block => @has(block)).filter_map(block => {
+    (drawn, least) = (plan.drawn(block, @is_sharing), wanted.least(block))
+    rect = shown.place_of(block) else return "{block.label}: {no_room(block, shown)}"
+    if rect == drawn { return none }
+
+    how = if not drawn.extent().holds(least) {
+      "set to {rect.extent().label()} to meet your minimum"
+    } else if rect.is_inside(drawn) {
+      "trimmed to {rect.extent().label()} to make room"
+    } else {
+      "moved to make room"
+    }
+
+    "{block.label}: {how}."
+  })
+}
+
+fn no_room(block: Block, shown: Layout) -> Text {
+  match block {
+    :slides => "no room at your minimum, so they aren't shown."
+    :speaker if shown.shared.gallery is not none => "no room, so they come first in the gallery."
+    else => "no room, so they're in the overflow count."
+  }
+}

@@ -1,0 +1,66 @@
+// The screen on which she arranges the blocks.
+import icons { Icon }
+import ../rules/layout { Layout }
+import ../rules/situation { Situation }
+import ../rules/starters { Starter }
+import ../state/editor
+import ../state/workspace
+import ./devices { DevicePicker }
+import ./impossible { Impossible }
+import ./needs_panel { NeedsPanel }
+import ./stage { Stage }
+
+const sample_speech = "Priya: Captions appear here, and nothing is allowed to cover them."
+
+pub view Arrange() {
+  <div class="workbench">
+    <div class="bench">
+      <div class="toolbar"><DevicePicker/><SituationPicker/></div>
+      if editor.preview is some(shown) {
+        <Stage
+          shown={shown}
+          screen={workspace.screen}
+          wanted={workspace.wanted}
+          speech={sample_speech}
+        />
+        <Adjustments shown={shown}/>
+      } else {
+        <Impossible/>
+      }
+      <div class="toolbar"><Starters/></div>
+    </div>
+    <aside aria-label="Your needs"><NeedsPanel/></aside>
+  </div>
+}
+
+view SituationPicker() {
+  <div class="segmented" role="group" aria-label="Situation">
+    for choice in Situation.all {
+      <button type="button" aria-pressed={choice == editor.showing} on.click={editor.show(choice)}>
+        {choice.label}
+      </button>
+    }
+  </div>
+}
+
+view Starters() {
+  <div class="row starters" role="group" aria-labelledby="starters">
+    <span id="starters" class="hint">"Start afresh with the interpreter at the"</span>
+    for starter in Starter.all {
+      <button type="button" class="small" on.click={workspace.start_from(starter)}>
+        {starter.label}
+      </button>
+    }
+  </div>
+}
+
+view Adjustments(shown: Layout) {
+  live notes = editor.showing.adjustments(workspace.plan, workspace.wanted, shown)
+
+  <ul class="adjustments" aria-live="polite">
+    if @notes.is_empty() {
+      <li class="fine"><Icon name={icons.circle_check}/>"Everything fits as you drew it."</li>
+    }
+    for note in @notes { <li><Icon name={icons.info}/>{note}</li> }
+  </ul>
+}
