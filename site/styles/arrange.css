@@ -14,3 +14,53 @@
 }
 
 .starters { --gap: 0.4rem; }
+
+.handles { position: absolute; inset: 0; touch-action: none; }
+
+.handle {
+  border-radius: calc(10 * var(--px));
+  outline-offset: -1px;
+
+  &:hover { outline: 2px solid var(--block); }
+  &.selected { z-index: 1; outline: 2px solid var(--block); }
+  &:focus-visible { outline: 3px solid #fff; box-shadow: 0 0 0 5px var(--block); }
+}
+
+.tag {
+  position: absolute;
+  top: calc(3 * var(--px));
+  right: calc(3 * var(--px));
+  padding: 0.1em 0.6em;
+  border-radius: 0 calc(10 * var(--px));
+  background: var(--block);
+  color: #12181f;
+  font-size: clamp(0.5rem, 16 * var(--px), 0.75rem);
+  font-weight: 600;
+}
+
+.wish {
+  border: 2px dashed #fff;
+  border-radius: calc(10 * var(--px));
+  box-shadow: 0 0 0 1px #12181f, inset 0 0 0 1px #12181f;
+}
+
+/* A grip fills its block, and each side in its name pins it to that edge. */
+.grip {
+  --size: 14px;
+  position: absolute;
+  inset: 0;
+  cursor: move;
+
+  &[data-grip*="top"] { top: calc(var(--size) / -2); bottom: auto; height: var(--size); cursor: ns-resize; }
+  &[data-grip*="bottom"] { bottom: calc(var(--size) / -2); top: auto; height: var(--size); cursor: ns-resize; }
+  &[data-grip*="left"] { left: calc(var(--size) / -2); right: auto; width: var(--size); cursor: ew-resize; }
+  &[data-grip*="right"] { right: calc(var(--size) / -2); left: auto; width: var(--size); cursor: ew-resize; }
+  &[data-grip*="_"] { border: 2px solid #12181f; border-radius: 50%; background: var(--block); cursor: nesw-resize; }
+  &[data-grip="top_left"], &[data-grip="bottom_right"] { cursor: nwse-resize; }
+}
+
+.handle:not(.selected) .grip:not([data-grip="body"]) { display: none; }
+
+@media (pointer: coarse) {
+  .grip { --size: 22px; }
+}

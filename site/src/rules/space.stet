@@ -71,9 +71,12 @@ fn squeeze_span(start: Int, length: Int, least: Int, low: Int, high: Int) -> (In
   (start.clamp(low, high - kept), kept)
 }
 
-// Losing size counts for more than moving does.
+// Losing size counts for more than moving does. A block that's only trimmed hasn't moved.
 fn disturbance(wish: Rect, rect: Rect) -> Int {
-  moved = (rect.x - wish.x).abs() + (rect.y - wish.y).abs()
+  moved = max(wish.x - rect.x, 0)
+    + max(rect.right() - wish.right(), 0)
+    + max(wish.y - rect.y, 0)
+    + max(rect.bottom() - wish.bottom(), 0)
   lost = max(wish.width - rect.width, 0) + max(wish.height - rect.height, 0)
   moved + 3 * lost
 }

@@ -6,6 +6,7 @@ import ../rules/starters { Starter }
 import ../state/editor
 import ../state/workspace
 import ./devices { DevicePicker }
+import ./handles { Handles }
 import ./impossible { Impossible }
 import ./needs_panel { NeedsPanel }
 import ./stage { Stage }
@@ -22,7 +23,9 @@ pub view Arrange() {
           screen={workspace.screen}
           wanted={workspace.wanted}
           speech={sample_speech}
-        />
+        >
+          <Handles shown={shown}/>
+        </Stage>
         <Adjustments shown={shown}/>
       } else {
         <Impossible/>
@@ -55,7 +58,7 @@ view Starters() {
 }
 
 view Adjustments(shown: Layout) {
-  live notes = editor.showing.adjustments(workspace.plan, workspace.wanted, shown)
+  live notes = editor.showing.adjustments(editor.plan, workspace.wanted, shown)
 
   <ul class="adjustments" aria-live="polite">
     if @notes.is_empty() {

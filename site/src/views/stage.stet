@@ -10,7 +10,14 @@ import ../rules/seating { Face, Seating }
 import ./figures { Portrait, SignerFigure, SigningOutline }
 import ./slides { Slide }
 
-pub view Stage(shown: Layout, screen: Extent, wanted: Needs, speech: Str, slide: Int = 1) {
+pub view Stage(
+  shown: Layout,
+  screen: Extent,
+  wanted: Needs,
+  speech: Str,
+  children: view(),
+  slide: Int = 1,
+) {
   <div class="window" style.--width={screen.width} style.--height={screen.height}>
     <div class="stage" role="group" aria-label="Meeting screen">
       if shown.shared.slides is some(rect) {
@@ -27,6 +34,7 @@ pub view Stage(shown: Layout, screen: Extent, wanted: Needs, speech: Str, slide:
       }
       <InterpreterTile signer={shown.signer} is_active wanted={wanted}/>
       <CaptionsTile rect={shown.captions} speech={speech} wanted={wanted}/>
+      children()
     </div>
     <HeadCount seated={shown.seating}/>
   </div>

@@ -1,0 +1,62 @@
+import test_tabs { BrowserTab, css, open_blank_tab, open_tab }
+import ../helpers { place_of }
+
+with test_tabs
+
+const layer = ".handles"
+
+// Points at a pixel of the laptop's meeting, at whatever scale that's drawn.
+fn point(tab: BrowserTab, x: F64, y: F64) {
+  scale = tab.bounding_box(css(layer)).width / 1280.0
+  tab.point_at(css(layer), x * scale, y * scale)
+}
+
+fn hold(tab: BrowserTab, from: (F64, F64), to: (F64, F64)) {
+  point(tab, from.0, from.1)
+  tab.pointer_down()
+  point(tab, to.0, to.1)
+}
+
+test "the interpreter can be dragged onto the speaker, who makes way" {
+  tab = open_tab("/")
+  hold(tab, (200.0, 500.0), (200.0, 200.0))
+  tab.pointer_up()
+  point(tab, 600.0, 400.0)
+  expect place_of(tab, ".signer.active") == [0, 0, 450, 420]
+  expect place_of(tab, ".speaking") == [0, 420, 450, 300]
+}
+
+test "a corner stops at her minimum" {
+  tab = open_tab("/")
+  hold(tab, (450.0, 300.0), (20.0, 700.0))
+  tab.pointer_up()
+  expect place_of(tab, ".signer.active") == [0, 450, 300, 270]
+}
+
+test "slides that are held over the interpreter are trimmed, and cover nothing" {
+  tab = open_tab("/")
+  hold(tab, (800.0, 400.0), (600.0, 400.0))
+  expect place_of(tab, ".wish") == [250, 110, 830, 500]
+  expect place_of(tab, ".slides") == [450, 110, 630, 500]
+  expect place_of(tab, ".signer.active") == [0, 300, 450, 420]
+}
+
+test "Escape abandons a drag" {
+  tab = open_tab("/")
+  hold(tab, (200.0, 500.0), (200.0, 200.0))
+  tab.press("escape")
+  point(tab, 300.0, 250.0)
+  tab.pointer_up()
+  expect place_of(tab, ".signer.active") == [0, 300, 450, 420]
+}
+
+test "a touch that's canceled changes nothing" {
+  tab = open_blank_tab()
+  tab.add_touch_screen()
+  tab.visit("/")
+  tab.finger_down(css(layer), 100.0, 100.0)
+  tab.finger_move(css(layer), 160.0, 100.0)
+  expect place_of(tab, ".speaking") != [0, 0, 450, 300]
+  tab.cancel_touch()
+  expect place_of(tab, ".speaking") == [0, 0, 450, 300]
+}
