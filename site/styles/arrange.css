@@ -64,3 +64,19 @@
 @media (pointer: coarse) {
   .grip { --size: 22px; }
 }
+
+.fields {
+  display: flex;
+  flex-wrap: wrap;
+  align-items: center;
+  gap: 0.4rem 0.9rem;
+
+  b { padding-left: 0.55rem; border-left: 4px solid var(--block); font-size: 0.9rem; }
+  label { display: flex; align-items: center; gap: 0.4rem; color: var(--muted-foreground); font-size: 0.82rem; font-weight: 400; }
+  input { width: 3.7rem; height: 1.9rem; min-height: 0; padding: 0 0.45rem; color: var(--foreground); }
+}
+
+/* The stage stays in view while she scrolls through her needs. */
+@media (min-width: 62rem) and (min-height: 44rem) {
+  .arranging { position: sticky; top: 0.75rem; }
+}

@@ -2,7 +2,7 @@
 .window {
   --night: #12181f;
   container-type: inline-size;
-  width: min(100%, max(100dvh - 19.5rem, 26rem) * var(--width) / var(--height));
+  width: min(100%, max(100dvh - 21rem, 24rem) * var(--width) / var(--height));
   margin-inline: auto;
   border-radius: 10px;
   background: var(--night);

@@ -5,7 +5,10 @@ import ./anchors { Anchors }
 import ./blocks { Block }
 import ./geometry { Extent, Rect }
 
-pub type ScreenSide = Int where 300 <= it <= 4000, "Use a size from 300 to 4000."
+pub const min_side = 300
+pub const max_side = 4000
+
+pub type ScreenSide = Int where min_side <= it <= max_side
 
 pub data People { speaker: Rect, gallery: Rect }
 pub People is Json
@@ -50,6 +53,16 @@ pub fn Arrangement.draw(edit self, block: Block, is_sharing: Bool, rect: Rect) {
 
 pub fn Arrangement.mirrored(self) -> Arrangement {
   @map_blocks(rect => Rect { ..rect, x: @width - rect.right() })
+}
+
+// It's the edges that are scaled, so blocks that touched still do after rounding.
+pub fn Arrangement.resized(self, width: ScreenSide, height: ScreenSide) -> Arrangement {
+  scaled = @map_blocks(rect => {
+    (x, y) = (rect.x * width / @width, rect.y * height / @height)
+    Rect(x, y, rect.right() * width / @width - x, rect.bottom() * height / @height - y)
+  })
+
+  Arrangement { ..scaled, width, height }
 }
 
 fn Arrangement.map_blocks(self, change: fn(Rect) -> Rect) -> Arrangement {

@@ -35,10 +35,10 @@ pub live movable =
   Block.all.filter(block => @showing.has(block) and (block.is_anchor() or not @showing.is_handover))
 
 pub live selected = if @movable.has(@chosen) { @chosen } else { Block.interpreter }
+live least = workspace.wanted.least(@selected)
 
 // Where she asked for the selected block, which may not be where it's shown.
-pub live wish = @plan.drawn(@selected, @showing.is_sharing)
-  .kept_on(workspace.screen, workspace.wanted.least(@selected))
+pub live wish = @plan.drawn(@selected, @showing.is_sharing).kept_on(workspace.screen, @least)
 
 pub fn show(next: Situation) {
   cancel_drag()
@@ -47,9 +47,17 @@ pub fn show(next: Situation) {
 
 pub fn select(block: Block) { @chosen = block }
 
+pub fn place(rect: Rect) {
+  workspace.set_plan(redrawn(@selected, rect.kept_on(workspace.screen, @least)))
+}
+
+// Pulls the selected block by some steps of the grid.
+pub fn nudge(grip: Grip, across: Int, down: Int) {
+  place(grip.pull(@wish, across * grips.grid, down * grips.grid, @least, workspace.screen))
+}
+
 pub fn grab(block: Block, grip: Grip, origin: Pointer) {
   from = @preview?.place_of(block) else return
-  @chosen = block
   @last_drag = Drag { block, grip, origin, from, to: from, base: workspace.plan }
 }
 
@@ -57,9 +65,10 @@ pub fn follow(pointer: Pointer) {
   held = @drag else return
   if pointer.id != held.origin.id { return }
 
+  @chosen = held.block
   (dx, dy) = (pointer.x - held.origin.x, pointer.y - held.origin.y)
-  least = workspace.wanted.least(held.block)
-  @last_drag = Drag { ..held, to: held.grip.pull(held.from, dx, dy, least, workspace.screen) }
+  smallest = workspace.wanted.least(held.block)
+  @last_drag = Drag { ..held, to: held.grip.pull(held.from, dx, dy, smallest, workspace.screen) }
 }
 
 pub fn drop(pointer_id: Int) {

@@ -1,5 +1,5 @@
 // Her profile, and which of her screens she's working on.
-import ../rules/arrangement { Arrangement }
+import ../rules/arrangement { Arrangement, ScreenSide }
 import ../rules/needs { Priorities, Setting }
 import ../rules/profile { Device, Profile }
 import ../rules/starters { Starter }
@@ -18,6 +18,8 @@ pub fn set_need(setting: Setting, value: Int) { change(it => it.needs.set(settin
 pub fn set_priorities(order: Priorities) { change(it => it.needs.priorities = order) }
 
 pub fn start_from(starter: Starter) { set_plan(starter.arrange(@screen, @wanted)) }
+
+pub fn resize(width: ScreenSide, height: ScreenSide) { set_plan(@plan.resized(width, height)) }
 
 pub fn set_plan(changed: Arrangement) { change(it => it.plan(@device) = changed) }
 

@@ -6,6 +6,7 @@ import ../rules/starters { Starter }
 import ../state/editor
 import ../state/workspace
 import ./devices { DevicePicker }
+import ./fields { BlockFields, ScreenFields }
 import ./handles { Handles }
 import ./impossible { Impossible }
 import ./needs_panel { NeedsPanel }
@@ -15,7 +16,7 @@ const sample_speech = "Priya: Captions appear here, and nothing is allowed to co
 
 pub view Arrange() {
   <div class="workbench">
-    <div class="bench">
+    <div class="bench arranging">
       <div class="toolbar"><DevicePicker/><SituationPicker/></div>
       if editor.preview is some(shown) {
         <Stage
@@ -26,11 +27,14 @@ pub view Arrange() {
         >
           <Handles shown={shown}/>
         </Stage>
-        <Adjustments shown={shown}/>
+        <section class="panel" aria-label="Selected block">
+          <div class="toolbar"><BlockFields/><Adjustments shown={shown}/></div>
+          <HowTo/>
+        </section>
       } else {
         <Impossible/>
       }
-      <div class="toolbar"><Starters/></div>
+      <div class="toolbar"><Starters/><ScreenFields/></div>
     </div>
     <aside aria-label="Your needs"><NeedsPanel/></aside>
   </div>
@@ -44,6 +48,16 @@ view SituationPicker() {
       </button>
     }
   </div>
+}
+
+view HowTo() {
+  <p class="hint" id="how-to-arrange">
+    if editor.showing.is_handover {
+      "Drag the second interpreter to where they should appear. The slides and people make way by your priorities."
+    } else {
+      "Drag a block to move it, or its corners to resize it. The arrow keys move it too, and with Shift they resize it."
+    }
+  </p>
 }
 
 view Starters() {

@@ -48,10 +48,12 @@ view Handle(block: Block, rect: Rect, on.press: Grip) {
     rect={rect}
     class="handle block-{block.name}"
     class.selected={block == editor.selected}
-    role="group"
+    role="application"
     aria-label="{block.label} block"
     tabindex="0"
+    aria-describedby="how-to-arrange"
     on.focus={editor.select(block)}
+    on.keydown={nudge(event)}
   >
     // Not even a label is put over an interpreter or the captions.
     if not block.is_anchor() { <span class="tag">{block.label}</span> }
@@ -59,4 +61,19 @@ view Handle(block: Block, rect: Rect, on.press: Grip) {
       <span class="grip" data-grip={grip.name} on.pointerdown={on.press(grip)}></span>
     }
   </Placed>
+}
+
+fn nudge(event: KeyEvent) {
+  if event.alt or event.ctrl or event.meta { return }
+
+  (across, down) = match event.key {
+    "ArrowLeft" => (-1, 0)
+    "ArrowRight" => (1, 0)
+    "ArrowUp" => (0, -1)
+    "ArrowDown" => (0, 1)
+    else => return
+  }
+
+  event.prevent_default()
+  editor.nudge(if event.shift { :bottom_right } else { :body }, across, down)
 }

@@ -1,0 +1,54 @@
+import test_tabs { css, open_tab }
+import ../helpers { place_of }
+
+with test_tabs
+
+test "arrow keys move a block, and with Shift they resize it" {
+  tab = open_tab("/")
+  tab.press_in("Speaker block", "shift+left")
+  tab.press("shift+up")
+  tab.press("shift+up")
+  tab.press("down")
+  expect place_of(tab, ".speaking") == [0, 10, 440, 280]
+  expect ["From left", "From top", "Width", "Height"].map(field => tab.value(field))
+    == ["0", "10", "440", "280"]
+  tab.click("Discussion")
+  expect place_of(tab, ".speaking") == [450, 300, 830, 310]
+}
+
+test "a typed size that's too small becomes the minimum, however often it's typed" {
+  tab = open_tab("/")
+  for typed in ["12", "-99999999"] {
+    tab.type("Width", typed)
+    tab.press("tab")
+    expect tab.value("Width") == "300" and place_of(tab, ".signer.active") == [0, 300, 300, 420]
+  }
+}
+
+test "a field that's left without a number changes nothing" {
+  tab = open_tab("/")
+  tab.type("Height", each("", "tall"))
+  tab.press("tab")
+  expect place_of(tab, ".signer.active") == [0, 300, 450, 420]
+}
+
+test "a number that's still being typed doesn't go to the block that's clicked next" {
+  tab = open_tab("/")
+  tab.type("Width", "400")
+  tab.point_at(css(".handles"), 60.0, 60.0)
+  tab.pointer_down()
+  tab.pointer_up()
+  expect tab.texts(css("#selected-block")) == ["Speaker"]
+  expect place_of(tab, ".speaking") == [0, 0, 450, 300]
+  expect place_of(tab, ".signer.active") == [0, 300, 400, 420]
+}
+
+test "the arrangement scales with its window, until her minimums no longer fit" {
+  tab = open_tab("/")
+  tab.type("Window width", "2560")
+  tab.press("enter")
+  expect place_of(tab, ".captions") == [900, 610, 1660, 110]
+  tab.type("Window width", "5")
+  tab.press("enter")
+  expect tab.has_text(css(".impossible"), "the screen is only 300 × 720 px")
+}
