@@ -1,17 +1,58 @@
 import icons { Icon }
+import widgets/shortcuts { Command }
+import ./state/workspace
 import ./views/arrange { Arrange }
 
+type Action = undo | redo
+
+const commands = [
+  Command { id: Action.undo, label: "Undo", keys: "mod+z" },
+  Command { id: Action.redo, label: "Redo", keys: "mod+shift+z" },
+]
+
 view Page() {
-  <div class="app">
-    <header class="masthead">
-      <div class="title">
-        <span class="logo"><Icon name={icons.hand}/></span>
-        <hgroup>
-          <h1>"Sightline"</h1>
-          <p>"Meeting layouts that keep your interpreter in view"</p>
-        </hgroup>
-      </div>
-    </header>
+  var listener = shortcuts.Listener()
+
+  <div class="app" on.keydown={if @listener.press(event, commands) is some(id) { run(id) }}>
+    <header class="masthead"><Title/><UndoButtons/></header>
     <main><Arrange/></main>
+  </div>
+}
+
+fn run(id: Action) {
+  match id {
+    :undo => workspace.step_back()
+    :redo => workspace.step_forward()
+  }
+}
+
+view Title() {
+  <div class="title">
+    <span class="logo"><Icon name={icons.hand}/></span>
+    <hgroup>
+      <h1>"Sightline"</h1>
+      <p>"Meeting layouts that keep your interpreter in view"</p>
+    </hgroup>
+  </div>
+}
+
+view UndoButtons() {
+  <div class="undo">
+    <button
+      type="button"
+      class="ghost"
+      disabled={not workspace.history.can_undo()}
+      on.click={run(:undo)}
+    >
+      <Icon name={icons.undo_2}/>"Undo"
+    </button>
+    <button
+      type="button"
+      class="ghost"
+      disabled={not workspace.history.can_redo()}
+      on.click={run(:redo)}
+    >
+      <Icon name={icons.redo_2}/>"Redo"
+    </button>
   </div>
 }

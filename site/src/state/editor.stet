@@ -4,6 +4,7 @@ import ../rules/blocks { Block }
 import ../rules/geometry { Rect }
 import ../rules/grips { Grip }
 import ../rules/layout
+import ../rules/profile { Device }
 import ../rules/situation { Situation }
 import ./workspace
 
@@ -12,14 +13,14 @@ const sample_guests = 10
 // A mouse or a finger, at a place in the meeting's own pixels.
 pub data Pointer { id: Int, x: Int, y: Int }
 
-data Drag { block: Block, grip: Grip, origin: Pointer, from: Rect, to: Rect, base: Arrangement }
+data Drag { block: Block, grip: Grip, origin: Pointer, from: Rect, to: Rect, device: Device }
 
 pub var showing = Situation.presentation
 var chosen = Block.interpreter
 var last_drag: Drag? = none
 
-// A drag lapses if the arrangement changes under it.
-live drag = if @last_drag?.base == workspace.plan { @last_drag } else { none }
+// A drag lapses if another screen comes up under it, as it can with Undo.
+live drag = if @last_drag?.device == workspace.device { @last_drag } else { none }
 
 // A drag is only previewed here, and changes her profile when it's dropped.
 pub live plan = if @drag is some(held) and held.to != held.from {
@@ -58,7 +59,7 @@ pub fn nudge(grip: Grip, across: Int, down: Int) {
 
 pub fn grab(block: Block, grip: Grip, origin: Pointer) {
   from = @preview?.place_of(block) else return
-  @last_drag = Drag { block, grip, origin, from, to: from, base: workspace.plan }
+  @last_drag = Drag { block, grip, origin, from, to: from, device: workspace.device }
 }
 
 pub fn follow(pointer: Pointer) {

@@ -1,12 +1,21 @@
-// Her profile, and which of her screens she's working on.
+// Her profile, which is saved at every change, and which of her screens she's working on.
+import storage
+import extra/undo
 import ../rules/arrangement { Arrangement, ScreenSide }
 import ../rules/needs { Priorities, Setting }
 import ../rules/profile { Device, Profile }
 import ../rules/starters { Starter }
 
-pub var device = Device.laptop
-pub var current = Profile {}
+// A control that sends a stream of changes. Those that come in a row are undone together.
+type Stream = slider(Setting)
 
+pub var device = Device.laptop
+pub var history = undo.History<Profile>.new()
+var last_stream: Stream? = none
+
+live saved = storage.slot("sightline", Profile {}, on.outside_change: forget_history())
+
+pub live current = @saved.value
 pub live plan = @current.plan(@device)
 pub live screen = @plan.screen()
 pub live wanted = @current.needs
@@ -14,6 +23,12 @@ pub live wanted = @current.needs
 pub fn choose_device(chosen: Device) { @device = chosen }
 
 pub fn set_need(setting: Setting, value: Int) { change(it => it.needs.set(setting, value)) }
+
+pub fn slide_need(setting: Setting, value: Int) {
+  change(it => it.needs.set(setting, value), stream: :slider(setting))
+}
+
+pub fn end_stream() { @last_stream = none }
 
 pub fn set_priorities(order: Priorities) { change(it => it.needs.priorities = order) }
 
@@ -23,8 +38,35 @@ pub fn resize(width: ScreenSide, height: ScreenSide) { set_plan(@plan.resized(wi
 
 pub fn set_plan(changed: Arrangement) { change(it => it.plan(@device) = changed) }
 
-fn change(make_change: fn(edit Profile)) {
-  var changed = @current
+pub fn step_back() {
+  var step = copy @current
+  if @history.undo(edit step) { restore(step) }
+}
+
+pub fn step_forward() {
+  var step = copy @current
+  if @history.redo(edit step) { restore(step) }
+}
+
+// If the step was on another screen, that one comes up, so that she sees what has changed.
+fn restore(step: Profile) {
+  @device = Device.all.first_where(other => step.plan(other) != @current.plan(other)) else @device
+  end_stream()
+  @saved.set(step)
+}
+
+fn change(make_change: fn(edit Profile), stream: Stream? = none) {
+  var changed = copy @current
   make_change(edit changed)
-  @current = changed
+  if changed == @current { return }
+
+  if stream is none or stream != @last_stream { @history.record(@current) }
+  @last_stream = stream
+  @saved.set(changed)
+}
+
+// Otherwise Undo would erase what another tab has done.
+fn forget_history() {
+  end_stream()
+  @history.clear()
 }

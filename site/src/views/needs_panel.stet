@@ -76,7 +76,8 @@ view Slider(setting: Setting, ...label) {
       max={setting.most}
       step={setting.step}
       value={@amount}
-      on.input={workspace.set_need(setting, value)}
+      on.input={workspace.slide_need(setting, value)}
+      on.change={workspace.end_stream()}
     />
   </label>
 }

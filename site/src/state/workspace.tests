@@ -1,0 +1,56 @@
+import test_tabs { open_blank_tab, open_tab }
+import ../helpers { place_of }
+
+with test_tabs
+
+test "her needs and arrangements outlast a reload" {
+  tab = open_tab("/")
+  tab.click("Right")
+  tab.type("Room above the head", "20")
+  tab.reload()
+  expect tab.value("Room above the head") == "20"
+  expect place_of(tab, ".signer.active") == [830, 300, 450, 420]
+}
+
+test "Undo goes back to the screen that changed, and a click that changed nothing isn't a step" {
+  tab = open_tab("/")
+  tab.click("Right")
+  tab.click("Right")
+  tab.click("Monitor")
+  tab.press("ctrl+z")
+  expect place_of(tab, ".signer.active") == [0, 300, 450, 420] and tab.is_disabled("Undo")
+  tab.click("Redo")
+  expect place_of(tab, ".signer.active") == [830, 300, 450, 420] and tab.is_disabled("Redo")
+}
+
+test "one pull of a slider is one step" {
+  tab = open_tab("/")
+  width = tab.bounding_box("Text size").width
+  for end in [width - 1.0, 1.0] {
+    tab.point_at("Text size", width / 2.0, 12.0)
+    tab.pointer_down()
+    tab.point_at("Text size", end, 12.0)
+    tab.pointer_up()
+  }
+
+  expect tab.value("Text size") == "14"
+  tab.click("Undo")
+  expect tab.value("Text size") == "56"
+  tab.click("Undo")
+  expect tab.value("Text size") == "26"
+}
+
+test "two tabs keep each other's changes, and Undo can't erase the other's" {
+  (first, second) = (open_tab("/"), open_tab("/"))
+  first.type("Text size", "30")
+  second.type("Lines", "3")
+  expect first.value("Lines") == "3" and second.value("Text size") == "30"
+  expect first.is_disabled("Undo")
+}
+
+test "a save that can't be read gives way to the usual needs" {
+  tab = open_blank_tab()
+  tab.store(:local, "sightline", `{"needs": {"line_length": 0}}`)
+  tab.visit("/")
+  expect tab.value("Characters in a line") == "32"
+}
