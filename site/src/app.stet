@@ -1,7 +1,17 @@
 import icons { Icon }
 import widgets/shortcuts { Command }
+import widgets/tabs
+import widgets/tooltips
+import ./state/editor
+import ./state/rehearsal
 import ./state/workspace
 import ./views/arrange { Arrange }
+import ./views/rehearse { Rehearse }
+
+table Part | label: Str {
+  arrange  | "Arrange"
+  rehearse | "Rehearse"
+}
 
 type Action = undo | redo
 
@@ -12,10 +22,40 @@ const commands = [
 
 view Page() {
   var listener = shortcuts.Listener()
+  var part = Part.arrange
+
+  fn open(next: Part) {
+    editor.cancel_drag()
+    rehearsal.pause()
+    @part = next
+  }
 
   <div class="app" on.keydown={if @listener.press(event, commands) is some(id) { run(id) }}>
-    <header class="masthead"><Title/><UndoButtons/></header>
-    <main><Arrange/></main>
+    <header class="masthead">
+      <Title/>
+      <tabs.Tabs
+        id="parts"
+        class="parts"
+        aria-label="Steps"
+        items={Part.all}
+        selected={@part}
+        on.select={open(value)}
+      >
+        view label(tab) {
+          <span class="ordinal" aria-hidden="true">"{Int(tab) + 1}"</span>{tab.label}
+        }
+      </tabs.Tabs>
+      <UndoButtons/>
+    </header>
+    <main>
+      <tabs.Panel id="parts">
+        match @part {
+          :arrange => <Arrange/>
+          :rehearse => <Rehearse/>
+        }
+      </tabs.Panel>
+    </main>
+    <tooltips.Tooltips/>
   </div>
 }
 

@@ -32,6 +32,27 @@
   svg { width: 1.3rem; height: 1.3rem; }
 }
 
+.parts {
+  gap: 0.25rem;
+  border: 0;
+  box-shadow: none;
+
+  [role="tab"] { gap: 0.5rem; height: 2.5rem; padding: 0 1rem 0 0.55rem; border: 0; border-radius: 2rem; box-shadow: none; font-weight: 600; }
+  [aria-selected="true"] { background: var(--primary); color: var(--primary-foreground); }
+}
+
+.ordinal {
+  display: grid;
+  place-content: center;
+  width: 1.45rem;
+  height: 1.45rem;
+  border: 1.5px solid;
+  border-radius: 50%;
+  font-size: 0.78rem;
+}
+
+[role="tabpanel"] { margin: 0; padding: 0; }
+
 .workbench {
   display: grid;
   grid-template-columns: minmax(0, 1fr) 21rem;

@@ -43,10 +43,15 @@ const all_hands: List<Cue> = [
 ]
 
 // The meeting as it stands after one cue.
-pub data Scene { title: Text, now: Meeting, line: Text, slide: Int }
+pub data Scene {
+  event: Event = :join(0),
+  now: Meeting = Meeting(),
+  line: Text = "",
+  slide: Int = 1,
+}
 
 pub fn Script.scenes(self) -> List<Scene> {
-  var scenes = List<Scene>(), scene = Scene { title: "", now: Meeting(), line: "", slide: 1 }
+  var scenes = List<Scene>(), scene = Scene {}
   cues = if self == :check_in { check_in } else { all_hands }
   for cue in cues {
     scene.play(cue)
@@ -58,8 +63,7 @@ pub fn Script.scenes(self) -> List<Scene> {
 
 pub fn Scene.play(edit self, cue: Cue) {
   @now.apply(cue.event)
-  @title = describe(cue.event, @now)
-  @line = cue.line
+  (@event, @line) = (cue.event, cue.line)
 
   // Each new speaker moves on a slide.
   if @now.is_sharing and cue.event is :speak(_) { @slide += 1 }
@@ -79,18 +83,18 @@ pub fn Scene.speech(self, seconds: F64?) -> Text {
   "{cast.name(@now.speaker())}: {words[..said].join(" ")}"
 }
 
-fn describe(event: Event, after: Meeting) -> Text {
-  match event {
-    :join(1) => "{cast.name(after.present[after.present.size - 1])} joins"
+pub fn Scene.title(self) -> Text {
+  match @event {
+    :join(1) => "{cast.name(@now.present[@now.present.size - 1])} joins"
     :join(count) => "{count} people join"
     :leave(person) => "{cast.name(person)} leaves"
     :speak(person) => "{cast.name(person)} speaks"
-    :share => "{cast.name(after.speaker())} shares slides"
+    :share => "{cast.name(@now.speaker())} shares slides"
     :stop_sharing => "Sharing stops"
-    :advance_handover => match after.handover {
-      :arriving => "{after.signer.partner().label} arrives for a handover"
-      :leaving => "{after.signer.label} takes over signing"
-      :solo => "{after.signer.partner().label} goes off camera"
+    :advance_handover => match @now.handover {
+      :arriving => "{@now.signer.partner().label} arrives for a handover"
+      :leaving => "{@now.signer.label} takes over signing"
+      :solo => "{@now.signer.partner().label} goes off camera"
     }
   }
 }

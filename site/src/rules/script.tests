@@ -5,7 +5,7 @@ test "every cue changes the meeting, and every script has a handover with slides
 }
 
 test "a handover's titles name the right interpreters" {
-  expect Script.check_in.scenes()[7..10].map(scene => scene.title)
+  expect Script.check_in.scenes()[7..10].map(scene => scene.title())
     == ["Theo arrives for a handover", "Theo takes over signing", "Maya goes off camera"]
 }
 

@@ -17,6 +17,7 @@ pub view Stage(
   speech: Str,
   children: view(),
   slide: Int = 1,
+  clock: F64 = 0.0,
 ) {
   <div class="window" style.--width={screen.width} style.--height={screen.height}>
     <div class="stage" role="group" aria-label="Meeting screen">
@@ -32,7 +33,7 @@ pub view Stage(
       if shown.partner is some(partner) {
         <InterpreterTile signer={partner} is_active={false} wanted={wanted}/>
       }
-      <InterpreterTile signer={shown.signer} is_active wanted={wanted}/>
+      <InterpreterTile signer={shown.signer} is_active wanted={wanted} clock={clock}/>
       <CaptionsTile rect={shown.captions} speech={speech} wanted={wanted}/>
       children()
     </div>
@@ -55,8 +56,8 @@ pub view Placed(rect: Rect, children: view(), ...div) {
 }
 
 // The name comes before the figure, so that it can't hide a hand.
-view InterpreterTile(signer: Signer, is_active: Bool, wanted: Needs) {
-  live arms = if is_active { poses.signing(0.0, wanted) } else { (poses.resting, poses.resting) }
+view InterpreterTile(signer: Signer, is_active: Bool, wanted: Needs, clock: F64 = 0.0) {
+  live arms = if is_active { poses.signing(clock, wanted) } else { (poses.resting, poses.resting) }
 
   <Placed
     rect={signer.rect}

@@ -1,0 +1,46 @@
+// The screen on which a scripted meeting tests her arrangement.
+import ../rules/script { Script }
+import ../state/rehearsal
+import ../state/workspace
+import ./devices { DevicePicker }
+import ./impossible { Impossible }
+import ./needs_panel { PrioritiesPanel }
+import ./player { Player }
+import ./stage { Stage }
+
+pub view Rehearse() {
+  <div class="workbench">
+    <div class="bench rehearsing" class.playing={rehearsal.is_playing}>
+      <div class="toolbar"><DevicePicker/><ScriptPicker/></div>
+      if rehearsal.shown is some(shown) {
+        <Stage
+          key={workspace.device}
+          shown={shown}
+          screen={workspace.screen}
+          wanted={workspace.wanted}
+          speech={rehearsal.speech}
+          slide={rehearsal.scene.slide}
+          clock={rehearsal.clock}
+        ></Stage>
+        <Player/>
+      } else {
+        <Impossible/>
+      }
+    </div>
+    <aside aria-label="Rehearsal tools"><PrioritiesPanel/></aside>
+  </div>
+}
+
+view ScriptPicker() {
+  <div class="segmented" role="group" aria-label="Meeting">
+    for choice in Script.all {
+      <button
+        type="button"
+        aria-pressed={choice == rehearsal.chosen}
+        on.click={rehearsal.choose(choice)}
+      >
+        {choice.label}
+      </button>
+    }
+  </div>
+}

@@ -1,0 +1,86 @@
+import test_tabs { BrowserTab, css, open_tab, wait }
+import ../helpers { place_of }
+
+with test_tabs
+
+fn open_rehearsal() -> BrowserTab {
+  tab = open_tab("/")
+  tab.set_frame_rate(4)
+  tab.click("Rehearse")
+  tab
+}
+
+fn title(tab: BrowserTab) -> Text { tab.texts(css(".player b")).join("") }
+
+test "a rehearsal plays, pauses, ends and can be replayed" {
+  tab = open_rehearsal()
+  tab.click("Play")
+  wait(6s)
+  tab.click("Pause")
+  wait(20s)
+  expect title(tab) == "Marcus speaks" and tab.texts(css(".speaking .name")) == ["Marcus"]
+  expect tab.texts(css(".captions div")).join(" ")
+    == "Marcus: Yes. Let's take turns, one voice at a time."
+  tab.click("Play")
+  wait(70s)
+  expect title(tab) == "Marcus leaves" and tab.is_disabled("Next step")
+  tab.click("Replay")
+  expect title(tab) == "2 people join" and tab.is_disabled("Previous step")
+}
+
+test "a rehearsal doesn't run on while she can't see it" {
+  tab = open_rehearsal()
+  (away, back) = each(("Arrange", "Rehearse"), ("Phone", "Laptop"))
+  tab.click("Play")
+  tab.click(away)
+  wait(20s)
+  tab.click(back)
+  expect title(tab) == "2 people join"
+}
+
+test "a shorter script can be chosen at the end of a longer one" {
+  tab = open_rehearsal()
+  tab.click("Step 13")
+  tab.click("Crowded all-hands")
+  expect title(tab) == "8 people join"
+}
+
+test "both interpreters show through a handover, and whoever is signing has the same place" {
+  tab = open_rehearsal()
+  tab.click("Step 7")
+  expected: List<List<Text>> = [
+    ["Maya · signing"],
+    ["Theo · watching", "Maya · signing"],
+    ["Maya · watching", "Theo · signing"],
+    ["Theo · signing"],
+  ]
+  for names in expected {
+    expect tab.texts(css(".signer .name")) == names
+    expect place_of(tab, ".signer.active") == [0, 300, 450, 420]
+    tab.click("Next step")
+  }
+}
+
+test "in a real browser, no tile is ever drawn on an interpreter or the captions" {
+  set_time_limit(120s)
+  tab = open_rehearsal()
+  tab.set_reduced_motion(true)
+  for at, present in [3, 3, 6, 6, 6, 11, 11, 11, 11, 11, 11, 11, 10] {
+    tab.click("Step {at + 1}")
+    tiles = tab.bounding_boxes(css(".tile"))
+    for box in tab.bounding_boxes(css(".signer, .captions")) {
+      // The browser rounds each edge, so neighbors can share a sliver of a pixel.
+      inner = test_tabs.BoundingBox {
+        x: box.x + 0.1,
+        y: box.y + 0.1,
+        width: box.width - 0.2,
+        height: box.height - 0.2,
+      }
+
+      expect tiles.count(tile => tile.overlaps(inner)) == 1
+    }
+
+    counted = tab.texts(css(".counter")).sum(text => text.to_int() else panic("not a count"))
+    expect tab.count(css(".person")) + counted == present
+  }
+}
