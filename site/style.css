@@ -3,6 +3,7 @@
 @import "./styles/needs.css";
 @import "./styles/stage.css";
 @import "./styles/arrange.css";
+@import "./styles/rehearse.css";
 
 @palette { color: #0f6470; gray: warm }
 

@@ -31,7 +31,7 @@ view Page() {
   }
 
   <div class="app" on.keydown={if @listener.press(event, commands) is some(id) { run(id) }}>
-    <header class="masthead">
+    <header class="masthead" id="top">
       <Title/>
       <tabs.Tabs
         id="parts"

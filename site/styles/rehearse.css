@@ -25,6 +25,26 @@
   }
 }
 
+.promises {
+  display: grid;
+  gap: 0.55rem;
+  margin: 0;
+  padding: 0;
+  font-size: 0.9rem;
+
+  li { display: grid; grid-template-columns: auto 1fr; column-gap: 0.6rem; margin: 0; }
+  svg { grid-row: span 2; width: 1.2rem; height: 1.2rem; margin-top: 0.1rem; color: var(--primary-text); }
+}
+
+.report {
+  display: grid;
+  grid-template-columns: minmax(0, 1fr);
+  gap: 0.4rem;
+
+  h2, p { margin: 0; }
+  tr:has(.current) { --row-background: color-mix(in srgb, var(--primary) 12%, var(--card)); }
+}
+
 /* The interpreters and captions have no transitions, since they never move. */
 @media (prefers-reduced-motion: no-preference) {
   .rehearsing :is(.person, .slides, .counter) {

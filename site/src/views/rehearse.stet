@@ -6,6 +6,7 @@ import ./devices { DevicePicker }
 import ./impossible { Impossible }
 import ./needs_panel { PrioritiesPanel }
 import ./player { Player }
+import ./readings { RightNow, StepByStep }
 import ./stage { Stage }
 
 pub view Rehearse() {
@@ -23,11 +24,15 @@ pub view Rehearse() {
           clock={rehearsal.clock}
         ></Stage>
         <Player/>
+        <StepByStep/>
       } else {
         <Impossible/>
       }
     </div>
-    <aside aria-label="Rehearsal tools"><PrioritiesPanel/></aside>
+    <aside aria-label="Rehearsal tools">
+      if rehearsal.shown is some(shown) { <RightNow shown={shown}/> }
+      <PrioritiesPanel/>
+    </aside>
   </div>
 }
 

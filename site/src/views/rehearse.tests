@@ -84,3 +84,38 @@ test "in a real browser, no tile is ever drawn on an interpreter or the captions
     expect tab.count(css(".person")) + counted == present
   }
 }
+
+test "the panel gives this moment's figures" {
+  tab = open_rehearsal()
+  tab.click("Step 9")
+  expect tab.texts(css(".promises b")) == [
+    "Theo is signing at 450 × 420",
+    "Captions are 34 px",
+    "Both interpreters are in view",
+    "11 people are here",
+  ]
+  expect tab.texts(css(".promises .hint")) == [
+    "Uncovered. Your minimum is 300 × 270.",
+    "Uncovered. Your minimum is 26 px.",
+    "Maya has 450 × 300.",
+    "5 shown, and 6 in the overflow count.",
+  ]
+  expect tab.attribute(css(".captions"), "style")?.contains("--text: 34") == true
+}
+
+test "the table measures every step, and leads to it" {
+  tab = open_rehearsal()
+  tab.click("8. Theo arrives for a handover")
+  expect title(tab) == "Theo arrives for a handover"
+  expect tab.texts(css("tr:has(.current) > *"))[1..]
+    == ["450 × 420 and 450 × 300", "34 px", "830 px", "5", "6"]
+  expect tab.texts(css(".report tbody tr > :nth-child(6)")).join(" ") == "0 0 0 0 0 5 5 6 6 5 0 0 0"
+  expect tab.is_visible("Shared slides always have room. The overflow count reaches 6.")
+}
+
+test "slides that have no room are reported" {
+  tab = open_rehearsal()
+  tab.type("Slides: minimum width", "900")
+  expect tab.count(css(".report .badge", text: "No room")) == 6
+  expect tab.has_text(css(".report > p"), "The slides have no room in 6 steps.")
+}

@@ -1,0 +1,90 @@
+// The figures that a rehearsal gives: for this moment, and for every step.
+import icons { Icon }
+import extra/data_table { column }
+import ../rules/captions
+import ../rules/layout { Layout }
+import ../rules/report { Reading }
+import ../state/rehearsal
+import ../state/workspace
+
+pub view RightNow(shown: Layout) {
+  live wanted = workspace.wanted
+
+  <section class="panel">
+    <h2>"Right now"</h2>
+    <ul class="promises">
+      <Promise title="{shown.signer.interpreter.label} is signing at {shown.signer.rect.extent().label()}">
+        "Uncovered. Your minimum is {@wanted.least(:interpreter).label()}."
+      </Promise>
+      <Promise title="Captions are {captions.text_size(shown.captions.extent(), @wanted)} px">
+        "Uncovered. Your minimum is {@wanted.text_size} px."
+      </Promise>
+      if shown.partner is some(partner) {
+        <Promise title="Both interpreters are in view">
+          "{partner.interpreter.label} has {partner.rect.extent().label()}."
+        </Promise>
+      } else {
+        <Promise title="Ready for a handover">"There's room for a second interpreter."</Promise>
+      }
+      <Promise title="{rehearsal.scene.now.present.size.with_noun("person is", "people are")} here">
+        "{shown.seating.faces.size} shown, and {shown.seating.overflow.size} in the overflow count."
+      </Promise>
+    </ul>
+  </section>
+}
+
+view Promise(title: Str, children: view()) {
+  <li><Icon name={icons.circle_check}/><b>{title}</b><span class="hint">children()</span></li>
+}
+
+pub view StepByStep() {
+  live readings = report.readings(rehearsal.scenes, workspace.plan, workspace.wanted)
+  live columns = [
+    column("step", "Step"),
+    column("interpreters", "Interpreters", sortable: false),
+    column("caption_size", "Captions", sortable: false, numeric: true),
+    column("slide_width", "Slide width", numeric: true),
+    column("shown", "Shown", numeric: true),
+    column("overflow", "Overflow", numeric: true),
+  ]
+  live table = data_table.table(@readings, reading => "{reading.step}", @columns)
+
+  <section class="report">
+    <h2>"The whole meeting"</h2>
+    <p>{report.summary(@readings)}</p>
+    <data_table.Table table={@table} label="Steps of the rehearsal">
+      view cell(reading, field) { <Cell reading={reading} field={field}/> }
+    </data_table.Table>
+  </section>
+}
+
+view Cell(reading: Reading, field: Str) {
+  fn jump() {
+    rehearsal.go_to(reading.step)
+    Window.scroll_to("top")
+  }
+
+  match field {
+    "step" => <button
+      type="button"
+      class="link"
+      class.current={reading.step == rehearsal.step}
+      on.click={jump()}
+    >
+      "{reading.step + 1}. {reading.title}"
+    </button>
+    "interpreters" => "{reading.interpreters}"
+    "caption_size" => "{reading.caption_size} px"
+    "slide_width" => {
+      if reading.slide_width is some(width) {
+        "{width} px"
+      } else if reading.is_sharing {
+        <span class="badge danger">"No room"</span>
+      } else {
+        "–"
+      }
+    }
+    "shown" => "{reading.shown}"
+    else => "{reading.overflow}"
+  }
+}
