@@ -36,6 +36,8 @@
   svg { grid-row: span 2; width: 1.2rem; height: 1.2rem; margin-top: 0.1rem; color: var(--primary-text); }
 }
 
+.surprises { display: grid; grid-template-columns: 1fr 1fr; gap: 0.4rem; }
+
 .report {
   display: grid;
   grid-template-columns: minmax(0, 1fr);

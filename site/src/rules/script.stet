@@ -61,7 +61,14 @@ pub fn Script.scenes(self) -> List<Scene> {
   scenes
 }
 
-pub fn Scene.play(edit self, cue: Cue) {
+pub fn Scene.followed_by(self, cues: [Cue]) -> Scene {
+  var scene = self
+  for cue in cues { scene.play(cue) }
+
+  scene
+}
+
+fn Scene.play(edit self, cue: Cue) {
   @now.apply(cue.event)
   (@event, @line) = (cue.event, cue.line)
 

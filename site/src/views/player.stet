@@ -19,7 +19,10 @@ pub view Player() {
   <section class="panel player" aria-label="Playback">
     <PlayButton/>
     <p role="status">
-      <small>"Step {rehearsal.step + 1} of {rehearsal.scenes.size} "</small>
+      <small>
+        "Step {rehearsal.step + 1} of {rehearsal.scenes.size} "
+        if rehearsal.is_off_script { "(off script) " }
+      </small>
       <b>{rehearsal.scene.title()}</b>
     </p>
     <button

@@ -1,5 +1,6 @@
 // The screen on which a scripted meeting tests her arrangement.
 import ../rules/script { Script }
+import ../rules/surprises { Surprise }
 import ../state/rehearsal
 import ../state/workspace
 import ./devices { DevicePicker }
@@ -30,7 +31,10 @@ pub view Rehearse() {
       }
     </div>
     <aside aria-label="Rehearsal tools">
-      if rehearsal.shown is some(shown) { <RightNow shown={shown}/> }
+      if rehearsal.shown is some(shown) {
+        <RightNow shown={shown}/>
+        <Surprises/>
+      }
       <PrioritiesPanel/>
     </aside>
   </div>
@@ -48,4 +52,26 @@ view ScriptPicker() {
       </button>
     }
   </div>
+}
+
+view Surprises() {
+  live now = rehearsal.scene.now
+
+  <section class="panel">
+    <header>
+      <h2>"Go off script"</h2><span class="hint">"Lasts until the step changes"</span>
+    </header>
+    <div class="surprises">
+      for surprise in Surprise.all {
+        <button
+          type="button"
+          class="small"
+          disabled={surprise.cue(@now) is none}
+          on.click={rehearsal.spring(surprise)}
+        >
+          {surprise.label(@now)}
+        </button>
+      }
+    </div>
+  </section>
 }

@@ -119,3 +119,25 @@ test "slides that have no room are reported" {
   expect tab.count(css(".report .badge", text: "No room")) == 6
   expect tab.has_text(css(".report > p"), "The slides have no room in 6 steps.")
 }
+
+test "someone who speaks from the overflow comes into view, and surprises last for one step" {
+  tab = open_rehearsal()
+  tab.click("Play")
+  for surprise in ["Add ten people", "Share slides", "Add a person"] { tab.click(surprise) }
+  wait(20s)
+  expect title(tab) == "Ivan joins" and tab.texts(css(".counter")) == ["+8"]
+  tab.click("Change speaker")
+  expect tab.texts(css(".speaking .name")) == ["Ivan"]
+  expect tab.has_text(css(".head-count .who"), "Zara, Priya")
+  for surprise in ["Start handover", "Switch signer", "End handover"] { tab.click(surprise) }
+  expect tab.texts(css(".signer .name")) == ["Theo · signing"]
+  tab.click("Next step")
+  expect tab.texts(css(".person .name")) == ["Marcus", "Priya", "Elena"]
+}
+
+test "the last person can't be removed" {
+  tab = open_rehearsal()
+  for _ in 0..2 { tab.click("Remove a person") }
+  expect tab.is_visible("1 person is here")
+  expect tab.is_disabled("Remove a person") and tab.is_disabled("Change speaker")
+}
