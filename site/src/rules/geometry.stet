@@ -21,6 +21,8 @@ pub fn Rect.new(x: Int, y: Int, width: Int, height: Int) -> Rect { Rect { x, y, 
 
 pub fn Rect.right(self) -> Int { @x + @width }
 pub fn Rect.bottom(self) -> Int { @y + @height }
+pub fn Rect.center_x(self) -> Int { @x + @width / 2 }
+pub fn Rect.center_y(self) -> Int { @y + @height / 2 }
 pub fn Rect.extent(self) -> Extent { Extent { width: @width, height: @height } }
 
 // Rectangles that only touch along an edge are apart.

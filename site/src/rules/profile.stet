@@ -20,6 +20,10 @@ pub data Profile {
   monitor: Arrangement = first_plan(:monitor),
   tablet: Arrangement = first_plan(:tablet),
   phone: Arrangement = first_plan(:phone),
+  // These three are for the guide.
+  name: Text = "",
+  note: Text = "",
+  left_out: List<Device> = [],
 }
 
 pub Profile is Json

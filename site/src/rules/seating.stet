@@ -36,7 +36,7 @@ pub spec fn is_within(rect: Rect, area: Rect?) -> Bool {
   area is some(outer) and rect.is_inside(outer)
 }
 
-fn capacity(area: Rect, least: Extent) -> Int {
+pub fn capacity(area: Rect, least: Extent) -> Int {
   (area.width / least.width) * (area.height / least.height)
 }
 

@@ -1,0 +1,62 @@
+// A labeled plan of one situation on one screen.
+import ../rules/blocks { Block }
+import ../rules/geometry { Extent, Rect }
+import ../rules/layout { Layout }
+import ../rules/needs { Needs }
+import ../rules/seating
+import ../rules/situation { Situation }
+
+pub data Area { key block: Block, rect: Rect, font_size: Int }
+
+// `description` says in words what the areas show.
+pub data Diagram { key title: Text, areas: List<Area>, description: Text, remark: Text }
+
+pub fn of(shown: Layout, when: Situation, screen: Extent, wanted: Needs) -> Diagram {
+  areas = Block.all.filter_map(block => {
+    rect = try shown.place_of(block)
+    some(Area { block, rect, font_size: font_size(block, rect, screen) })
+  })
+
+  places = areas.map(
+    area => "{area.block.label}: {position(area.rect, screen)}, {area.rect.extent().label()}."
+  )
+
+  Diagram {
+    title: when.label,
+    areas,
+    description: places.join(" "),
+    remark: remark(shown, when, wanted),
+  }
+}
+
+// The label has two lines, the block's name and its size, and shrinks to fit.
+fn font_size(block: Block, rect: Rect, screen: Extent) -> Int {
+  characters = max(block.label.size, rect.extent().label().char_count())
+  min(
+    max(screen.width, screen.height) / 28,
+    min(rect.width * 3 / (2 * characters), rect.height / 3),
+  )
+}
+
+fn position(rect: Rect, screen: Extent) -> Text {
+  row = ["top", "middle", "bottom"][rect.center_y() * 3 / screen.height]
+  column = ["left", "center", "right"][rect.center_x() * 3 / screen.width]
+  if row == "middle" and column == "center" { "center" } else { "{row} {column}" }
+}
+
+fn remark(shown: Layout, when: Situation, wanted: Needs) -> Text {
+  var faces = if shown.shared.speaker is none { 0 } else { 1 }
+  if shown.shared.gallery is some(area) { faces += seating.capacity(area, wanted.least(:gallery)) }
+
+  people = if faces == 0 {
+    "No room for faces."
+  } else {
+    "Room for {faces.with_noun("face", "faces")}."
+  }
+
+  if when.is_sharing and shown.shared.slides is none {
+    "No room for slides. {people}"
+  } else {
+    people
+  }
+}

@@ -1,0 +1,108 @@
+// What the setup guide says. It's in her voice, and doesn't assume any one meeting app.
+import ../rules/conflict
+import ../rules/geometry { Extent }
+import ../rules/layout
+import ../rules/needs { Needs }
+import ../rules/profile { Device, Profile }
+import ../rules/situation { Situation }
+import ./diagram { Diagram }
+
+pub data Guide { title: Text, note: Text, sections: List<Section>, setups: List<Setup> }
+
+pub data Section { key heading: Text, points: List<Text> }
+
+pub table Verdict | label: Str {
+  works           | "Works for me"
+  limited         | "Works, with limits"
+  impossible      | "Doesn't work for me"
+}
+
+// How one of her screens is set up.
+pub data Setup {
+  key heading: Text,
+  screen: Extent,
+  verdict: Verdict,
+  advice: Text,
+  diagrams: List<Diagram>,
+}
+
+pub fn write(hers: Profile) -> Guide {
+  name = if hers.name.is_blank() { "me" } else { hers.name.trim() }
+  devices = Device.all.filter(device => not hers.left_out.has(device))
+  Guide {
+    title: "Setting up a meeting for {name}",
+    note: hers.note.trim(),
+    sections: [what_she_needs(hers.needs), before_the_meeting(hers.needs), during_the_meeting()],
+    setups: devices.map(device => setup(device, hers)),
+  }
+}
+
+fn what_she_needs(wanted: Needs) -> Section {
+  order = wanted.priorities.map(block => {
+    width = wanted.least(block).width
+    match block {
+      :slides => "slides (at least {width} px wide)"
+      :speaker => "the speaker (at least {width} px wide)"
+      else => "other faces (at least {width} px wide)"
+    }
+  })
+
+  lines = wanted.lines.with_noun("line", "lines")
+  Section {
+    heading: "What I need",
+    points: [
+      "The interpreter, never covered, at {wanted.least(:interpreter).label()} px or more.",
+      "Captions, never covered, with {lines} of {wanted.line_length} characters at {wanted.text_size} px or more.",
+      "After those, {order.join(", then ")}.",
+    ],
+  }
+}
+
+fn before_the_meeting(wanted: Needs) -> Section {
+  room = "{wanted.side_room} cm beside each shoulder and {wanted.head_room} cm above the head"
+  Section {
+    heading: "Before the meeting",
+    points: [
+      "Allow me to pin both interpreters, and turn on captions.",
+      "Ask the interpreters to frame themselves from the waist up, with {room}.",
+      "Send any slides to me and the interpreters.",
+    ],
+  }
+}
+
+fn during_the_meeting() -> Section {
+  Section {
+    heading: "During the meeting",
+    points: [
+      "Don't change everyone's view when someone joins, speaks or shares. My interpreter and captions have to stay where they are.",
+      "In a handover, keep both interpreters on camera until the new one is signing.",
+      "Speak one at a time, and pause on each slide. I can't read it and watch the interpreter at once.",
+    ],
+  }
+}
+
+fn setup(device: Device, hers: Profile) -> Setup {
+  (plan, wanted) = (hers.plan(device), hers.needs)
+  screen = plan.screen()
+  var found = Setup {
+    heading: "{device.label}, {screen.label()}",
+    screen,
+    verdict: :works,
+    advice: "The interpreter and captions keep the same places throughout.",
+    diagrams: [],
+  }
+
+  for when in Situation.all {
+    shown = layout.lay_out(plan, wanted, when.sample(0))
+      else return Setup { ..found, verdict: :impossible, advice: conflict.reason(screen, wanted) }
+    found.diagrams.push(diagram.of(shown, when, screen, wanted))
+
+    if (when.is_sharing and shown.shared.slides is none) or shown.seating.faces.is_empty() {
+      found.verdict = :limited
+      found.advice =
+        "I can see the interpreter and captions, but at times not the slides or the speaker."
+    }
+  }
+
+  found
+}
