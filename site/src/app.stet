@@ -7,10 +7,12 @@ import ./state/rehearsal
 import ./state/workspace
 import ./views/arrange { Arrange }
 import ./views/rehearse { Rehearse }
+import ./views/share { Share }
 
 table Part | label: Str {
   arrange  | "Arrange"
   rehearse | "Rehearse"
+  share    | "Share"
 }
 
 type Action = undo | redo
@@ -52,6 +54,7 @@ view Page() {
         match @part {
           :arrange => <Arrange/>
           :rehearse => <Rehearse/>
+          :share => <Share/>
         }
       </tabs.Panel>
     </main>

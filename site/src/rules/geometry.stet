@@ -10,6 +10,8 @@ pub fn Extent.holds(self, other: Extent) -> Bool {
   @width >= other.width and @height >= other.height
 }
 
+pub fn Extent.is_tall(self) -> Bool { @height > @width }
+
 pub fn Extent.at(self, x: Int, y: Int) -> Rect { Rect { x, y, width: @width, height: @height } }
 
 pub fn Extent.label(self) -> Text { "{@width} × {@height}" }

@@ -12,7 +12,7 @@ pub table Starter | label: Str {
 
 // In each of these the captions touch the interpreter, so that her eyes have little way to go.
 pub fn Starter.arrange(self, screen: Extent, wanted: Needs) -> Arrangement {
-  is_wide = screen.width >= screen.height
+  is_wide = not screen.is_tall()
   match self {
     :left => if is_wide { in_corner(screen, wanted) } else { stacked(screen, wanted, true) }
     :middle => if is_wide { in_columns(screen, wanted) } else { stacked(screen, wanted, false) }

@@ -7,7 +7,7 @@ import ../rules/profile { Device, Profile }
 import ../rules/starters { Starter }
 
 // A control that sends a stream of changes. Those that come in a row are undone together.
-type Stream = slider(Setting)
+type Stream = slider(Setting) | name | note
 
 pub var device = Device.laptop
 pub var history = undo.History<Profile>.new()
@@ -28,9 +28,20 @@ pub fn slide_need(setting: Setting, value: Int) {
   change(it => it.needs.set(setting, value), stream: :slider(setting))
 }
 
+pub fn type_name(text: Str) { change(it => it.name = text, stream: :name) }
+
+pub fn type_note(text: Str) { change(it => it.note = text, stream: :note) }
+
 pub fn end_stream() { @last_stream = none }
 
 pub fn set_priorities(order: Priorities) { change(it => it.needs.priorities = order) }
+
+pub fn include(chosen: Device, is_included: Bool) {
+  change(it => {
+    it.left_out.retain(other => other != chosen)
+    if not is_included { it.left_out.push(chosen) }
+  })
+}
 
 pub fn start_from(starter: Starter) { set_plan(starter.arrange(@screen, @wanted)) }
 

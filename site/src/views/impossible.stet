@@ -34,10 +34,10 @@ view ToScale() {
   live screen = workspace.screen
   live signer = workspace.wanted.least(:interpreter)
   live text = workspace.wanted.least(:captions)
-  live partner = if @screen.width >= @screen.height {
-    @signer.at(@signer.width, 0)
-  } else {
+  live partner = if @screen.is_tall() {
     @signer.at(0, @signer.height)
+  } else {
+    @signer.at(@signer.width, 0)
   }
 
   live captions = @text.at(0, @partner.bottom())
