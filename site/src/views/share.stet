@@ -1,5 +1,8 @@
 // The screen on which she finishes the guide and takes it away.
+import browser
 import icons { Icon }
+import widgets/toasts
+import ../guide/exports
 import ../guide/guide { Guide }
 import ../rules/profile { Device }
 import ../state/workspace
@@ -52,11 +55,31 @@ view Details() {
 }
 
 view Exports(written: Guide) {
+  fn download() {
+    Files.download(File([exports.web_page(written)], "meeting-setup-guide.html"))
+  }
+
+  action copy_text() {
+    skip if running
+
+    if await Clipboard.write(exports.plain_text(written)) {
+      toasts.show("Copied. Paste it into the invitation.", kind: :success)
+    } else {
+      toasts.show("This browser wouldn't copy it. Download the guide instead.", kind: :error)
+    }
+  }
+
   <section class="panel">
     <h2>"Send it to your hosts"</h2>
     if written.setups.is_empty() {
       <p class="hint">"With no screens included, the guide has no diagrams."</p>
     }
+    <button type="button" class="primary" on.click={download()}>
+      <Icon name={icons.download}/>"Download the guide"
+    </button>
+    <button type="button" on.click={copy_text()}>
+      <Icon name={icons.clipboard}/>"Copy as text"
+    </button>
     <button type="button" on.click={Window.print()}>
       <Icon name={icons.printer}/>"Print or save as PDF"
     </button>

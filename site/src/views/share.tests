@@ -40,3 +40,29 @@ test "only the guide is printed" {
   expect not tab.is_visible("Make it yours") and not tab.is_visible("Sightline")
   expect tab.is_visible("What I need")
 }
+
+test "the download has all that the preview does, with her words escaped" {
+  tab = open_guide()
+  tab.click("Download the guide")
+  [file] = tab.downloads() else panic("there should be one download")
+  html = file.text()
+  expect file.name == "meeting-setup-guide.html" and html.contains(".guide \{")
+  expect html.contains("<h2>Setting up a meeting for Ada &lt;b&gt;</h2>")
+  expect html.contains(`<rect x="830" y="300" width="450" height="420"`)
+  expect html.split_text("<rect").list().size - 1 == tab.count(css(".guide rect"))
+  for words in tab.texts(css(".guide li, .guide p, .guide text, .verdict")) {
+    expect html.replace("&#39;", "'").contains(words)
+  }
+}
+
+test "the copied text describes each diagram" {
+  tab = open_guide()
+  tab.click("Copy as text")
+  text = tab.copied() else panic("nothing was copied")
+  expect text.starts_with(
+    "Setting up a meeting for Ada <b>\n\nI use BSL.\n\nWhat I need\n- The interpreter"
+  )
+  expect text.contains("\n- Presentation. Interpreter: bottom right, 450 × 420.")
+  expect text.contains("Phone, 390 × 780: Doesn't work for me\nThe captions need 520 × 88 px")
+  expect tab.is_visible("Copied. Paste it into the invitation.")
+}
