@@ -39,9 +39,21 @@ pub fn place(drawn: Anchors, screen: Extent, least: Minimums) -> Anchors? {
   if drawn.is_sound(screen, least) { return drawn }
 
   packed = try pack(screen, least)
-  smallest = least.interpreter.at(drawn.interpreter.x, drawn.interpreter.y)
-  if around(drawn.interpreter, drawn, screen, least) is some(anchors) { return anchors }
-  around(smallest, drawn, screen, least) else packed
+  for percent in [100, 90, 80, 70, 60, 50, 40, 30, 20, 10, 0] {
+    wish = shrunk(drawn.interpreter, least.interpreter, percent)
+    if around(wish, drawn, screen, least) is some(anchors) { return anchors }
+  }
+
+  packed
+}
+
+// Keeps this percentage of the size that `rect` has beyond `least`.
+fn shrunk(rect: Rect, least: Extent, percent: Int) -> Rect {
+  Rect {
+    ..rect,
+    width: least.width + (rect.width - least.width) * percent / 100,
+    height: least.height + (rect.height - least.height) * percent / 100,
+  }
 }
 
 // Puts the interpreter at `wish`, and has the other two make way.

@@ -21,9 +21,9 @@ test "an interpreter who's drawn too small grows to the minimum" {
     == Anchors { ..drawn, interpreter: Rect(0, 0, 30, 30) }
 }
 
-test "an interpreter who fills the screen shrinks to leave room for the others" {
+test "an interpreter who fills the screen shrinks only until there's room for the others" {
   expect place(Anchors { ..drawn, interpreter: Rect(0, 0, 100, 60) }, screen, least)
-    == Anchors { ..drawn, interpreter: Rect(0, 0, 30, 30) }
+    == Anchors { ..drawn, interpreter: Rect(0, 0, 65, 45), partner: Rect(65, 0, 30, 40) }
 }
 
 test "captions give up spare room for a handover" {

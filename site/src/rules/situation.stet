@@ -37,12 +37,18 @@ pub fn Situation.adjustments(self, plan: Arrangement, wanted: Needs, shown: Layo
     rect = shown.place_of(block) else return "{block.label}: {no_room(block, shown)}"
     if rect == drawn { return none }
 
+    purpose = if block == :interpreter {
+      "leave room for captions and a handover"
+    } else {
+      "make room"
+    }
+
     how = if not drawn.extent().holds(least) {
       "set to {rect.extent().label()} to meet your minimum"
     } else if rect.is_inside(drawn) {
-      "trimmed to {rect.extent().label()} to make room"
+      "trimmed to {rect.extent().label()} to {purpose}"
     } else {
-      "moved to make room"
+      "moved to {purpose}"
     }
 
     "{block.label}: {how}."

@@ -52,3 +52,15 @@ test "the arrangement scales with its window, until her minimums no longer fit" 
   tab.press("enter")
   expect tab.has_text(css(".impossible"), "the screen is only 300 × 720 px")
 }
+
+test "an interpreter who would crowd out a handover is trimmed, and she's told why" {
+  tab = open_tab("/")
+  for (field, size) in [("Height", "600"), ("Width", "1280")] {
+    tab.type(field, size)
+    tab.press("enter")
+  }
+
+  expect tab.is_visible(
+    "Interpreter: trimmed to 888 × 468 to leave room for captions and a handover."
+  )
+}
