@@ -45,6 +45,8 @@ pub fn lay_out(plan: Arrangement, wanted: Needs, now: Meeting) -> Layout? {
   claim if result is some(layout) { shows_interpreters(layout, now) }
   claim if result is some(layout) { accounts_for_everyone(layout.seating, now) }
 
+  claim if result is some(layout) { is_shared_fairly(layout.shared, screen, wanted) }
+
   // `placed` doesn't depend on the meeting, so nothing that happens there moves these two.
   claim result?.signer.rect == placed?.interpreter and result?.captions == placed?.captions
 
@@ -68,11 +70,16 @@ pub fn lay_out(plan: Arrangement, wanted: Needs, now: Meeting) -> Layout? {
 
 // Each block, in order of priority, takes the free place that's nearest to where she drew it.
 fn share_out(plan: Arrangement, wanted: Needs, is_sharing: Bool, anchored: [Rect]) -> Shared {
-  claim avoids(result, anchored)
+  claim avoids(result, anchored) and is_shared_fairly(result, plan.screen(), wanted)
 
   var shared = Shared {}, taken: List<Rect> = anchored
   for block in wanted.priorities {
     invariant avoids(shared, anchored) and every rect in anchored { taken.has(rect) }
+
+    invariant is_shared_fairly(shared, plan.screen(), wanted)
+    invariant is_among(shared.slides, taken)
+      and is_among(shared.speaker, taken)
+      and is_among(shared.gallery, taken)
 
     if block == :slides and not is_sharing { continue }
 
@@ -93,6 +100,22 @@ spec fn avoids(shared: Shared, anchored: [Rect]) -> Bool {
   every rect in anchored {
     misses(shared.slides, rect) and misses(shared.speaker, rect) and misses(shared.gallery, rect)
   }
+}
+
+spec fn is_among(tile: Rect?, taken: [Rect]) -> Bool {
+  if tile is some(rect) { taken.has(rect) } else { true }
+}
+
+// The slides, the speaker and the gallery keep their own minimums, and stay off each other.
+spec fn is_shared_fairly(shared: Shared, screen: Extent, wanted: Needs) -> Bool {
+  is_absent_or_fits(shared.slides, screen, wanted.least(:slides), shared.speaker)
+    and is_absent_or_fits(shared.speaker, screen, wanted.least(:speaker), shared.gallery)
+    and is_absent_or_fits(shared.gallery, screen, wanted.least(:gallery), shared.slides)
+}
+
+spec fn is_absent_or_fits(tile: Rect?, screen: Extent, least: Extent, neighbor: Rect?) -> Bool {
+  rect = tile else return true
+  is_shown_at(rect, screen, least) and misses(neighbor, rect)
 }
 
 spec fn misses(tile: Rect?, rect: Rect) -> Bool {

@@ -1,4 +1,5 @@
 import ./arrangement { People }
+import ./needs { Setting }
 
 // The second interpreter is drawn where the speaker sits while slides are shared.
 const plan = Arrangement {
@@ -50,4 +51,34 @@ test "with the speaker first, it's the slides that give way" {
 
 test "a screen with room for only one interpreter is impossible before any handover" {
   expect lay_out(plan, Needs { signer_height: 500 }, Meeting()) is none
+}
+
+test "however she draws and whatever happens, every tile is on the screen and off the others" (
+  strokes: List<(Block, Bool, u8, u8, u8, u8)>,
+  sliders: List<(Setting, u8)>,
+  events: List<meeting.Event>,
+) {
+  var drawn = copy plan, wanted = Needs {}
+  for (block, is_sharing, x, y, width, height) in strokes {
+    drawn.draw(block, is_sharing, Rect(Int(x) * 5, Int(y) * 3, Int(width) * 5, Int(height) * 3))
+  }
+
+  // Each slider goes at most a third of the way up, which always fits this screen.
+  for (setting, amount) in sliders {
+    wanted.set(setting, setting.least + (setting.most - setting.least) * amount / (3 * 255))
+  }
+
+  now = meeting.after(events)
+  layout = lay_out(drawn, wanted, now) else panic("this is possible")
+  others = [
+    layout.signer.rect,
+    layout.captions,
+    layout.partner?.rect,
+    layout.shared.slides,
+    layout.seating.counter,
+  ]
+  tiles = others.filter_map(tile => tile) + layout.seating.faces.map(face => face.rect)
+  for at, tile in tiles {
+    expect tile.is_on(drawn.screen()) and tiles[..at].all(other => other.is_apart_from(tile))
+  }
 }
