@@ -15,26 +15,39 @@ import ./stage { Stage }
 const sample_speech = "Priya: Captions appear here, and nothing is allowed to cover them."
 
 pub view Arrange() {
+  // The stage is usually scaled to fit, which is no way to judge whether a size is large enough.
+  var is_actual_size = false
+
   <div class="workbench">
     <div class="bench arranging">
       <div class="toolbar"><DevicePicker/><SituationPicker/></div>
       if editor.preview is some(shown) {
-        <Stage
-          shown={shown}
-          screen={workspace.screen}
-          wanted={workspace.wanted}
-          speech={sample_speech}
-        >
-          <Handles shown={shown}/>
-        </Stage>
+        <div class.actual-size={@is_actual_size}>
+          <Stage
+            shown={shown}
+            screen={workspace.screen}
+            wanted={workspace.wanted}
+            speech={sample_speech}
+          >
+            <Handles shown={shown}/>
+          </Stage>
+        </div>
         <section class="panel" aria-label="Selected block">
           <div class="toolbar"><BlockFields/><Adjustments shown={shown}/></div>
-          <HowTo/>
+          <div class="toolbar">
+            <HowTo/>
+            <label>
+              <input type="checkbox" role="switch" checked={edit @is_actual_size}/>"Actual size"
+            </label>
+          </div>
         </section>
       } else {
         <Impossible/>
       }
-      <div class="toolbar"><Starters/><ScreenFields/></div>
+      <div class="toolbar">
+        if editor.preview is not none { <Starters/> }
+        <ScreenFields/>
+      </div>
     </div>
     <aside aria-label="Your needs"><NeedsPanel/></aside>
   </div>

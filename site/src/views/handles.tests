@@ -60,3 +60,12 @@ test "a touch that's canceled changes nothing" {
   tab.cancel_touch()
   expect place_of(tab, ".speaking") == [0, 0, 450, 300]
 }
+
+test "at actual size, a block and its minimum are as large as their figures say" {
+  tab = open_tab("/")
+  tab.click("Actual size")
+  expect not tab.is_visible(css(".least.block-interpreter"))
+  tab.focus("Signer's height")
+  boxes = tab.bounding_boxes(css(".signer.active, .least.block-interpreter"))
+  expect boxes.map(box => (box.width, box.height)) == [(450.0, 420.0), (300.0, 270.0)]
+}
