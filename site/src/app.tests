@@ -19,7 +19,7 @@ test "the interpreter is drawn in her signing space" {
 test "captions wrap to their block" {
   tab = open_tab("/")
   expect tab.texts(css(".captions div"))
-    == ["Priya: Captions appear here, and", "nothing is allowed to cover them."]
+    == ["Priya: Captions appear here, and", "nothing may cover them."]
 }
 
 test "asking for more room for hands raises the minimum, and the interpreter grows to it" {

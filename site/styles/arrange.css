@@ -29,12 +29,13 @@
 .tag {
   position: absolute;
   top: calc(3 * var(--px));
-  right: calc(3 * var(--px));
+  left: calc(3 * var(--px));
   padding: 0.1em 0.6em;
-  border-radius: 0 calc(10 * var(--px));
+  border-radius: calc(10 * var(--px)) 0;
   background: var(--block);
   color: #12181f;
-  font-size: clamp(0.5rem, 16 * var(--px), 0.75rem);
+  font-size: clamp(0.5rem, 14 * var(--px), 0.75rem);
+  line-height: 1.3;
   font-weight: 600;
 }
 

@@ -7,7 +7,7 @@
   background: #fff;
   color: #1b252e;
   box-shadow: 0 1px 3px rgb(0 0 0 / 0.14), 0 14px 32px -16px rgb(0 0 0 / 0.3);
-  font: 0.92rem / 1.5 system-ui, sans-serif;
+  font: 0.92rem / 1.5 "Helvetica Neue", Arial, sans-serif;
   overflow-wrap: anywhere;
   print-color-adjust: exact;
 

@@ -7,7 +7,7 @@
   border-radius: 10px;
   background: var(--night);
   color: #f4f6f8;
-  box-shadow: 0 0 0 5px var(--night), 0 18px 36px -14px rgb(10 25 35 / 0.55);
+  box-shadow: 0 0 0 5px var(--night), 0 0 0 6px #46535f, 0 18px 36px -14px rgb(10 25 35 / 0.55);
 }
 
 .stage {
@@ -41,7 +41,7 @@
   padding: 0.1em 0.5em;
   border-radius: 0.45em;
   background: rgb(10 14 18 / 0.72);
-  font-size: calc(14 * var(--px));
+  font-size: max(14 * var(--px), 0.5rem);
   line-height: 1.3;
   white-space: nowrap;
 }
@@ -72,7 +72,6 @@
 }
 
 .captions {
-  align-content: center;
   padding: calc(10 * var(--px)) 0 calc(10 * var(--px)) calc(16 * var(--px));
   background: #000;
   color: #fff;

@@ -52,9 +52,11 @@ fn grid(area: Rect, count: Int, least: Extent) -> List<Rect> {
 
   // A camera's picture is neither taller than it's wide, nor a thin strip.
   cell = Extent { width: min(across, 2 * down), height: min(down, across) }
+  left = area.x + (area.width - columns * cell.width) / 2
+  top = area.y + (area.height - rows * cell.height) / 2
   List.filled_by(
     count,
-    at => cell.at(area.x + at % columns * cell.width, area.y + at / columns * cell.height),
+    at => cell.at(left + at % columns * cell.width, top + at / columns * cell.height),
   )
 }
 

@@ -41,17 +41,18 @@ fn in_corner(screen: Extent, wanted: Needs) -> Arrangement {
 fn in_columns(screen: Extent, wanted: Needs) -> Arrangement {
   least = wanted.minimums()
   (top, captions) = screen.at(0, 0).cut_bottom(portion(screen.height, 15, least.captions.height))
-  (gallery, row) = top.cut_bottom(portion(screen.height, 56, least.interpreter.height))
-  (slides, rest) = row.cut_left(portion(screen.width, 39, wanted.slides_width))
-  (interpreter, partner) = rest.cut_left(larger_half(rest.width, 56, least.interpreter.width))
+  (left, rest) = top.cut_left(portion(screen.width, 39, wanted.slides_width))
+  (interpreter, gallery) = rest.cut_left(larger_half(rest.width, 56, least.interpreter.width))
+  (speaker, slides) = left.cut_bottom(portion(screen.height, 45, wanted.least(:slides).height))
+  (_, partner) = gallery.cut_bottom(portion(screen.height, 45, least.interpreter.height))
 
   Arrangement {
     width: screen.width,
     height: screen.height,
     anchors: Anchors { interpreter, captions, partner },
     slides,
-    talking: People { speaker: slides, gallery },
-    sharing: People { speaker: partner, gallery },
+    talking: People { speaker: left, gallery },
+    sharing: People { speaker, gallery },
   }
 }
 

@@ -12,7 +12,7 @@ import ./impossible { Impossible }
 import ./needs_panel { NeedsPanel }
 import ./stage { Stage }
 
-const sample_speech = "Priya: Captions appear here, and nothing is allowed to cover them."
+const sample_speech = "Priya: Captions appear here, and nothing may cover them."
 
 pub view Arrange() {
   // The stage is usually scaled to fit, which is no way to judge whether a size is large enough.

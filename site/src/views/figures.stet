@@ -18,13 +18,13 @@ const skins: List<Literal> = [
 ]
 
 const hairs: List<Literal> = [
-  "#241a17", "#17120f", "#8a4423", "#1d1614", "#33282b", "#4a3020", "#20140e", "#c79a4a",
+  "#241a17", "#17120f", "#8a4423", "#1d1614", "#33282b", "#4a3020", "#20140e",
 ]
 
 const shirts: List<Literal> = ["#c8553d", "#3d6f9e", "#4f8a6b", "#e0a23b", "#7d5ba6", "#2f4858"]
 
 const walls: List<Literal> = [
-  "#e9dcc6", "#c9dde2", "#e8d0cd", "#d3e0c8", "#dad5e8", "#f0e4b8", "#cfd8dc",
+  "#e9dcc6", "#c9dde2", "#e8d0cd", "#d3e0c8", "#dad5e8", "#f0e4b8", "#cfd8dc", "#f2d9c0",
 ]
 
 const hairstyles: List<Hairstyle> = [

@@ -40,7 +40,7 @@ view Promise(title: Str, children: view()) {
 pub view StepByStep() {
   live readings = report.readings(rehearsal.scenes, workspace.plan, workspace.wanted)
   live columns = [
-    column("step", "Step"),
+    column("title", "Step", sortable: false),
     column("interpreters", "Interpreters", sortable: false),
     column("caption_size", "Captions", sortable: false, numeric: true),
     column("slide_width", "Slide width", numeric: true),
@@ -65,13 +65,13 @@ view Cell(reading: Reading, field: Str) {
   }
 
   match field {
-    "step" => <button
+    "title" => <button
       type="button"
       class="link"
       class.current={reading.step == rehearsal.step}
       on.click={jump()}
     >
-      "{reading.step + 1}. {reading.title}"
+      {reading.title}
     </button>
     "interpreters" => "{reading.interpreters}"
     "caption_size" => "{reading.caption_size} px"

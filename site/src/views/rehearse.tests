@@ -105,7 +105,7 @@ test "the panel gives this moment's figures" {
 
 test "the table measures every step, and leads to it" {
   tab = open_rehearsal()
-  tab.click("8. Theo arrives for a handover")
+  tab.click("Theo arrives for a handover")
   expect title(tab) == "Theo arrives for a handover"
   expect tab.texts(css("tr:has(.current) > *"))[1..]
     == ["450 × 420 and 450 × 300", "34 px", "830 px", "5", "6"]
