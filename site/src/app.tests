@@ -80,3 +80,20 @@ test "starting afresh changes only the screen that's showing" {
   tab.click("Monitor")
   expect place_of(tab, ".signer.active") == [0, 450, 680, 630]
 }
+
+test "every part of the page fits a phone" {
+  tab = open_tab("/")
+  tab.resize(360, 740)
+  for place in ["Tablet", "Phone", "Laptop", "Rehearse", "Share"] {
+    tab.click(place)
+    expect not tab.overflows_horizontally(css("html"))
+  }
+}
+
+test "clicking and typing at random breaks nothing" {
+  set_time_limit(120s)
+  tab = open_tab("/")
+  tab.set_frame_rate(4)
+  tab.click(each("Arrange", "Rehearse", "Share"))
+  tab.run_random_steps(40)
+}

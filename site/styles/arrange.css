@@ -91,6 +91,13 @@
   input { width: 3.7rem; height: 1.9rem; min-height: 0; padding: 0 0.45rem; color: var(--foreground); }
 }
 
+@media (max-width: 36rem) {
+  .fields { display: grid; grid-template-columns: 1fr 1fr; width: 100%; }
+  .fields b { grid-column: 1 / -1; }
+  .fields label { justify-content: space-between; }
+  .starters .hint { width: 100%; }
+}
+
 /* The stage stays in view while she scrolls through her needs. */
 @media (min-width: 62rem) and (min-height: 44rem) {
   .arranging { position: sticky; top: 0.75rem; }

@@ -93,4 +93,7 @@
 @media (max-width: 36rem) {
   .app { padding-inline: 0.9rem; }
   .masthead p, .segmented svg { display: none; }
+  .parts { order: 1; width: 100%; justify-content: space-between; }
+  .segmented { display: flex; width: 100%; }
+  .segmented button { flex: auto; height: auto; min-height: 2rem; padding: 0.2rem 0.3rem; font-size: 0.78rem; white-space: normal; }
 }

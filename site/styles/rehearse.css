@@ -47,6 +47,10 @@
   tr:has(.current) { --row-background: color-mix(in srgb, var(--primary) 12%, var(--card)); }
 }
 
+@media (min-width: 62.01rem) {
+  aside:has(+ .report) { grid-row: span 2; }
+}
+
 /* The interpreters and captions have no transitions, since they never move. */
 @media (prefers-reduced-motion: no-preference) {
   .rehearsing :is(.person, .slides, .counter) {

@@ -25,7 +25,6 @@ pub view Rehearse() {
           clock={rehearsal.clock}
         ></Stage>
         <Player/>
-        <StepByStep/>
       } else {
         <Impossible/>
       }
@@ -37,6 +36,7 @@ pub view Rehearse() {
       }
       <PrioritiesPanel/>
     </aside>
+    if rehearsal.shown is not none { <StepByStep/> }
   </div>
 }
 
