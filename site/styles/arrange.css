@@ -39,16 +39,11 @@
   font-weight: 600;
 }
 
-.wish, .least {
+.wish {
   border: 2px dashed #fff;
   border-radius: calc(10 * var(--px));
   box-shadow: 0 0 0 1px #12181f, inset 0 0 0 1px #12181f;
 }
-
-.least { display: none; }
-
-.workbench:has(#interpreter-needs:focus-within) .least.block-interpreter,
-.workbench:has(#captions-needs:focus-within) .least.block-captions { display: block; }
 
 .actual-size {
   max-height: max(100dvh - 18.5rem, 26rem);

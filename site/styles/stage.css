@@ -41,7 +41,7 @@
   padding: 0.1em 0.5em;
   border-radius: 0.45em;
   background: rgb(10 14 18 / 0.72);
-  font-size: max(14 * var(--px), 0.5rem);
+  font-size: calc(15 * var(--px));
   line-height: 1.3;
   white-space: nowrap;
 }
@@ -61,6 +61,7 @@
   background: radial-gradient(circle at 50% 40%, #3a78a8, #24527c);
 
   &.partner { background: radial-gradient(circle at 50% 40%, #56738b, #3a5165); }
+  .name { inset: calc(7 * var(--px)) calc(7 * var(--px)) auto auto; }
   &.active .name { background: var(--amber); color: #2a1c00; font-weight: 600; }
 }
 

@@ -14,6 +14,10 @@ pub fn Extent.is_tall(self) -> Bool { @height > @width }
 
 pub fn Extent.at(self, x: Int, y: Int) -> Rect { Rect { x, y, width: @width, height: @height } }
 
+pub fn Extent.centered_in(self, outer: Rect) -> Rect {
+  @at(outer.center_x() - @width / 2, outer.center_y() - @height / 2)
+}
+
 pub fn Extent.label(self) -> Text { "{@width} × {@height}" }
 
 pub data Rect { x: Pixels, y: Pixels, width: Pixels, height: Pixels }

@@ -1,6 +1,7 @@
 // The screen on which she arranges the blocks.
 import icons { Icon }
 import ../rules/layout { Layout }
+import ../rules/needs { Needs }
 import ../rules/situation { Situation }
 import ../rules/starters { Starter }
 import ../state/editor
@@ -15,35 +16,10 @@ import ./stage { Stage }
 const sample_speech = "Priya: Captions appear here, and nothing may cover them."
 
 pub view Arrange() {
-  // The stage is usually scaled to fit, which is no way to judge whether a size is large enough.
-  var is_actual_size = false
-
   <div class="workbench">
     <div class="bench arranging">
       <div class="toolbar"><DevicePicker/><SituationPicker/></div>
-      if editor.preview is some(shown) {
-        <div class.actual-size={@is_actual_size}>
-          <Stage
-            shown={shown}
-            screen={workspace.screen}
-            wanted={workspace.wanted}
-            speech={sample_speech}
-          >
-            <Handles shown={shown}/>
-          </Stage>
-        </div>
-        <section class="panel" aria-label="Selected block">
-          <div class="toolbar"><BlockFields/><Adjustments shown={shown}/></div>
-          <div class="toolbar">
-            <HowTo/>
-            <label>
-              <input type="checkbox" role="switch" checked={edit @is_actual_size}/>"Actual size"
-            </label>
-          </div>
-        </section>
-      } else {
-        <Impossible/>
-      }
+      if editor.preview is some(shown) { <Canvas shown={shown}/> } else { <Impossible/> }
       <div class="toolbar">
         if editor.preview is not none { <Starters/> }
         <ScreenFields/>
@@ -51,6 +27,44 @@ pub view Arrange() {
     </div>
     <aside aria-label="Your needs"><NeedsPanel/></aside>
   </div>
+}
+
+view Canvas(shown: Layout) {
+  // With both of these on, she can judge by eye whether her minimums are large enough.
+  var is_actual_size = false
+  var is_at_minimums = false
+  live drawn = if @is_at_minimums { at_minimums(shown, workspace.wanted) } else { shown }
+
+  <div class.actual-size={@is_actual_size}>
+    <Stage
+      shown={@drawn}
+      screen={workspace.screen}
+      wanted={workspace.wanted}
+      speech={sample_speech}
+    >
+      <Handles shown={shown}/>
+    </Stage>
+  </div>
+  <section class="panel" aria-label="Selected block">
+    <div class="toolbar"><BlockFields/><Adjustments shown={shown}/></div>
+    <div class="toolbar">
+      <HowTo/>
+      <div class="row">
+        <Switch label="Show minimums" is_on={edit @is_at_minimums}/>
+        <Switch label="Actual size" is_on={edit @is_actual_size}/>
+      </div>
+    </div>
+  </section>
+}
+
+fn at_minimums(take shown: Layout, wanted: Needs) -> Layout {
+  shown.signer.rect = wanted.least(:interpreter).centered_in(shown.signer.rect)
+  shown.captions = wanted.least(:captions).centered_in(shown.captions)
+  shown
+}
+
+view Switch(label: Str, edit is_on: Bool) {
+  <label><input type="checkbox" role="switch" checked={edit @is_on}/>{label}</label>
 }
 
 view SituationPicker() {

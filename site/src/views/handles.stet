@@ -26,23 +26,11 @@ pub view Handles(shown: Layout) {
     if shown.place_of(editor.selected) != editor.wish {
       <Placed rect={editor.wish} class="wish"></Placed>
     }
-    <Least block={:interpreter} rect={shown.signer.rect}/>
-    <Least block={:captions} rect={shown.captions}/>
     for block in editor.movable {
       rect = shown.place_of(block) else continue
       <Handle block={block} rect={rect} on.press={@pressed = (block, value)}/>
     }
   </div>
-}
-
-// While she's setting a block's minimum, this outlines it inside the block.
-view Least(block: Block, rect: Rect) {
-  live least = workspace.wanted.least(block)
-
-  <Placed
-    rect={@least.at(rect.center_x() - @least.width / 2, rect.bottom() - @least.height)}
-    class="least block-{block.name}"
-  ></Placed>
 }
 
 fn locate(event: PointerEvent) -> Pointer {

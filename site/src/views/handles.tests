@@ -64,8 +64,12 @@ test "a touch that's canceled changes nothing" {
 test "at actual size, a block and its minimum are as large as their figures say" {
   tab = open_tab("/")
   tab.click("Actual size")
-  expect not tab.is_visible(css(".least.block-interpreter"))
-  tab.focus("Signer's height")
-  boxes = tab.bounding_boxes(css(".signer.active, .least.block-interpreter"))
-  expect boxes.map(box => (box.width, box.height)) == [(450.0, 420.0), (300.0, 270.0)]
+  expect sizes(tab) == [(450.0, 420.0), (830.0, 110.0)]
+  tab.click("Show minimums")
+  expect sizes(tab) == [(300.0, 270.0), (520.0, 88.0)]
+  expect not tab.overflows_horizontally(css(".captions"))
+}
+
+fn sizes(tab: BrowserTab) -> List<(F64, F64)> {
+  tab.bounding_boxes(css(".signer, .captions")).map(box => (box.width, box.height))
 }

@@ -6,13 +6,13 @@ import ../rules/needs { Setting }
 import ../state/workspace
 
 pub view NeedsPanel() {
-  <section class="panel" id="interpreter-needs">
+  <section class="panel">
     <ProtectedHeading block={:interpreter}/>
     <Slider setting={:signer_height}/>
     <Slider setting={:side_room}/>
     <Slider setting={:head_room}/>
   </section>
-  <section class="panel" id="captions-needs">
+  <section class="panel">
     <ProtectedHeading block={:captions}/>
     <Slider setting={:text_size}/>
     <Slider setting={:lines}/>
