@@ -7,7 +7,8 @@ test "the stage shows or counts all eleven people" {
   tab = open_tab("/")
   expect tab.texts(css(".person .name")) == ["Priya", "Marcus", "Elena", "Kofi", "Hana", "Diego"]
   expect tab.texts(css(".counter")) == ["+5"]
-  expect tab.texts(css(".head-count .who")) == ["Amara, Felix, Noor, Oscar, Mei"]
+  expect tab.texts(css(".head-count :is(span, strong)"))
+    == ["6 shown", "+5 more", "Amara, Felix, Noor, Oscar, Mei"]
 }
 
 test "the interpreter is drawn in her signing space" {
@@ -47,7 +48,7 @@ test "an impossible layout is reported and not drawn, and a remedy mends it" {
   tab.click("Phone")
   expect tab.texts(css(".impossible [role=alert] p"))
     == ["The captions need 520 × 88 px, and the screen is only 390 × 780 px."]
-  expect tab.count(css(".stage")) == 0
+  expect tab.count(css(".stage")) == 0 and tab.attribute(css(".spills"), "width") == "520"
   expect tab.texts(css(".impossible button")) == ["Text size: 19 px", "Characters in a line: 23"]
   tab.click("Characters in a line: 23")
   expect tab.count(css(".impossible")) == 0 and tab.value("Characters in a line") == "23"

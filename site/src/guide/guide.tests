@@ -36,3 +36,8 @@ test "a diagram is also given in words" {
   expect diagrams.map(it => it.remark)
     == ["Room for 31 faces.", "Room for 7 faces.", "Room for 19 faces.", "Room for 6 faces."]
 }
+
+test "a screen with no room for the speaker's face only works with limits" {
+  laptop = write(Profile { needs: Needs { face_width: 200 } }).setups[0]
+  expect laptop.verdict == :limited and laptop.diagrams[3].remark == "No room for faces."
+}

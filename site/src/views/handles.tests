@@ -73,3 +73,15 @@ test "at actual size, a block and its minimum are as large as their figures say"
 fn sizes(tab: BrowserTab) -> List<(F64, F64)> {
   tab.bounding_boxes(css(".signer, .captions")).map(box => (box.width, box.height))
 }
+
+test "only the finger that took hold last moves anything" {
+  tab = open_blank_tab()
+  tab.add_touch_screen()
+  tab.visit("/")
+  tab.finger_down(css(layer), 100.0, 100.0)
+  tab.finger_down(css(layer), 50.0, 50.0, finger: 2)
+  tab.finger_move(css(layer), 200.0, 100.0)
+  tab.finger_up()
+  tab.finger_up(finger: 2)
+  expect place_of(tab, ".speaking") == [0, 0, 450, 300] and tab.is_disabled("Undo")
+}

@@ -141,3 +141,23 @@ test "the last person can't be removed" {
   expect tab.is_visible("1 person is here")
   expect tab.is_disabled("Remove a person") and tab.is_disabled("Change speaker")
 }
+
+test "while it plays, the hands move and the captions come a word at a time" {
+  tab = open_rehearsal()
+  hand = css(".signer.active .figure > g > .hand")
+  still = tab.attribute(hand, "transform")
+  tab.click("Play")
+  expect tab.texts(css(".captions div")) == ["Priya:"]
+  wait(1s)
+  expect tab.has_text(css(".captions"), "Morning, all.")
+    and not tab.has_text(css(".captions"), "see")
+  expect tab.attribute(hand, "transform") != still
+}
+
+test "the slide is the one that's being talked about" {
+  tab = open_rehearsal()
+  tab.click("Step 5")
+  expect tab.has_text(css(".slides"), "Sign-ups have doubled")
+  tab.click("Step 7")
+  expect tab.has_text(css(".slides"), "What comes next")
+}
