@@ -14,6 +14,7 @@
 }
 
 .starters { --gap: 0.4rem; }
+.switches { --gap: 1.1rem; }
 
 .handles { position: absolute; inset: 0; touch-action: none; }
 

@@ -44,7 +44,6 @@ pub fn lay_out(plan: Arrangement, wanted: Needs, now: Meeting) -> Layout? {
   claim if result is some(layout) { is_uncovered(layout) }
   claim if result is some(layout) { shows_interpreters(layout, now) }
   claim if result is some(layout) { accounts_for_everyone(layout.seating, now) }
-
   claim if result is some(layout) { is_shared_fairly(layout.shared, screen, wanted) }
 
   // `placed` doesn't depend on the meeting, so nothing that happens there moves these two.
@@ -75,7 +74,6 @@ fn share_out(plan: Arrangement, wanted: Needs, is_sharing: Bool, anchored: [Rect
   var shared = Shared {}, taken: List<Rect> = anchored
   for block in wanted.priorities {
     invariant avoids(shared, anchored) and every rect in anchored { taken.has(rect) }
-
     invariant is_shared_fairly(shared, plan.screen(), wanted)
     invariant is_among(shared.slides, taken)
       and is_among(shared.speaker, taken)

@@ -49,7 +49,7 @@ view Canvas(shown: Layout) {
     <div class="toolbar"><BlockFields/><Adjustments shown={shown}/></div>
     <div class="toolbar">
       <HowTo/>
-      <div class="row">
+      <div class="row switches">
         <Switch label="Show minimums" is_on={edit @is_at_minimums}/>
         <Switch label="Actual size" is_on={edit @is_actual_size}/>
       </div>
