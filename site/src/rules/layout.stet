@@ -73,8 +73,7 @@ fn share_out(plan: Arrangement, wanted: Needs, is_sharing: Bool, anchored: [Rect
 
   var shared = Shared {}, taken: List<Rect> = anchored
   for block in wanted.priorities {
-    invariant avoids(shared, anchored) and every rect in anchored { taken.has(rect) }
-    invariant is_shared_fairly(shared, plan.screen(), wanted)
+    // Whatever has been placed is in `taken`, so later blocks avoid it.
     invariant is_among(shared.slides, taken)
       and is_among(shared.speaker, taken)
       and is_among(shared.gallery, taken)

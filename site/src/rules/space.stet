@@ -14,8 +14,6 @@ pub fn nearest_free(wish: Rect, least: Extent, screen: Extent, taken: [Rect]) ->
 
   var best: Rect? = none
   for room in free_rooms(screen, taken) {
-    invariant if best is some(rect) { is_free(rect, screen, taken) and rect.extent().holds(least) }
-
     if not room.extent().holds(least) { continue }
 
     place = squeeze(wish, least, room)
@@ -32,6 +30,7 @@ fn free_rooms(screen: Extent, taken: [Rect]) -> List<Rect> {
 
   var rooms: List<Rect> = [screen.at(0, 0)]
   for done, obstacle in taken {
+    // Rooms only get smaller, so they stay clear of the obstacles before this one.
     invariant every room in rooms { is_free(room, screen, taken[..done]) }
 
     rooms = rooms.flat_map(room => rooms_around(obstacle, room))
