@@ -41,3 +41,9 @@ test "a screen with no room for the speaker's face only works with limits" {
   laptop = write(Profile { needs: Needs { face_width: 200 } }).setups[0]
   expect laptop.verdict == :limited and laptop.diagrams[3].remark == "No room for faces."
 }
+
+test "a screen on which the speaker is below her minimum only works with limits" {
+  // In the laptop's gallery the speaker is 138 px wide. The usual minimum is 200.
+  laptop = write(Profile { needs: Needs { speaker_width: each(500, 200) } }).setups[0]
+  expect laptop.verdict == :limited
+}
