@@ -1,7 +1,9 @@
 // What the setup guide says. It's in her voice, and doesn't assume any one meeting app.
+import ../rules/arrangement { Arrangement }
 import ../rules/conflict
 import ../rules/geometry { Extent }
 import ../rules/layout
+import ../rules/meeting { Meeting }
 import ../rules/needs { Needs }
 import ../rules/profile { Device, Profile }
 import ../rules/situation { Situation }
@@ -82,6 +84,10 @@ fn during_the_meeting() -> Section {
 }
 
 fn setup(device: Device, hers: Profile) -> Setup {
+  // A screen works for her just when every meeting on it does, however large its crowd.
+  claim (result.verdict == :works)
+    == every now: Meeting { suits_her(hers.plan(device), hers.needs, now) }
+
   (plan, wanted) = (hers.plan(device), hers.needs)
   screen = plan.screen()
   var found = Setup {
@@ -105,4 +111,15 @@ fn setup(device: Device, hers: Profile) -> Setup {
   }
 
   found
+}
+
+// Any shared slides are shown, and whoever is speaking has a tile of at least her minimum.
+spec fn suits_her(plan: Arrangement, wanted: Needs, now: Meeting) -> Bool {
+  shown = layout.lay_out(plan, wanted, now) else return false
+  least = wanted.least(:speaker)
+  (not now.is_sharing or shown.shared.slides is not none) and any face in shown.seating.faces {
+    face.person == now.speaker()
+      and face.rect.width >= least.width
+      and face.rect.height >= least.height
+  }
 }
