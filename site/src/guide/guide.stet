@@ -6,6 +6,8 @@ import ../rules/layout
 import ../rules/meeting { Meeting }
 import ../rules/needs { Needs }
 import ../rules/profile { Device, Profile }
+import ../rules/seating
+import ../rules/shortfall { Shortfall }
 import ../rules/situation { Situation }
 import ./diagram { Diagram }
 
@@ -98,19 +100,39 @@ fn setup(device: Device, hers: Profile) -> Setup {
     diagrams: [],
   }
 
+  var shortfalls = List<(Shortfall, Situation)>()
   for when in Situation.all {
     shown = layout.lay_out(plan, wanted, when.sample(0))
       else return Setup { ..found, verdict: :impossible, advice: conflict.reason(screen, wanted) }
     found.diagrams.push(diagram.of(shown, when, screen, wanted))
 
-    if (when.is_sharing and shown.shared.slides is none) or shown.seating.faces.is_empty() {
-      found.verdict = :limited
-      found.advice =
-        "I can see the interpreter and captions, but at times not the slides or the speaker."
+    // The guide can't know the crowd, so it judges with the gallery full.
+    blocks = shown.shared
+    speaker = seating.smallest_speaker(blocks.speaker, blocks.gallery, wanted.least(:gallery))
+    for kind in shortfall.find(when.is_sharing, blocks.slides, speaker, wanted) {
+      shortfalls.push((kind, when))
     }
   }
 
-  found
+  if shortfalls.is_empty() { return found }
+
+  Setup { ..found, verdict: :limited, advice: describe_limits(shortfalls) }
+}
+
+fn describe_limits(shortfalls: [(Shortfall, Situation)]) -> Text {
+  var advice = "I can always see the interpreter and captions."
+  for kind in Shortfall.all {
+    times =
+      Situation.all.filter(when => shortfalls.has((kind, when))).map(when => "in {when.label}")
+    if not times.is_empty() { advice.add(" {kind.label} {listed(times)}.") }
+  }
+
+  advice
+}
+
+// "a", "a and b" or "a, b and c".
+fn listed(items: [Text]) -> Text {
+  if items.size <= 2 { items.join(" and ") } else { "{items[0]}, {listed(items[1..])}" }
 }
 
 // Any shared slides are shown, and whoever is speaking has a tile of at least her minimum.

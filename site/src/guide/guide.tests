@@ -1,3 +1,5 @@
+import ../rules/geometry { Rect }
+
 test "the guide gives her own figures, and her own order" {
   wanted = Needs {
     side_room: 38,
@@ -47,3 +49,65 @@ test "a screen on which the speaker is below her minimum only works with limits"
   laptop = write(Profile { needs: Needs { speaker_width: each(500, 200) } }).setups[0]
   expect laptop.verdict == :limited
 }
+
+// Each screen's limits, or else its verdict.
+fn findings(wanted: Needs) -> List<Text> {
+  write(Profile { needs: wanted }).setups.map(it => {
+    if it.verdict != :limited { return it.verdict.label }
+
+    it.advice.strip_prefix("I can always see the interpreter and captions. ")
+      else panic("the advice begins otherwise")
+  })
+}
+
+const small_when_busiest = "The speaker is too small in Handover with slides."
+const small_with_slides = "The speaker is too small in Presentation and in Handover with slides."
+const no_slides = "The slides aren't shown in Presentation and in Handover with slides."
+
+test "with the usual needs, only the monitor has no limits" {
+  expect findings(Needs {})
+    == [small_when_busiest, "Works for me", small_when_busiest, "Doesn't work for me"]
+}
+
+test "a lip-reader's guide says when the speaker is too small" {
+  expect findings(Needs { speaker_width: 500 })[..3]
+    == [small_with_slides, small_when_busiest, small_with_slides]
+}
+
+test "a gallery tile counts if it's large enough with the gallery full" {
+  // The tile is 138 × 110.
+  wanted = Needs { priorities: [:slides, :gallery, :speaker] }
+  expect findings(Needs { ..wanted, speaker_width: 130 })[0] == "Works for me"
+  expect findings(Needs { ..wanted, speaker_width: 140 })[0] == small_when_busiest
+}
+
+test "a tile that's wide enough is still too small if it's too low" {
+  // Faces of 120 × 90 fit two abreast here, at 175 × 90. The speaker needs 130 × 98.
+  var hers = Profile { needs: Needs { speaker_width: 130 } }
+  hers.laptop.slides = Rect(450, 90, 830, 520)
+  hers.laptop.sharing.gallery = Rect(450, 0, 350, 90)
+  expect write(hers).setups[0].advice.ends_with("captions. {small_when_busiest}")
+}
+
+test "a gallery is judged when it's full, even if that takes thousands of people" {
+  // The gallery leaves no room for the speaker's block, and has 50 × 38 faces of 80 × 60.
+  var hers = Profile {
+    needs: Needs { speaker_width: 120, face_width: 80, priorities: [:slides, :gallery, :speaker] },
+  }
+
+  hers.laptop = hers.laptop.resized(4000, 4000)
+  hers.laptop.anchors.interpreter = Rect(0, 2280, 2000, 1720)
+  hers.laptop.anchors.captions = Rect(2000, 2280, 2000, 1720)
+  hers.laptop.talking.gallery = Rect(0, 0, 4000, 2280)
+  expect write(hers).setups[0].advice.ends_with("captions. The speaker is too small in Discussion.")
+}
+
+test "the guide names each limit that a screen has, and no other" {
+  expect findings(Needs { slides_width: 900 })[0] == no_slides
+  expect findings(Needs { face_width: 200 })[0]
+    == "The speaker isn't shown in Handover with slides."
+  expect findings(Needs { line_length: 23 })[3]
+    == "{no_slides} The speaker is too small in Handover and in Handover with slides."
+}
+
+expect listed(["a", "b", "c", "d"]) == "a, b, c and d"

@@ -32,6 +32,16 @@ pub fn seat(present: [Person], spotlight: Rect?, gallery: Rect?, least: Extent) 
   Seating { faces, overflow: present[shown..], counter }
 }
 
+// The size of the speaker's tile once the gallery is full, which is the smallest that it gets.
+pub fn smallest_speaker(spotlight: Rect?, gallery: Rect?, least: Extent) -> Extent? {
+  if spotlight is some(rect) { return rect.extent() }
+
+  area = try gallery
+  if not area.extent().holds(least) { return none }
+
+  cell_size(area, area.width / least.width, area.height / least.height)
+}
+
 pub spec fn is_within(rect: Rect, area: Rect?) -> Bool {
   area is some(outer) and rect.is_inside(outer)
 }
@@ -48,16 +58,19 @@ fn grid(area: Rect, count: Int, least: Extent) -> List<Rect> {
 
   columns = best_columns(area, count, least)
   rows = count.ceil_div(columns)
-  (across, down) = (area.width / columns, area.height / rows)
-
-  // A camera's picture is neither taller than it's wide, nor a thin strip.
-  cell = Extent { width: min(across, 2 * down), height: min(down, across) }
+  cell = cell_size(area, columns, rows)
   left = area.x + (area.width - columns * cell.width) / 2
   top = area.y + (area.height - rows * cell.height) / 2
   List.filled_by(
     count,
     at => cell.at(left + at % columns * cell.width, top + at / columns * cell.height),
   )
+}
+
+// A camera's picture is neither taller than it's wide, nor a thin strip.
+fn cell_size(area: Rect, columns: Int, rows: Int) -> Extent {
+  (across, down) = (area.width / columns, area.height / rows)
+  Extent { width: min(across, 2 * down), height: min(down, across) }
 }
 
 // The number of columns that makes the faces largest.

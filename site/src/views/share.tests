@@ -19,7 +19,7 @@ test "the guide shows her words and the screens that she chose" {
   expect tab.texts(css(".guide h2, .guide .note"))
     == ["Setting up a meeting for Ada <b>", "I use BSL."]
   expect tab.texts(css(".setup h3"))
-    == ["Laptop, 1280 × 720 Works for me", "Phone, 390 × 780 Doesn't work for me"]
+    == ["Laptop, 1280 × 720 Works, with limits", "Phone, 390 × 780 Doesn't work for me"]
   tab.click("Tablet")
   expect tab.count(css(".guide figure")) == 8
 }
@@ -65,4 +65,15 @@ test "the copied text describes each diagram" {
   expect text.contains("\n- Presentation. Interpreter: bottom right, 450 × 420.")
   expect text.contains("Phone, 390 × 780: Doesn't work for me\nThe captions need 520 × 88 px")
   expect tab.is_visible("Copied. Paste it into the invitation.")
+}
+
+test "the preview, the download and the copied text give the same limits" {
+  tab = open_tab("/")
+  tab.type("Speaker: minimum width", "500")
+  for button in ["Share", "Download the guide", "Copy as text"] { tab.click(button) }
+  advice = "I can always see the interpreter and captions. The speaker is too small in Handover with slides."
+  expect tab.texts(css(".setup h3"))[1] == "Monitor, 1920 × 1080 Works, with limits"
+  expect tab.texts(css(".setup p"))[1] == advice
+  expect tab.downloads()[0].text().contains("Works, with limits</span></h3>\n<p>{advice}</p>")
+  expect tab.copied()?.contains("Monitor, 1920 × 1080: Works, with limits\n{advice}\n") == true
 }
