@@ -161,3 +161,27 @@ test "the slide is the one that's being talked about" {
   tab.click("Step 7")
   expect tab.has_text(css(".slides"), "What comes next")
 }
+
+test "a speaker who's below her minimum is reported, for as long as that lasts" {
+  tab = open_rehearsal()
+  tab.type("Speaker: minimum width", "500")
+  tab.click("Step 6")
+  expect warnings(tab) == ["The speaker is too small"]
+  expect tab.texts(css(".shortfall .hint"))
+    == ["They're 138 px wide and 110 high. Your minimum is 500 × 375."]
+  expect steps_marked(tab, "Too small") == [5, 6, 7, 8, 9, 10]
+  expect tab.has_text(css(".report > p"), "The speaker is too small in 6 steps.")
+  tab.click("Stop sharing")
+  expect warnings(tab).is_empty()
+}
+
+fn warnings(tab: BrowserTab) -> List<Text> { tab.texts(css(".shortfall b")) }
+
+fn steps_marked(tab: BrowserTab, mark: Str) -> List<Int> {
+  var steps = List<Int>()
+  for at, row in tab.texts(css(".report tbody tr")) {
+    if row.contains(mark) { steps.push(at + 1) }
+  }
+
+  steps
+}
