@@ -1,5 +1,8 @@
 import test_tabs { BrowserTab, css, open_tab, wait }
 import ../helpers { place_of }
+import ../rules/needs { Setting }
+import ../rules/profile { Device }
+import ../rules/surprises { Surprise }
 
 with test_tabs
 
@@ -173,6 +176,54 @@ test "a speaker who's below her minimum is reported, for as long as that lasts" 
   expect tab.has_text(css(".report > p"), "The speaker is too small in 6 steps.")
   tab.click("Stop sharing")
   expect warnings(tab).is_empty()
+}
+
+test "whatever she needs and whatever happens, she's warned of just what the stage lacks" (
+  device: Device,
+  slides: u8,
+  speaker: u8,
+  faces: u8,
+  step: u8,
+  sprung: (Surprise, Surprise),
+) {
+  set_time_limit(120s)
+  tab = open_tab("/")
+  tab.type("Characters in a line", "23")  // This makes every screen possible.
+  for button in [device.label, "Rehearse"] { tab.click(button) }
+  for (setting, notches) in [
+    (Setting.slides_width, slides),
+    (Setting.speaker_width, speaker),
+    (Setting.face_width, faces),
+  ] {
+    span = setting.most - setting.least + setting.step
+    tab.type(setting.label, "{setting.least + setting.step * notches % span}")
+  }
+
+  tab.click("Step {step % 13 + 1}")
+  lacking = lacking_on_stage(tab)
+  expect warnings(tab) == lacking and tab.count(css("tr:has(.current) .badge")) == lacking.size
+  for surprise in [sprung.0, sprung.1] {
+    tab.click(css(".surprises > :nth-child({Int(surprise) + 1})"))
+    expect warnings(tab) == lacking_on_stage(tab)
+  }
+}
+
+// This goes only by what the page draws.
+fn lacking_on_stage(tab: BrowserTab) -> List<Text> {
+  var lacking = List<Text>()
+  if tab.is_visible("Stop sharing") and tab.count(css(".tile.slides")) == 0 {
+    lacking.push("The slides aren't shown")
+  }
+
+  if tab.count(css(".speaking")) == 0 {
+    lacking.push("The speaker isn't shown")
+  } else {
+    least = tab.value("Speaker: minimum width").to_int() else panic("that isn't a number")
+    [_, _, width, height] = place_of(tab, ".speaking") else panic("a place has four numbers")
+    if width < least or 4 * height < 3 * least { lacking.push("The speaker is too small") }
+  }
+
+  lacking
 }
 
 fn warnings(tab: BrowserTab) -> List<Text> { tab.texts(css(".shortfall b")) }
