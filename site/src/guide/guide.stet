@@ -6,7 +6,6 @@ import ../rules/layout
 import ../rules/meeting { Meeting }
 import ../rules/needs { Needs }
 import ../rules/profile { Device, Profile }
-import ../rules/seating
 import ../rules/shortfall { Shortfall }
 import ../rules/situation { Situation }
 import ./diagram { Diagram }
@@ -105,11 +104,7 @@ fn setup(device: Device, hers: Profile) -> Setup {
     shown = layout.lay_out(plan, wanted, when.sample(0))
       else return Setup { ..found, verdict: :impossible, advice: conflict.reason(screen, wanted) }
     found.diagrams.push(diagram.of(shown, when, screen, wanted))
-
-    // The guide can't know the crowd, so it judges with the gallery full.
-    blocks = shown.shared
-    speaker = seating.smallest_speaker(blocks.speaker, blocks.gallery, wanted.least(:gallery))
-    for kind in shortfall.find(when.is_sharing, blocks.slides, speaker, wanted) {
+    for kind in shortfall.with_full_gallery(shown, when.is_sharing, wanted) {
       shortfalls.push((kind, when))
     }
   }

@@ -5,21 +5,21 @@ import ./captions
 import ./layout { Layout }
 import ./needs { Needs }
 import ./script { Scene }
+import ./shortfall { Shortfall }
 
 pub data Reading {
   step: Int,
   title: Text,
   interpreters: Text,
   caption_size: Int,
-  is_sharing: Bool,
   slide_width: Int?,
+  speaker_width: Int?,
   shown: Int,
   overflow: Int,
+  shortfalls: List<Shortfall>,
 }
 
 pub Reading is fields.Fields
-
-pub fn Reading.has_lost_slides(self) -> Bool { @is_sharing and @slide_width is none }
 
 // This is empty if the layout is impossible.
 pub fn readings(scenes: [Scene], plan: Arrangement, wanted: Needs) -> List<Reading> {
@@ -41,22 +41,28 @@ fn measure(step: Int, scene: Scene, shown: Layout, wanted: Needs) -> Reading {
     title: scene.title(),
     interpreters,
     caption_size: captions.text_size(shown.captions.extent(), wanted),
-    is_sharing: scene.now.is_sharing,
     // A slide keeps its shape, so it may not fill its block.
     slide_width: shown.shared.slides.map(rect => min(rect.width, rect.height * 16 / 9)),
+    speaker_width: shown.seating.speaker()?.width,
     shown: shown.seating.faces.size,
     overflow: shown.seating.overflow.size,
+    shortfalls: shortfall.as_drawn(shown, scene.now.is_sharing, wanted),
   }
 }
 
-// What her arrangement costs, in a sentence or two.
+// What her arrangement costs, in a few sentences.
 pub fn summary(all: [Reading]) -> Text {
-  lost = all.count(reading => reading.has_lost_slides())
   hidden = all.map(reading => reading.overflow).max() else 0
-  slides = if lost == 0 {
-    "Shared slides always have room."
-  } else {
-    "The slides have no room in {lost.with_noun("step", "steps")}."
+  slides = match steps_with(:no_slides, all) {
+    none => "Shared slides always have room."
+    some(lost) => "The slides have no room in {lost}."
+  }
+
+  speaker = match (steps_with(:small_speaker, all), steps_with(:no_speaker, all)) {
+    (none, none) => "The speaker always meets your minimum."
+    (some(small), none) => "The speaker is too small in {small}."
+    (none, some(lost)) => "The speaker isn't shown in {lost}."
+    (some(small), some(lost)) => "The speaker is too small in {small}, and isn't shown in {lost}."
   }
 
   people = if hidden == 0 {
@@ -65,5 +71,11 @@ pub fn summary(all: [Reading]) -> Text {
     "The overflow count reaches {hidden}."
   }
 
-  "{slides} {people}"
+  "{slides} {speaker} {people}"
+}
+
+// "2 steps", or none if it never happens.
+fn steps_with(kind: Shortfall, all: [Reading]) -> Text? {
+  count = all.count(reading => reading.shortfalls.has(kind))
+  if count == 0 { none } else { count.with_noun("step", "steps") }
 }

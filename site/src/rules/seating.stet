@@ -7,6 +7,9 @@ pub data Face { key person: Person, rect: Rect }
 // `counter` is the gallery's tile that says how many aren't shown.
 pub data Seating { faces: List<Face>, overflow: List<Person>, counter: Rect? }
 
+// The size of the speaker's tile, if they have one.
+pub fn Seating.speaker(self) -> Extent? { @faces.first()?.rect.extent() }
+
 // The speaker, who's first in `present`, has the spotlight if there is one, and otherwise the
 // first place in the gallery.
 pub fn seat(present: [Person], spotlight: Rect?, gallery: Rect?, least: Extent) -> Seating {

@@ -4,6 +4,7 @@ import extra/data_table { column }
 import ../rules/captions
 import ../rules/layout { Layout }
 import ../rules/report { Reading }
+import ../rules/shortfall { Shortfall }
 import ../state/rehearsal
 import ../state/workspace
 
@@ -29,12 +30,31 @@ pub view RightNow(shown: Layout) {
       <Promise title="{rehearsal.scene.now.present.size.with_noun("person is", "people are")} here">
         "{shown.seating.faces.size} shown, and {shown.seating.overflow.size} in the overflow count."
       </Promise>
+      for kind in shortfall.as_drawn(shown, rehearsal.scene.now.is_sharing, @wanted) {
+        <Warning kind={kind} shown={shown}/>
+      }
     </ul>
   </section>
 }
 
 view Promise(title: Str, children: view()) {
   <li><Icon name={icons.circle_check}/><b>{title}</b><span class="hint">children()</span></li>
+}
+
+view Warning(kind: Shortfall, shown: Layout) {
+  live least = workspace.wanted.least(if kind == :no_slides { :slides } else { :speaker })
+
+  <li class="shortfall">
+    <Icon name={icons.triangle_alert}/><b>{kind.label}</b>
+    <span class="hint">
+      if kind == :small_speaker and shown.seating.speaker() is some(tile) {
+        "They're {tile.width} px wide and {tile.height} high. "
+      } else {
+        "There's no room. "
+      }
+      "Your minimum is {@least.label()}."
+    </span>
+  </li>
 }
 
 pub view StepByStep() {
@@ -44,6 +64,7 @@ pub view StepByStep() {
     column("interpreters", "Interpreters", sortable: false),
     column("caption_size", "Captions", sortable: false, numeric: true),
     column("slide_width", "Slide width", numeric: true),
+    column("speaker_width", "Speaker width", numeric: true),
     column("shown", "Shown", numeric: true),
     column("overflow", "Overflow", numeric: true),
   ]
@@ -78,10 +99,20 @@ view Cell(reading: Reading, field: Str) {
     "slide_width" => {
       if reading.slide_width is some(width) {
         "{width} px"
-      } else if reading.is_sharing {
+      } else if reading.shortfalls.has(:no_slides) {
         <span class="badge danger">"No room"</span>
       } else {
         "–"
+      }
+    }
+    "speaker_width" => {
+      if reading.speaker_width is some(width) {
+        <span>
+          if reading.shortfalls.has(:small_speaker) { <span class="badge warning">"Too small"</span>" " }
+          "{width} px"
+        </span>
+      } else {
+        <span class="badge danger">"Not shown"</span>
       }
     }
     "shown" => "{reading.shown}"

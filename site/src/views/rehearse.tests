@@ -1,5 +1,6 @@
+import random
 import test_tabs { BrowserTab, css, open_tab, wait }
-import ../helpers { place_of }
+import ../helpers { place_of, raise_priority }
 import ../rules/needs { Setting }
 import ../rules/profile { Device }
 import ../rules/surprises { Surprise }
@@ -96,12 +97,14 @@ test "the panel gives this moment's figures" {
     "Captions are 34 px",
     "Both interpreters are in view",
     "11 people are here",
+    "The speaker is too small",
   ]
   expect tab.texts(css(".promises .hint")) == [
     "Uncovered. Your minimum is 300 × 270.",
     "Uncovered. Your minimum is 26 px.",
     "Maya has 450 × 300.",
     "5 shown, and 6 in the overflow count.",
+    "They're 138 px wide and 110 high. Your minimum is 200 × 150.",
   ]
   expect tab.attribute(css(".captions"), "style")?.contains("--text: 34") == true
 }
@@ -111,9 +114,11 @@ test "the table measures every step, and leads to it" {
   tab.click("Theo arrives for a handover")
   expect title(tab) == "Theo arrives for a handover"
   expect tab.texts(css("tr:has(.current) > *"))[1..]
-    == ["450 × 420 and 450 × 300", "34 px", "830 px", "5", "6"]
-  expect tab.texts(css(".report tbody tr > :nth-child(6)")).join(" ") == "0 0 0 0 0 5 5 6 6 5 0 0 0"
-  expect tab.is_visible("Shared slides always have room. The overflow count reaches 6.")
+    == ["450 × 420 and 450 × 300", "34 px", "830 px", "Too small 138 px", "5", "6"]
+  expect tab.texts(css(".report tbody tr > :nth-child(7)")).join(" ") == "0 0 0 0 0 5 5 6 6 5 0 0 0"
+  expect tab.is_visible(
+    "Shared slides always have room. The speaker is too small in 2 steps. The overflow count reaches 6."
+  )
 }
 
 test "slides that have no room are reported" {
@@ -178,34 +183,90 @@ test "a speaker who's below her minimum is reported, for as long as that lasts" 
   expect warnings(tab).is_empty()
 }
 
-test "whatever she needs and whatever happens, she's warned of just what the stage lacks" (
-  device: Device,
-  slides: u8,
-  speaker: u8,
-  faces: u8,
-  step: u8,
-  sprung: (Surprise, Surprise),
-) {
+test "with the usual needs, the speaker is too small in a handover with slides" {
+  tab = open_rehearsal()
+  expect steps_marked(tab, "Too small") == [8, 9]
+  tab.click("Crowded all-hands")
+  expect steps_marked(tab, "Too small") == [4, 5, 6]
+  expect tab.has_text(css(".report > p"), "The speaker is too small in 3 steps.")
+  tab.click("Monitor")
+  expect tab.count(css(".report .badge")) == 0
+  expect tab.has_text(css(".report > p"), "The speaker always meets your minimum.")
+}
+
+test "the tile that's drawn is judged, so a smaller crowd can end a warning" {
+  tab = open_rehearsal()
+  raise_priority(tab, "Gallery", 1)
+  tab.type("Speaker: minimum width", "140")
+  tab.click("Step 8")
+  for _ in 0..5 { tab.click("Remove a person") }
+  expect warnings(tab) == ["The speaker is too small"]
+
+  // Five faces are 166 px wide, where six were 138.
+  tab.click("Remove a person")
+  expect warnings(tab).is_empty()
+}
+
+test "a speaker who isn't shown is reported" {
+  tab = open_rehearsal()
+  tab.type("Gallery: minimum face width", "200")
+  tab.click("Step 8")
+  expect warnings(tab) == ["The speaker isn't shown"]
+  expect steps_marked(tab, "Not shown") == [8, 9]
+  expect tab.has_text(css(".report > p"), "The speaker isn't shown in 2 steps.")
+}
+
+test "the slides and the speaker each have a warning, which doesn't look like a tick" {
+  tab = open_rehearsal()
+  for button in ["Phone", "Characters in a line: 23", "Step 4"] { tab.click(button) }
+  expect warnings(tab).is_empty()
+  tab.click("Step 5")
+  expect warnings(tab) == ["The slides aren't shown"]
+  tab.click("Step 9")
+  expect tab.texts(css(".shortfall :is(b, .hint)")) == [
+    "The slides aren't shown",
+    "There's no room. Your minimum is 480 × 270.",
+    "The speaker is too small",
+    "They're 130 px wide and 90 high. Your minimum is 200 × 150.",
+  ]
+  tick = tab.attribute(css(".promises li:first-child path"), "d") else panic("there's no tick")
+  expect tab.count(css(".shortfall path:not([d='{tick}'])")) == 2
+}
+
+test "even the smallest slides give way to a handover on the phone, and she's warned" {
+  tab = open_rehearsal()
+  tab.type("Slides: minimum width", "240")
+  tab.type("Speaker: minimum width", "120")
+  tab.type("Gallery: minimum face width", "80")
+  for button in ["Phone", "Characters in a line: 23", "Step 8"] { tab.click(button) }
+  expect warnings(tab) == ["The slides aren't shown"]
+}
+
+test "whatever she needs and whatever happens, she's warned of just what the stage lacks" {
   set_time_limit(120s)
-  tab = open_tab("/")
-  tab.type("Characters in a line", "23")  // This makes every screen possible.
-  for button in [device.label, "Rehearse"] { tab.click(button) }
-  for (setting, notches) in [
-    (Setting.slides_width, slides),
-    (Setting.speaker_width, speaker),
-    (Setting.face_width, faces),
-  ] {
-    span = setting.most - setting.least + setting.step
-    tab.type(setting.label, "{setting.least + setting.step * notches % span}")
+  tab = open_rehearsal()
+  for button in ["Phone", "Characters in a line: 23"] { tab.click(button) }
+
+  // The cases share a tab, since Chromium takes seconds to open each one.
+  var dice = random.new(1), seen = Set<Text>()
+  for _ in 0..40 {
+    tab.click(Device.all[dice.below(Device.all.size)].label)
+    for setting in [Setting.slides_width, Setting.speaker_width, Setting.face_width] {
+      notch = dice.below((setting.most - setting.least) / setting.step + 1)
+      tab.type(setting.label, "{setting.least + notch * setting.step}")
+    }
+
+    tab.click("Step {dice.below(13) + 1}")
+    expect warnings(tab) == lacking_on_stage(tab)
+    expect tab.count(css("tr:has(.current) .badge")) == warnings(tab).size
+    for _ in 0..2 {
+      tab.click(css(".surprises > :nth-child({dice.below(Surprise.all.size) + 1})"))
+      expect warnings(tab) == lacking_on_stage(tab)
+      for warning in warnings(tab) { _ = seen.add(warning) }
+    }
   }
 
-  tab.click("Step {step % 13 + 1}")
-  lacking = lacking_on_stage(tab)
-  expect warnings(tab) == lacking and tab.count(css("tr:has(.current) .badge")) == lacking.size
-  for surprise in [sprung.0, sprung.1] {
-    tab.click(css(".surprises > :nth-child({Int(surprise) + 1})"))
-    expect warnings(tab) == lacking_on_stage(tab)
-  }
+  expect seen.size == 3
 }
 
 // This goes only by what the page draws.
