@@ -31,8 +31,9 @@ pub view Rehearse() {
     </div>
     <aside aria-label="Rehearsal tools">
       if rehearsal.shown is some(shown) {
-        <RightNow shown={shown}/>
+        // The buttons are first, so that they stay put as warnings come and go.
         <Surprises/>
+        <RightNow shown={shown}/>
       }
       <PrioritiesPanel/>
     </aside>

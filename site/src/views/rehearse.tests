@@ -242,6 +242,14 @@ test "even the smallest slides give way to a handover on the phone, and she's wa
   expect warnings(tab) == ["The slides aren't shown"]
 }
 
+test "a warning doesn't push away the button that she's pressing" {
+  tab = open_rehearsal()
+  tab.click("Step 5")
+  before = tab.bounding_box(css(".surprises"))
+  tab.click("Start handover")
+  expect warnings(tab).size == 1 and tab.bounding_box(css(".surprises")) == before
+}
+
 test "whatever she needs and whatever happens, she's warned of just what the stage lacks" {
   set_time_limit(120s)
   tab = open_rehearsal()
