@@ -108,7 +108,9 @@ view Cell(reading: Reading, field: Str) {
     "speaker_width" => {
       if reading.speaker_width is some(width) {
         <span>
-          if reading.shortfalls.has(:small_speaker) { <span class="badge warning">"Too small"</span>" " }
+          if reading.shortfalls.has(:small_speaker) {
+            <span class="badge warning">"Too small"</span>" "
+          }
           "{width} px"
         </span>
       } else {
