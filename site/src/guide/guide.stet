@@ -2,7 +2,7 @@
 import ../rules/arrangement { Arrangement }
 import ../rules/conflict
 import ../rules/geometry { Extent }
-import ../rules/layout
+import ../rules/layout { Layout }
 import ../rules/meeting { Meeting }
 import ../rules/needs { Needs }
 import ../rules/profile { Device, Profile }
@@ -85,9 +85,18 @@ fn during_the_meeting() -> Section {
 }
 
 fn setup(device: Device, hers: Profile) -> Setup {
-  // A screen works for her just when every meeting on it does, however large its crowd.
-  claim (result.verdict == :works)
-    == every now: Meeting { suits_her(hers.plan(device), hers.needs, now) }
+  // If a screen works for her, so does every meeting on it, however large its crowd.
+  claim if result.verdict == :works {
+    every now: Meeting {
+      if layout.lay_out(hers.plan(device), hers.needs, now) returns shown {
+        suits_her(shown, hers.needs, now)
+      }
+    }
+  }
+
+  // Any other screen has a situation in which no meeting with a full gallery does.
+  claim result.verdict == :works
+    or any when: Situation { lets_her_down(hers.plan(device), hers.needs, when) }
 
   (plan, wanted) = (hers.plan(device), hers.needs)
   screen = plan.screen()
@@ -100,13 +109,24 @@ fn setup(device: Device, hers: Profile) -> Setup {
   }
 
   var shortfalls = List<(Shortfall, Situation)>()
-  for when in Situation.all {
+  for done, when in Situation.all {
+    invariant if shortfalls.is_empty() {
+      every earlier in Situation.all[..done] { always_suits_her(plan, wanted, earlier) }
+    } else {
+      lets_her_down(plan, wanted, shortfalls[0].1)
+    }
+
     shown = layout.lay_out(plan, wanted, when.sample(0))
       else return Setup { ..found, verdict: :impossible, advice: conflict.reason(screen, wanted) }
     found.diagrams.push(diagram.of(shown, when, screen, wanted))
-    for kind in shortfall.with_full_gallery(shown, when.is_sharing, wanted) {
-      shortfalls.push((kind, when))
+    kinds = shortfall.with_full_gallery(shown, when.is_sharing, wanted)
+    prove if kinds.is_empty() {
+      always_suits_her(plan, wanted, when)
+    } else {
+      lets_her_down(plan, wanted, when)
     }
+
+    shortfalls.extend(kinds.map(kind => (kind, when)))
   }
 
   if shortfalls.is_empty() { return found }
@@ -130,13 +150,30 @@ fn listed(items: [Text]) -> Text {
   if items.size <= 2 { items.join(" and ") } else { "{items[0]}, {listed(items[1..])}" }
 }
 
-// Any shared slides are shown, and whoever is speaking has a tile of at least her minimum.
-spec fn suits_her(plan: Arrangement, wanted: Needs, now: Meeting) -> Bool {
-  shown = layout.lay_out(plan, wanted, now) else return false
-  least = wanted.least(:speaker)
-  (not now.is_sharing or shown.shared.slides is not none) and any face in shown.seating.faces {
-    face.person == now.speaker()
-      and face.rect.width >= least.width
-      and face.rect.height >= least.height
+spec fn always_suits_her(plan: Arrangement, wanted: Needs, when: Situation) -> Bool {
+  every now: Meeting {
+    if when.describes(now) and layout.lay_out(plan, wanted, now) returns shown {
+      suits_her(shown, wanted, now)
+    }
   }
+}
+
+// The gallery is full once someone is in the overflow count.
+spec fn lets_her_down(plan: Arrangement, wanted: Needs, when: Situation) -> Bool {
+  every now: Meeting {
+    if when.describes(now) and layout.lay_out(plan, wanted, now) returns some(shown) {
+      shown.seating.overflow.is_empty() or not suits_her(shown, wanted, now)
+    }
+  }
+}
+
+// Any shared slides are shown, and whoever is speaking has a tile of at least her minimum.
+spec fn suits_her(laid_out: Layout?, wanted: Needs, now: Meeting) -> Bool {
+  shown = laid_out else return false
+  face = shown.seating.faces.first() else return false
+  least = wanted.least(:speaker)
+  (not now.is_sharing or shown.shared.slides is not none)
+    and face.person == now.speaker()
+    and face.rect.width >= least.width
+    and face.rect.height >= least.height
 }

@@ -18,6 +18,15 @@ pub fn seat(present: [Person], spotlight: Rect?, gallery: Rect?, least: Extent) 
   claim every face in result.faces { face.rect == spotlight or is_within(face.rect, gallery) }
   claim if result.counter is some(rect) { is_within(rect, gallery) }
 
+  // No crowd leaves the speaker smaller than `smallest_speaker` says, and a full gallery gives just
+  // that.
+  spec smallest = smallest_speaker(spotlight, gallery, least)
+  claim if present.size > 0 and smallest is some(size) {
+    result.speaker() is some(tile) and tile.holds(size)
+  }
+
+  claim if not result.overflow.is_empty() { result.speaker() == smallest }
+
   var seats = List<Rect>()
   var counter: Rect? = none
   if spotlight is some(rect) { seats.push(rect) }
@@ -55,12 +64,23 @@ pub fn capacity(area: Rect, least: Extent) -> Int {
 
 // Cuts an area into `count` equal cells, in reading order.
 fn grid(area: Rect, count: Int, least: Extent) -> List<Rect> {
+  proved require least.width > 0 and least.height > 0 and count <= capacity(area, least)
   claim every cell in result { cell.is_inside(area) }
+  claim result.size == if count > 0 and area.extent().holds(least) { count } else { 0 }
+  claim if result.size > 0 and smallest_speaker(none, area, least) is some(size) {
+    result[0].extent().holds(size) and (count < capacity(area, least) or result[0].extent() == size)
+  }
 
   if count <= 0 or area.width <= 0 or area.height <= 0 { return [] }
 
   columns = best_columns(area, count, least)
   rows = count.ceil_div(columns)
+  prove area.width / columns >= area.width / (area.width / least.width)
+  prove area.height / rows >= area.height / (area.height / least.height)
+  prove if count == capacity(area, least) {
+    columns == area.width / least.width and rows == area.height / least.height
+  }
+
   cell = cell_size(area, columns, rows)
   left = area.x + (area.width - columns * cell.width) / 2
   top = area.y + (area.height - rows * cell.height) / 2
@@ -78,10 +98,24 @@ fn cell_size(area: Rect, columns: Int, rows: Int) -> Extent {
 
 // The number of columns that makes the faces largest.
 fn best_columns(area: Rect, count: Int, least: Extent) -> Int {
+  proved require least.width > 0 and least.height > 0 and area.extent().holds(least)
+  proved require 1 <= count <= capacity(area, least)
   claim result >= 1
 
+  // There are never more columns or rows than a full gallery has.
+  claim result <= area.width / least.width and count.ceil_div(result) <= area.height / least.height
+
   var best = 1, best_scale = 0
+  spec enough = min(count, area.width / least.width)
+  prove count.ceil_div(enough) <= area.height / least.height
+  prove area.width / enough >= least.width
+  prove area.height / count.ceil_div(enough) >= least.height
   for columns in 1..=count {
+    invariant 1 <= best <= count
+    invariant best_scale <= area.width / best * least.height
+    invariant best_scale <= area.height / count.ceil_div(best) * least.width
+    invariant columns <= enough or best_scale >= least.width * least.height
+
     (across, down) = (area.width / columns, area.height / count.ceil_div(columns))
     scale = min(across * least.height, down * least.width)
     if scale > best_scale { (best, best_scale) = (columns, scale) }

@@ -21,8 +21,14 @@ pub fn Situation.has(self, block: Block) -> Bool {
   }
 }
 
+pub spec fn Situation.describes(self, now: Meeting) -> Bool {
+  now.is_sharing == @is_sharing and (now.handover != :solo) == @is_handover
+}
+
 // A meeting in this situation, with `guests` besides the host.
 pub fn Situation.sample(self, guests: u8) -> Meeting {
+  claim @describes(result)
+
   var sample = meeting.after([:join(guests)])
   if @is_sharing { sample.apply(:share) }
   if @is_handover { sample.apply(:advance_handover) }
