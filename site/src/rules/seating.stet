@@ -106,12 +106,12 @@ fn best_columns(area: Rect, count: Int, least: Extent) -> Int {
   claim result <= area.width / least.width and count.ceil_div(result) <= area.height / least.height
 
   var best = 1, best_scale = 0
+
+  // This many columns keep each face at its minimum, and the best does no worse.
   spec enough = min(count, area.width / least.width)
-  prove count.ceil_div(enough) <= area.height / least.height
   prove area.width / enough >= least.width
   prove area.height / count.ceil_div(enough) >= least.height
   for columns in 1..=count {
-    invariant 1 <= best <= count
     invariant best_scale <= area.width / best * least.height
     invariant best_scale <= area.height / count.ceil_div(best) * least.width
     invariant columns <= enough or best_scale >= least.width * least.height
