@@ -53,6 +53,7 @@
   gap: 0.4rem;
 
   h2, p { margin: 0; }
+  th, td, th button { white-space: normal; }
   tr:has(.current) { --row-background: color-mix(in srgb, var(--primary) 12%, var(--card)); }
 }
 

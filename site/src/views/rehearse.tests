@@ -250,6 +250,13 @@ test "a warning doesn't push away the button that she's pressing" {
   expect warnings(tab).size == 1 and tab.bounding_box(css(".surprises")) == before
 }
 
+test "the table's columns all fit beside the panels in a small window" {
+  tab = open_rehearsal()
+  tab.resize(1024, 768)
+  expect tab.bounding_box(css(".report table")).width
+    <= tab.bounding_box(css(".report :has(> table)")).width
+}
+
 test "whatever she needs and whatever happens, she's warned of just what the stage lacks" {
   set_time_limit(120s)
   tab = open_rehearsal()
