@@ -45,8 +45,30 @@ pub fn Meeting.speaker(self) -> Person { @present[0] }
 
 // An event that makes no sense now, such as a word from someone who has left, changes nothing.
 pub fn Meeting.apply(edit self, event: Event) {
+  spec before = old @present
+  claim match event {
+    :join(count) => @present.size == before.size + count and @present[..before.size] == before
+    :leave(person) if before.size > 1 => @present == before.filter(other => other != person)
+    :speak(person) if before.has(person) => @speaker() == person and @present.size == before.size
+    else => @present == before
+  }
+
+  // Nobody is lost, since they'd then be neither shown nor counted.
+  claim every person in before { @present.has(person) or event == :leave(person) }
+
+  claim @is_sharing == (event == :share or (old @is_sharing and event != :stop_sharing))
+  claim @handover == match (event, old @handover) {
+    (:advance_handover, :solo) => :arriving
+    (:advance_handover, :arriving) => :leaving
+    (:advance_handover, :leaving) => :solo
+    else => old @handover
+  }
+
   // The signing only changes hands while both interpreters are there, before and after.
   claim if @signer != old @signer { old @handover != :solo and @handover != :solo }
+
+  // It's the one who arrived who stays, so a handover can't end before they've taken over.
+  claim (@signer != old @signer) == (old @handover == :arriving and @handover != :arriving)
 
   match event {
     :join(count) => for _ in 0..count { @admit() }
