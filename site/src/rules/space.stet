@@ -7,13 +7,22 @@ pub fn is_free(rect: Rect, screen: Extent, taken: [Rect]) -> Bool {
 
 // The free place that's most like `wish` and no smaller than `least`, if there is one.
 pub fn nearest_free(wish: Rect, least: Extent, screen: Extent, taken: [Rect]) -> Rect? {
+  require least.width > 0 and least.height > 0
   claim if result is some(rect) { is_free(rect, screen, taken) and rect.extent().holds(least) }
   claim if is_free(wish, screen, taken) and wish.extent().holds(least) { result == wish }
+  claim if result is none {
+    every rect: Rect {
+      not (is_free(rect, screen, taken) and rect.extent().holds(least))
+    }
+  }
 
   if is_free(wish, screen, taken) and wish.extent().holds(least) { return wish }
 
   var best: Rect? = none
-  for room in free_rooms(screen, taken) {
+  rooms = free_rooms(screen, taken)
+  for done, room in rooms {
+    invariant best is not none or every tried in rooms[..done] { not tried.extent().holds(least) }
+
     if not room.extent().holds(least) { continue }
 
     place = squeeze(wish, least, room)
@@ -27,11 +36,13 @@ pub fn nearest_free(wish: Rect, least: Extent, screen: Extent, taken: [Rect]) ->
 // The rooms overlap each other, so that any free rectangle lies wholly within one of them.
 fn free_rooms(screen: Extent, taken: [Rect]) -> List<Rect> {
   claim every room in result { is_free(room, screen, taken) }
+  claim covers_free_space(result, screen, taken)
 
   var rooms: List<Rect> = [screen.at(0, 0)]
   for done, obstacle in taken {
     // Rooms only get smaller, so they stay clear of the obstacles before this one.
     invariant every room in rooms { is_free(room, screen, taken[..done]) }
+    invariant covers_free_space(rooms, screen, taken[..done])
 
     rooms = rooms.flat_map(room => rooms_around(obstacle, room))
   }
@@ -39,8 +50,28 @@ fn free_rooms(screen: Extent, taken: [Rect]) -> List<Rect> {
   rooms
 }
 
+spec fn covers_free_space(rooms: [Rect], screen: Extent, taken: [Rect]) -> Bool {
+  every rect: Rect {
+    if rect.width > 0 and rect.height > 0 and is_free(rect, screen, taken) {
+      is_in_one(rect, rooms)
+    }
+  }
+}
+
+spec fn is_in_one(rect: Rect, rooms: [Rect]) -> Bool {
+  any room in rooms { rect.is_inside(room) }
+}
+
 fn rooms_around(obstacle: Rect, room: Rect) -> List<Rect> {
   claim every part in result { part.is_inside(room) and part.is_apart_from(obstacle) }
+  claim every rect: Rect {
+    if rect.width > 0
+        and rect.height > 0
+        and rect.is_inside(room)
+        and rect.is_apart_from(obstacle) {
+      is_in_one(rect, result)
+    }
+  }
 
   if room.is_apart_from(obstacle) { return [room] }
 
