@@ -13,6 +13,15 @@ pub data Signer { interpreter: Interpreter, rect: Rect }
 // The blocks that share what the anchors leave. One is none if there's no room for it.
 pub data Shared { slides: Rect? = none, speaker: Rect? = none, gallery: Rect? = none }
 
+fn Shared.place_of(self, block: Block) -> Rect? {
+  match block {
+    :slides => @slides
+    :speaker => @speaker
+    :gallery => @gallery
+    else => none
+  }
+}
+
 pub data Layout {
   signer: Signer,
   partner: Signer?,
@@ -26,9 +35,7 @@ pub fn Layout.place_of(self, block: Block) -> Rect? {
     :interpreter => @signer.rect
     :captions => @captions
     :partner => @partner?.rect
-    :slides => @shared.slides
-    :speaker => @shared.speaker
-    :gallery => @shared.gallery
+    else => @shared.place_of(block)
   }
 }
 
@@ -45,6 +52,9 @@ pub fn lay_out(plan: Arrangement, wanted: Needs, now: Meeting) -> Layout? {
   claim if result is some(layout) { shows_interpreters(layout, now) }
   claim if result is some(layout) { accounts_for_everyone(layout.seating, now) }
   claim if result is some(layout) { is_shared_fairly(layout.shared, screen, wanted) }
+  claim if result is some(layout) {
+    follows_priorities(layout.shared, plan, wanted, now.is_sharing, anchors_of(layout))
+  }
 
   // `placed` doesn't depend on the meeting, so nothing that happens there moves these two.
   claim result?.signer.rect == placed?.interpreter and result?.captions == placed?.captions
@@ -70,6 +80,7 @@ pub fn lay_out(plan: Arrangement, wanted: Needs, now: Meeting) -> Layout? {
 // Each block, in order of priority, takes the free place that's nearest to where she drew it.
 fn share_out(plan: Arrangement, wanted: Needs, is_sharing: Bool, anchored: [Rect]) -> Shared {
   claim avoids(result, anchored) and is_shared_fairly(result, plan.screen(), wanted)
+  claim follows_priorities(result, plan, wanted, is_sharing, anchored)
 
   var shared = Shared {}, taken: List<Rect> = anchored
   for block in wanted.priorities {
@@ -91,6 +102,46 @@ fn share_out(plan: Arrangement, wanted: Needs, is_sharing: Bool, anchored: [Rect
   }
 
   shared
+}
+
+// A block gives way only to the anchors and to the blocks that she put before it. If those leave
+// it where she drew it, it's there, and if they leave it any room at all, it's shown.
+spec fn follows_priorities(
+  shared: Shared,
+  plan: Arrangement,
+  wanted: Needs,
+  is_sharing: Bool,
+  anchored: [Rect],
+) -> Bool {
+  every rank, block in wanted.priorities {
+    had_its_pick(shared, block, wanted.priorities[..rank], plan, wanted, is_sharing, anchored)
+  }
+}
+
+spec fn had_its_pick(
+  shared: Shared,
+  block: Block,
+  ahead: [Block],
+  plan: Arrangement,
+  wanted: Needs,
+  is_sharing: Bool,
+  anchored: [Rect],
+) -> Bool {
+  (tile, wish) = (shared.place_of(block), plan.drawn(block, is_sharing))
+  if block == :slides and not is_sharing { return tile is none }
+
+  every rect: Rect {
+    if is_shown_at(rect, plan.screen(), wanted.least(block))
+        and (every anchor in anchored { rect.is_apart_from(anchor) })
+        and (every other in ahead { misses(shared.place_of(other), rect) }) {
+      tile is not none and (rect != wish or tile == wish)
+    }
+  }
+}
+
+spec fn anchors_of(layout: Layout) -> [Rect] {
+  partner = layout.partner else return [layout.signer.rect, layout.captions]
+  [layout.signer.rect, layout.captions, partner.rect]
 }
 
 spec fn avoids(shared: Shared, anchored: [Rect]) -> Bool {
@@ -151,6 +202,7 @@ spec fn is_clear(layout: Layout, rect: Rect) -> Bool {
 
 spec fn shows_interpreters(layout: Layout, now: Meeting) -> Bool {
   layout.signer.interpreter == now.signer
+    and (layout.partner is none) == (now.handover == :solo)
     and (now.handover == :solo or every interpreter: Interpreter {
       interpreter == layout.signer.interpreter or layout.partner?.interpreter == interpreter
     })
