@@ -1,4 +1,5 @@
 // What the setup guide says. It's in her voice, and doesn't assume any one meeting app.
+import ../rules/anchors { Anchors }
 import ../rules/arrangement { Arrangement }
 import ../rules/conflict
 import ../rules/geometry { Extent }
@@ -30,6 +31,10 @@ pub data Setup {
 }
 
 pub fn write(hers: Profile) -> Guide {
+  // Each screen that she includes is in the guide, with its own verdict.
+  spec included = Device.all.filter(device => not hers.left_out.has(device))
+  claim result.setups == included.map(device => setup(device, hers))
+
   name = if hers.name.is_blank() { "me" } else { hers.name.trim() }
   devices = Device.all.filter(device => not hers.left_out.has(device))
   Guide {
@@ -97,6 +102,20 @@ fn setup(device: Device, hers: Profile) -> Setup {
   // Any other screen has a situation in which no meeting with a full gallery does.
   claim result.verdict == :works
     or any when: Situation { lets_her_down(hers.plan(device), hers.needs, when) }
+
+  // A screen doesn't work just when there's no way to fit two interpreters and the captions.
+  claim (result.verdict != :impossible) == any some_way: Anchors {
+    some_way.is_sound(hers.plan(device).screen(), hers.needs.minimums())
+  }
+
+  // So a host is never told that she can see the interpreter where some meeting can't be laid out.
+  claim every now: Meeting {
+    if layout.lay_out(hers.plan(device), hers.needs, now) returns shown {
+      (shown is none) == (result.verdict == :impossible)
+    }
+  }
+
+  claim result.diagrams.size == if result.verdict == :impossible { 0 } else { Situation.all.size }
 
   (plan, wanted) = (hers.plan(device), hers.needs)
   screen = plan.screen()

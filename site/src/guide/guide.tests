@@ -1,4 +1,6 @@
 import ../rules/geometry { Rect }
+import ../rules/needs { Priorities, Setting }
+import ../rules/starters { Starter }
 
 test "the guide gives her own figures, and her own order" {
   wanted = Needs {
@@ -108,6 +110,44 @@ test "the guide names each limit that a screen has, and no other" {
     == "The speaker isn't shown in Handover with slides."
   expect findings(Needs { line_length: 23 })[3]
     == "{no_slides} The speaker is too small in Handover and in Handover with slides."
+}
+
+test "the guide names just the limits that a crowded meeting runs into" (
+  device: Device,
+  starter: Starter,
+  priorities: Priorities,
+  widths: (u8, u8, u8),
+) {
+  // These captions are short enough for the phone.
+  var hers = Profile { needs: Needs { line_length: 23, priorities } }
+  hers.plan(device) = starter.arrange(hers.plan(device).screen(), hers.needs)
+  for (setting, amount) in [
+    (Setting.slides_width, widths.0),
+    (Setting.speaker_width, widths.1),
+    (Setting.face_width, widths.2),
+  ] {
+    hers.needs.set(setting, setting.least + (setting.most - setting.least) * amount / 255)
+  }
+
+  sentences = setup(device, hers).advice.replace(" and in ", ", in ").split('.').list()
+  for when in Situation.all {
+    var crowd = when.sample(255)
+    crowd.apply(:join(255))
+    shown = layout.lay_out(hers.plan(device), hers.needs, crowd) else panic("this is possible")
+    expect not shown.seating.overflow.is_empty()
+
+    tile = shown.seating.faces.first()?.rect
+    least = hers.needs.speaker_width
+    is_small = tile is some(rect) and (rect.width < least or 4 * rect.height < 3 * least)
+    expect says(sentences, "slides aren't shown", when)
+      == (when.is_sharing and shown.shared.slides is none)
+    expect says(sentences, "speaker is too small", when) == is_small
+    expect says(sentences, "speaker isn't shown", when) == (tile is none)
+  }
+}
+
+fn says(sentences: [Str], limit: Str, when: Situation) -> Bool {
+  sentences.any(sentence => sentence.contains(limit) and "{sentence},".contains("in {when.label},"))
 }
 
 expect listed(["a", "b", "c", "d"]) == "a, b, c and d"
