@@ -90,6 +90,9 @@ fn during_the_meeting() -> Section {
 }
 
 fn setup(device: Device, hers: Profile) -> Setup {
+  claim never panics
+  claim terminates
+
   // If a screen works for her, so does every meeting on it, however large its crowd.
   claim if result.verdict == :works {
     every now: Meeting {
@@ -166,7 +169,8 @@ fn describe_limits(shortfalls: [(Shortfall, Situation)]) -> Text {
 
 // "a", "a and b" or "a, b and c".
 fn listed(items: [Text]) -> Text {
-  if items.size <= 2 { items.join(" and ") } else { "{items[0]}, {listed(items[1..])}" }
+  last = items.size - 1
+  if last < 1 { items.join("") } else { "{items[..last].join(", ")} and {items[last]}" }
 }
 
 spec fn always_suits_her(plan: Arrangement, wanted: Needs, when: Situation) -> Bool {

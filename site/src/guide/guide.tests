@@ -150,4 +150,5 @@ fn says(sentences: [Str], limit: Str, when: Situation) -> Bool {
   sentences.any(sentence => sentence.contains(limit) and "{sentence},".contains("in {when.label},"))
 }
 
+expect listed(["a"]) == "a" and listed(["a", "b"]) == "a and b"
 expect listed(["a", "b", "c", "d"]) == "a, b, c and d"

@@ -5,6 +5,9 @@ import json { Json }
 import ./geometry { Extent, Rect }
 import ./space
 
+// This is far more than her sliders can ask for, and small enough that packing two can't overflow.
+const largest_signer = Extent { width: 100_000, height: 100_000 }
+
 pub data Minimums { interpreter: Extent, captions: Extent }
   where interpreter.width > 0
     and interpreter.height > 0
@@ -28,6 +31,10 @@ pub fn Anchors.is_sound(self, screen: Extent, least: Minimums) -> Bool {
 
 // Places the anchors as near to where they were drawn as the minimums allow.
 pub fn place(drawn: Anchors, screen: Extent, least: Minimums) -> Anchors? {
+  require largest_signer.holds(least.interpreter)
+  claim never panics
+  claim terminates
+
   claim if result is some(anchors) { anchors.is_sound(screen, least) }
   claim if drawn.is_sound(screen, least) { result == drawn }
 

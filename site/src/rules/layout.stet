@@ -41,6 +41,9 @@ pub fn Layout.place_of(self, block: Block) -> Rect? {
 
 // Returns none if her minimums are impossible on this screen.
 pub fn lay_out(plan: Arrangement, wanted: Needs, now: Meeting) -> Layout? {
+  claim never panics
+  claim terminates
+
   spec screen = plan.screen()
   spec placed = anchors.place(plan.anchors, screen, wanted.minimums())
   claim if result is none {

@@ -46,6 +46,10 @@ pub fn seat(present: [Person], spotlight: Rect?, gallery: Rect?, least: Extent) 
 
 // The size of the speaker's tile once the gallery is full, which is the smallest that it gets.
 pub fn smallest_speaker(spotlight: Rect?, gallery: Rect?, least: Extent) -> Extent? {
+  require least.width > 0 and least.height > 0
+  claim never panics
+  claim terminates
+
   if spotlight is some(rect) { return rect.extent() }
 
   area = try gallery
@@ -59,6 +63,10 @@ pub spec fn is_within(rect: Rect, area: Rect?) -> Bool {
 }
 
 pub fn capacity(area: Rect, least: Extent) -> Int {
+  require least.width > 0 and least.height > 0
+  claim never panics
+  claim terminates
+
   (area.width / least.width) * (area.height / least.height)
 }
 

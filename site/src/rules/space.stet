@@ -75,11 +75,14 @@ fn rooms_around(obstacle: Rect, room: Rect) -> List<Rect> {
 
   if room.is_apart_from(obstacle) { return [room] }
 
+  // Only the part of the obstacle that's in the room counts.
+  (left, right) = (max(obstacle.x, room.x), min(obstacle.right(), room.right()))
+  (top, bottom) = (max(obstacle.y, room.y), min(obstacle.bottom(), room.bottom()))
   sides = [
-    Rect { ..room, width: obstacle.x - room.x },
-    Rect { ..room, height: obstacle.y - room.y },
-    Rect { ..room, x: obstacle.right(), width: room.right() - obstacle.right() },
-    Rect { ..room, y: obstacle.bottom(), height: room.bottom() - obstacle.bottom() },
+    Rect { ..room, width: left - room.x },
+    Rect { ..room, height: top - room.y },
+    Rect { ..room, x: right, width: room.right() - right },
+    Rect { ..room, y: bottom, height: room.bottom() - bottom },
   ]
   sides.filter(side => side.width > 0 and side.height > 0)
 }
