@@ -54,6 +54,7 @@ pub fn lay_out(plan: Arrangement, wanted: Needs, now: Meeting) -> Layout? {
   claim if result is some(layout) { is_uncovered(layout) }
   claim if result is some(layout) { shows_interpreters(layout, now) }
   claim if result is some(layout) { accounts_for_everyone(layout.seating, now) }
+  claim if result is some(layout) { shows_all_who_fit(layout, wanted, now) }
   claim if result is some(layout) { is_shared_fairly(layout.shared, screen, wanted) }
   claim if result is some(layout) {
     follows_priorities(layout.shared, plan, wanted, now.is_sharing, anchors_of(layout))
@@ -213,4 +214,18 @@ spec fn shows_interpreters(layout: Layout, now: Meeting) -> Bool {
 
 spec fn accounts_for_everyone(seated: Seating, now: Meeting) -> Bool {
   seated.faces.map(face => face.person) + seated.overflow == now.present
+}
+
+// Nobody is only counted while there's a place for everyone, and whoever is called shown can be
+// seen: their face is large enough, and nothing is on it.
+spec fn shows_all_who_fit(layout: Layout, wanted: Needs, now: Meeting) -> Bool {
+  (seated, blocks, least) = (layout.seating, layout.shared, wanted.least(:gallery))
+  seated.overflow.is_empty()
+      == (now.present.size <= seating.places(blocks.speaker, blocks.gallery, least))
+    and seated.hides_nobody()
+    and every face in seated.faces {
+      misses(blocks.slides, face.rect)
+        and (face.rect == blocks.speaker
+          or (seating.is_within(face.rect, blocks.gallery) and face.rect.extent().holds(least)))
+    }
 }

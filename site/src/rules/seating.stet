@@ -13,10 +13,22 @@ pub fn Seating.speaker(self) -> Extent? { @faces.first()?.rect.extent() }
 // The speaker, who's first in `present`, has the spotlight if there is one, and otherwise the
 // first place in the gallery.
 pub fn seat(present: [Person], spotlight: Rect?, gallery: Rect?, least: Extent) -> Seating {
-  require least.width > 0 and least.height > 0
+  require is_face_shaped(least)
   claim result.faces.map(face => face.person) + result.overflow == present
   claim every face in result.faces { face.rect == spotlight or is_within(face.rect, gallery) }
   claim if result.counter is some(rect) { is_within(rect, gallery) }
+  claim every face in result.faces { face.rect == spotlight or face.rect.extent().holds(least) }
+  claim if are_apart(spotlight, gallery) { result.hides_nobody() }
+  claim result.overflow.is_empty() == (present.size <= places(spotlight, gallery, least))
+
+  // In a crowd, the counter is all that takes a place from a face.
+  claim if not result.overflow.is_empty() {
+    result.faces.size + (if result.counter is none { 0 } else { 1 })
+      == places(spotlight, gallery, least)
+  }
+
+  claim (result.counter is not none)
+    == (not result.overflow.is_empty() and places(spotlight, gallery, least) > 1)
 
   // No crowd leaves the speaker smaller than `smallest_speaker` says, and a full gallery gives just
   // that.
@@ -58,6 +70,25 @@ pub fn smallest_speaker(spotlight: Rect?, gallery: Rect?, least: Extent) -> Exte
   cell_size(area, area.width / least.width, area.height / least.height)
 }
 
+// No face is under another, or under the counter.
+pub spec fn Seating.hides_nobody(self) -> Bool {
+  every later, face in @faces {
+    are_apart(face.rect, @counter)
+      and every earlier in 0..later { @faces[earlier].rect.is_apart_from(face.rect) }
+  }
+}
+
+spec fn are_apart(tile: Rect?, other: Rect?) -> Bool {
+  if tile is some(one) and other is some(two) { one.is_apart_from(two) } else { true }
+}
+
+// How many faces there's room for, in rows and columns at her minimum.
+pub spec fn places(spotlight: Rect?, gallery: Rect?, least: Extent) -> Int {
+  own = if spotlight is none { 0 } else { 1 }
+  area = gallery else return own
+  own + max(area.width / least.width, 0) * max(area.height / least.height, 0)
+}
+
 pub spec fn is_within(rect: Rect, area: Rect?) -> Bool {
   area is some(outer) and rect.is_inside(outer)
 }
@@ -72,8 +103,12 @@ pub fn capacity(area: Rect, least: Extent) -> Int {
 
 // Cuts an area into `count` equal cells, in reading order.
 fn grid(area: Rect, count: Int, least: Extent) -> List<Rect> {
-  proved require least.width > 0 and least.height > 0 and count <= capacity(area, least)
-  claim every cell in result { cell.is_inside(area) }
+  proved require is_face_shaped(least) and count <= capacity(area, least)
+  claim every cell in result { cell.is_inside(area) and cell.extent().holds(least) }
+  claim every later, cell in result {
+    every earlier in 0..later { result[earlier].is_apart_from(cell) }
+  }
+
   claim result.size == if count > 0 and area.extent().holds(least) { count } else { 0 }
   claim if result.size > 0 and smallest_speaker(none, area, least) is some(size) {
     result[0].extent().holds(size) and (count < capacity(area, least) or result[0].extent() == size)
@@ -99,6 +134,8 @@ fn grid(area: Rect, count: Int, least: Extent) -> List<Rect> {
 }
 
 // A camera's picture is neither taller than it's wide, nor a thin strip.
+fn is_face_shaped(size: Extent) -> Bool { 0 < size.height <= size.width <= 2 * size.height }
+
 fn cell_size(area: Rect, columns: Int, rows: Int) -> Extent {
   (across, down) = (area.width / columns, area.height / rows)
   Extent { width: min(across, 2 * down), height: min(down, across) }
