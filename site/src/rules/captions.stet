@@ -13,11 +13,28 @@ pub fn text_size(block: Extent, wanted: Needs) -> Int {
 
 // The rows that show once `speech` has been said. Older ones roll off the top, as live captions do.
 pub fn rows(speech: Str, block: Extent, wanted: Needs) -> List<Text> {
+  // No row is below the bottom of the block.
+  claim if block.holds(wanted.least(:captions)) {
+    result.size * text_size(block, wanted) * needs.line_tenths
+      <= (block.height - 2 * caption_padding) * 10
+  }
+
+  (columns, row_count) = room_for_text(block, wanted)
+  wrapped = wrap(speech, columns)
+  wrapped[max(wrapped.size - row_count, 0)..]
+}
+
+// How many characters fit across the block, and how many rows down.
+fn room_for_text(block: Extent, wanted: Needs) -> (Int, Int) {
+  // However the text grows, she keeps her lines and their length.
+  claim if block.holds(wanted.least(:captions)) {
+    result.0 >= wanted.line_length and result.1 >= wanted.lines
+  }
+
   size = text_size(block, wanted)
   columns = (block.width - 2 * caption_padding) * 10 / (size * needs.character_tenths)
   row_count = (block.height - 2 * caption_padding) * 10 / (size * needs.line_tenths)
-  wrapped = wrap(speech, columns)
-  wrapped[max(wrapped.size - row_count, 0)..]
+  (columns, row_count)
 }
 
 fn wrap(speech: Str, columns: Int) -> List<Text> {

@@ -97,6 +97,18 @@ pub fn Needs.signing_height_cm(self) -> Int { body_height_cm + @head_room }
 
 // The smallest that a block may be. For the gallery, that's one face.
 pub fn Needs.least(self, block: Block) -> Extent {
+  // Every claim about a minimum rests on this. Too little would crop hands or words, and too much
+  // would call a screen impossible that isn't.
+  claim match block {
+    :interpreter | :partner => rounds_up(result.width, (44 + 2 * @side_room) * @signer_height, 80)
+      and rounds_up(result.height, (80 + @head_room) * @signer_height, 80)
+    :captions => rounds_up(result.width - 20, @line_length * @text_size * 6, 10)
+      and rounds_up(result.height - 20, @lines * @text_size * 13, 10)
+    :slides => result.width == @slides_width and rounds_up(result.height, @slides_width * 9, 16)
+    :speaker => result.width == @speaker_width and rounds_up(result.height, @speaker_width * 3, 4)
+    :gallery => result.width == @face_width and rounds_up(result.height, @face_width * 3, 4)
+  }
+
   match block {
     :interpreter | :partner => @least_interpreter()
     :captions => Extent {
@@ -107,6 +119,11 @@ pub fn Needs.least(self, block: Block) -> Extent {
     :speaker => Extent { width: @speaker_width, height: (@speaker_width * 3).ceil_div(4) }
     :gallery => Extent { width: @face_width, height: (@face_width * 3).ceil_div(4) }
   }
+}
+
+// `pixels` is the fraction, rounded up to a whole number.
+spec fn rounds_up(pixels: Int, numerator: Int, denominator: Int) -> Bool {
+  (pixels - 1) * denominator < numerator <= pixels * denominator
 }
 
 fn Needs.least_interpreter(self) -> Extent {
@@ -121,5 +138,7 @@ fn Needs.least_interpreter(self) -> Extent {
 }
 
 pub fn Needs.minimums(self) -> Minimums {
+  claim result.interpreter == @least(:interpreter) and result.captions == @least(:captions)
+
   Minimums { interpreter: @least(:interpreter), captions: @least(:captions) }
 }
