@@ -40,6 +40,20 @@ pub fn Arrangement.drawn(self, block: Block, is_sharing: Bool) -> Rect {
 }
 
 pub fn Arrangement.draw(edit self, block: Block, is_sharing: Bool, rect: Rect) {
+  // It moves that block alone. Only the speaker and the gallery have a place for each situation.
+  claim every other: Block {
+    every while_sharing: Bool {
+      @drawn(other, while_sharing)
+        == if other == block and (while_sharing == is_sharing or block is not :speaker | :gallery) {
+          rect
+        } else {
+          old @drawn(other, while_sharing)
+        }
+    }
+  }
+
+  claim @screen() == old @screen()
+
   edit people = if is_sharing { @sharing } else { @talking }
   match block {
     :interpreter => @anchors.interpreter = rect

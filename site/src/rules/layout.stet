@@ -39,6 +39,27 @@ pub fn Layout.place_of(self, block: Block) -> Rect? {
   }
 }
 
+// For a preview, in which the interpreter and the captions are as small as she allows.
+pub fn Layout.at_minimums(self, wanted: Needs) -> Layout {
+  claim shrinks_in_place(@signer.rect, result.signer.rect, wanted.least(:interpreter))
+  claim shrinks_in_place(@captions, result.captions, wanted.least(:captions))
+  claim result == Layout {
+    ..self,
+    signer: Signer { ..@signer, rect: result.signer.rect },
+    captions: result.captions,
+  }
+
+  var shown = self
+  shown.signer.rect = wanted.least(:interpreter).centered_in(@signer.rect)
+  shown.captions = wanted.least(:captions).centered_in(@captions)
+  shown
+}
+
+// A tile that stays within its old place stays uncovered.
+spec fn shrinks_in_place(before: Rect, after: Rect, least: Extent) -> Bool {
+  after.extent() == least and (after.is_inside(before) or not before.extent().holds(least))
+}
+
 // Returns none if her minimums are impossible on this screen.
 pub fn lay_out(plan: Arrangement, wanted: Needs, now: Meeting) -> Layout? {
   claim never panics
@@ -59,6 +80,10 @@ pub fn lay_out(plan: Arrangement, wanted: Needs, now: Meeting) -> Layout? {
   claim if result is some(layout) {
     follows_priorities(layout.shared, plan, wanted, now.is_sharing, anchors_of(layout))
   }
+
+  // If the anchors work as she drew them, that's where they are.
+  claim if plan.anchors.is_sound(screen, wanted.minimums()) { placed == plan.anchors }
+  claim if result?.partner is some(partner) { partner.rect == placed?.partner }
 
   // `placed` doesn't depend on the meeting, so nothing that happens there moves these two.
   claim result?.signer.rect == placed?.interpreter and result?.captions == placed?.captions

@@ -1,7 +1,6 @@
 // The screen on which she arranges the blocks.
 import icons { Icon }
 import ../rules/layout { Layout }
-import ../rules/needs { Needs }
 import ../rules/situation { Situation }
 import ../rules/starters { Starter }
 import ../state/editor
@@ -33,7 +32,7 @@ view Canvas(shown: Layout) {
   // With both of these on, she can judge by eye whether her minimums are large enough.
   var is_actual_size = false
   var is_at_minimums = false
-  live drawn = if @is_at_minimums { at_minimums(shown, workspace.wanted) } else { shown }
+  live drawn = if @is_at_minimums { shown.at_minimums(workspace.wanted) } else { shown }
 
   <div class.actual-size={@is_actual_size}>
     <Stage
@@ -55,12 +54,6 @@ view Canvas(shown: Layout) {
       </div>
     </div>
   </section>
-}
-
-fn at_minimums(take shown: Layout, wanted: Needs) -> Layout {
-  shown.signer.rect = wanted.least(:interpreter).centered_in(shown.signer.rect)
-  shown.captions = wanted.least(:captions).centered_in(shown.captions)
-  shown
 }
 
 view Switch(label: Str, edit is_on: Bool) {
