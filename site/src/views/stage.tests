@@ -1,6 +1,7 @@
 // These measure the stage in Chromium. A page test sees every transition as finished.
 import json
-import test_tabs { BoundingBox, BrowserTab, css, open_tab }
+import test_tabs { BoundingBox, BrowserTab, css, open_tab, wait }
+import ../rules/anchors { Anchors }
 import ../rules/layout
 import ../rules/profile { Device, Profile }
 import ../rules/script { Script }
@@ -99,4 +100,92 @@ test "nothing else on the page lies over an interpreter or the captions" {
 
   // The gap between tiles is cut from the captions' padding.
   touch_each_side(tab, ".captions", 3.0)
+}
+
+fn is_within(inner: BoundingBox, outer: BoundingBox, margin: F64) -> Bool {
+  gaps = [
+    inner.x - outer.x,
+    inner.y - outer.y,
+    outer.x + outer.width - inner.x - inner.width,
+    outer.y + outer.height - inner.y - inner.height,
+  ]
+  gaps.all(gap => gap >= margin - rounding)
+}
+
+// Her interpreters and captions have just their minimum sizes, so there's nothing to spare.
+fn at_her_minimums(wanted: Needs) -> Profile {
+  var hers = Profile { needs: wanted }
+  (signer, text) = (wanted.least(:interpreter), wanted.least(:captions))
+  hers.monitor.anchors = Anchors {
+    interpreter: signer.at(0, 0),
+    partner: signer.at(signer.width, 0),
+    captions: text.at(0, signer.height),
+  }
+
+  hers
+}
+
+test "in the smallest tile, no hand or arm is cut off at any point of the signing" {
+  set_time_limit(180s)
+  tab = open_tab("/")
+  tab.set_frame_rate(9)
+  for (side_room, head_room) in [(10, 0), (45, 0), (10, 30), (45, 30)] {
+    rehearse(tab, at_her_minimums(Needs { side_room, head_room }), :monitor)
+    tab.click("Step 8")
+    tab.click("Play")
+
+    // The boxes leave out the strokes, and a finger's is 1 cm to either side.
+    [partner, active] = tab.bounding_boxes(css(".signer")) else panic("it's a handover")
+    centimeter = active.height / F64(80 + head_room)
+    expect are_limbs_within(tab, ".signer.partner", partner, centimeter)
+
+    // Each of the eight poses takes five frames.
+    for _ in 0..40 {
+      expect are_limbs_within(tab, ".signer.active", active, centimeter)
+      wait(111ms)
+    }
+
+    tab.click("Pause")
+  }
+}
+
+// Each arm is two lines, and each hand five.
+fn are_limbs_within(tab: BrowserTab, tile: Str, outer: BoundingBox, margin: F64) -> Bool {
+  parts = tab.bounding_boxes(css("{tile} .figure line"))
+  parts.size == 14 and parts.all(part => is_within(part, outer, margin))
+}
+
+test "an interpreter's name is under their hands" {
+  tab = open_tab("/")
+  tab.click("Handover")
+  expect tab.count(css(".signer > .name ~ .figure:last-child")) == 2
+}
+
+test "in the smallest block, captions have her text size and no row is cut off" {
+  set_time_limit(120s)
+  tab = open_tab("/")
+  tab.resize(each(1280, 360), 800)
+  for (text_size, lines, line_length) in [
+    (14, 1, 20), (14, 5, 20), (26, 2, 32), (56, 3, 20), (48, 1, 64),
+  ] {
+    wanted = Needs { text_size, lines, line_length }
+    rehearse(tab, at_her_minimums(wanted), :monitor)
+    pixel = tab.bounding_box(css(".stage")).width / 1920.0
+    var most_rows = 0
+    for step in 1..=13 {
+      tab.click("Step {step}")
+      block = tab.bounding_box(css(".captions"))
+      rows = tab.bounding_boxes(css(".captions div"))
+      most_rows = max(most_rows, rows.size)
+      expect not tab.overflows_horizontally(css(".captions, .captions div"))
+      for row in rows {
+        // A line is 1.3 times as high as its text.
+        expect (row.height - 1.3 * F64(text_size) * pixel).abs() <= rounding
+        expect is_within(row, block, 0.0)
+      }
+    }
+
+    // The longest line of the script takes four rows of 20 characters.
+    expect most_rows == min(lines, 4)
+  }
 }
