@@ -55,6 +55,26 @@ test "an impossible layout is reported and not drawn, and a remedy mends it" {
   expect place_of(tab, ".captions") == [0, 680, 390, 100]
 }
 
+test "a window that's one pixel too low is reported in all three parts, and the next isn't" {
+  // Two interpreters side by side are 270 px high, and the captions under them 88.
+  (height, is_impossible) = each(("357", true), ("358", false))
+  tab = open_tab("/")
+  for (field, size) in [("Window width", "600"), ("Window height", height)] {
+    tab.type(field, size)
+    tab.press("enter")
+  }
+
+  for part in ["Arrange", "Rehearse"] {
+    tab.click(part)
+    expect tab.is_visible("No layout fits this screen") == is_impossible
+    expect tab.is_visible(css(".stage")) != is_impossible
+  }
+
+  tab.click("Share")
+  expect tab.texts(css(".verdict"))[0]
+    == if is_impossible { "Doesn't work for me" } else { "Works, with limits" }
+}
+
 test "each situation says what had to give way" {
   tab = open_tab("/")
   expect tab.texts(css(".adjustments li")) == ["Everything fits as you drew it."]

@@ -1,9 +1,11 @@
 // Why her minimums are impossible on a screen, and what would make them possible.
-import ./anchors
+import ./anchors { Anchors }
 import ./geometry { Extent }
 import ./needs { Needs, Setting }
 
 pub fn is_possible(screen: Extent, wanted: Needs) -> Bool {
+  claim result == any some_way: Anchors { some_way.is_sound(screen, wanted.minimums()) }
+
   anchors.pack(screen, wanted.minimums()) is not none
 }
 

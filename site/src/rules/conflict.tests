@@ -17,3 +17,25 @@ test "a remedy gives up as little as it can" {
 test "there's no remedy if two things have to change" {
   expect remedies(Extent { width: 390, height: 780 }, Needs { signer_height: 500 }).is_empty()
 }
+
+type Side = Int where 300 <= it <= 700
+
+test "a setting has a remedy just if it alone can mend the screen, and no smaller change would" (
+  width: Side,
+  height: Side,
+) {
+  screen = Extent { width, height }
+  if is_possible(screen, Needs {}) { return }
+
+  offered = remedies(screen, Needs {})
+  for setting in Setting.all {
+    var best: Int? = none
+    for notch in 0..(Needs {}.get(setting) - setting.least) / setting.step {
+      var trial = Needs {}
+      trial.set(setting, setting.least + notch * setting.step)
+      if is_possible(screen, trial) { best = trial.get(setting) }
+    }
+
+    expect offered.first_where(remedy => remedy.setting == setting)?.value == best
+  }
+}
