@@ -1,5 +1,5 @@
 // These measure the stage in Chromium. A page test sees every transition as finished, so tiles
-// that are still sliding are left to test/sliding.mjs.
+// that are still sliding are left to test/stage.mjs.
 import json
 import test_tabs { BoundingBox, BrowserTab, css, open_tab, wait }
 import ../rules/anchors { Anchors }

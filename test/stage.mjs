@@ -3,6 +3,7 @@
 // captions. Stet's page tests see every transition as finished, so this drives the built site in
 // Chromium and holds the transitions partway. It then paints the other tiles black and white in
 // turn, which changes the picture of a protected tile only if one is over it or shows through.
+// It also reads the captions' font size, which a page test can only infer from a row's height.
 import assert from "node:assert/strict";
 import { spawn } from "node:child_process";
 import { once } from "node:events";
@@ -104,7 +105,9 @@ async function openPage(send, url) {
 
   async function run(inPage, ...args) {
     const { result, exceptionDetails } = await command("Runtime.evaluate", {
-      expression: `(${inPage})(...${JSON.stringify(args)})`, awaitPromise: true, returnByValue: true,
+      expression: `(${inPage})(...${JSON.stringify(args)})`,
+      awaitPromise: true,
+      returnByValue: true,
     });
     assert(!exceptionDetails, exceptionDetails?.exception?.description);
     return result.value;
@@ -114,7 +117,7 @@ async function openPage(send, url) {
   return { run, picture };
 }
 
-// The next four run in the page.
+// The next five run in the page.
 async function click(label) {
   const frame = () => new Promise(requestAnimationFrame);
   const matches = (button) => (button.ariaLabel ?? button.textContent).replace(/^\d/, "") === label;
@@ -138,6 +141,13 @@ function paintOthers(color) {
   document.adoptedStyleSheets = [sheet];
 }
 
+// In the pixels of the meeting's window.
+function captionSizes(screenWidth) {
+  const scale = document.querySelector(".stage").getBoundingClientRect().width / screenWidth;
+  const rows = [...document.querySelectorAll(".captions div")];
+  return rows.map((row) => (parseFloat(getComputedStyle(row).fontSize) / scale).toFixed(1));
+}
+
 // Where a tile is, less the corners and gaps that are cut from it, and whether another is on it.
 function measure(selector) {
   const tile = document.querySelector(selector);
@@ -148,7 +158,7 @@ function measure(selector) {
   const [right, bottom] = [Math.floor(box.right) - 5, Math.floor(box.bottom) - 5];
   const isCrossed = [...document.querySelectorAll(".person, .slides, .counter")]
     .map((other) => other.getBoundingClientRect())
-    .some((other) => other.left < right && x < other.right && other.top < bottom && y < other.bottom);
+    .some((it) => it.left < right && x < it.right && it.top < bottom && y < it.bottom);
   const clip = { x, y, width: right - x, height: bottom - y, scale: 1 };
   return { clip, isCrossed, isAnimated: tile.getAnimations().length > 0 };
 }
@@ -190,6 +200,10 @@ async function checkRehearsal(page) {
   const crossed = new Set();
   for (const label of buttons) {
     for (const tile of await checkStep(page, label)) crossed.add(tile);
+
+    // The block is only high enough for two lines at her usual size.
+    const sizes = new Set(await page.run(captionSizes, laptop.width));
+    assert.deepEqual([...sizes], ["26.0"], `${label}: the captions aren't at her text size`);
   }
 
   // Otherwise this would pass just because nothing slid.
