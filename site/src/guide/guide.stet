@@ -130,8 +130,14 @@ fn setup(device: Device, hers: Profile) -> Setup {
     diagrams: [],
   }
 
+  // Where the anchors are placed is the way to fit them that the claim asks for.
+  spec placed = anchors.place(plan.anchors, screen, wanted.minimums())
+  prove if placed is some(way) { way.is_sound(screen, wanted.minimums()) }
+
   var shortfalls = List<(Shortfall, Situation)>()
   for done, when in Situation.all {
+    // Once one situation has been laid out, the screen is known to be possible.
+    invariant done == 0 or placed is not none
     invariant if shortfalls.is_empty() {
       every earlier in Situation.all[..done] { always_suits_her(plan, wanted, earlier) }
     } else {

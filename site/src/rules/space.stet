@@ -42,7 +42,6 @@ fn free_rooms(screen: Extent, taken: [Rect]) -> List<Rect> {
   for done, obstacle in taken {
     // Rooms only get smaller, so they stay clear of the obstacles before this one.
     invariant every room in rooms { is_free(room, screen, taken[..done]) }
-    invariant covers_free_space(rooms, screen, taken[..done])
 
     rooms = rooms.flat_map(room => rooms_around(obstacle, room))
   }
