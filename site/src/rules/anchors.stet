@@ -18,6 +18,15 @@ pub data Anchors { interpreter: Rect, captions: Rect, partner: Rect }
 pub Anchors is Json
 
 pub fn Anchors.is_sound(self, screen: Extent, least: Minimums) -> Bool {
+  // "Impossible" means that no anchors are sound, so this has to ask for her rules and no more.
+  claim result
+    == (has_room(@interpreter, screen, least.interpreter)
+      and has_room(@partner, screen, least.interpreter)
+      and has_room(@captions, screen, least.captions)
+      and not (overlap(@interpreter, @partner)
+        or overlap(@interpreter, @captions)
+        or overlap(@partner, @captions)))
+
   is_on_screen = @interpreter.is_on(screen) and @captions.is_on(screen) and @partner.is_on(screen)
   is_large_enough = @interpreter.extent().holds(least.interpreter)
     and @partner.extent().holds(least.interpreter)
@@ -27,6 +36,18 @@ pub fn Anchors.is_sound(self, screen: Extent, least: Minimums) -> Bool {
     and @captions.is_apart_from(@partner)
 
   is_on_screen and is_large_enough and is_uncovered
+}
+
+spec fn has_room(rect: Rect, screen: Extent, least: Extent) -> Bool {
+  rect.x >= 0
+    and rect.y >= 0
+    and least.width <= rect.width <= screen.width - rect.x
+    and least.height <= rect.height <= screen.height - rect.y
+}
+
+spec fn overlap(a: Rect, b: Rect) -> Bool {
+  max(a.x, b.x) < min(a.x + a.width, b.x + b.width)
+    and max(a.y, b.y) < min(a.y + a.height, b.y + b.height)
 }
 
 // Places the anchors as near to where they were drawn as the minimums allow.

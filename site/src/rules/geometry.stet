@@ -75,3 +75,13 @@ pub proof fn words_match_pixels(a: Rect, b: Rect, x: Int, y: Int) {
   claim if a.is_apart_from(b) { not (has_pixel(a, x, y) and has_pixel(b, x, y)) }
   claim if a.is_inside(b) and has_pixel(a, x, y) { has_pixel(b, x, y) }
 }
+
+// Nor do those words ask too much, which would have a screen called impossible that isn't.
+pub proof fn words_ask_no_more(a: Rect, b: Rect) {
+  require a.width > 0 and a.height > 0 and b.width > 0 and b.height > 0
+
+  spec (x, y) = (max(a.x, b.x), max(a.y, b.y))
+  claim a.is_apart_from(b) or (has_pixel(a, x, y) and has_pixel(b, x, y))
+  claim a.is_inside(b)
+    == (has_pixel(b, a.x, a.y) and has_pixel(b, a.x + a.width - 1, a.y + a.height - 1))
+}
