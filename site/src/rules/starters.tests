@@ -33,3 +33,13 @@ test "a starter stays on the screen, however much she needs" (
     expect starter.arrange(screen, wanted).drawn(block, is_sharing).is_on(screen)
   }
 }
+
+test "an interpreter who outgrows a starter moves no further than a handover needs" {
+  plan = Starter.middle.arrange(Extent { width: 1280, height: 720 }, Needs {})
+  expect plan.anchors.interpreter == Rect(500, 0, 440, 610)
+
+  // Each interpreter is now 513 px wide, so the second just misses fitting on the left.
+  shown = layout.lay_out(plan, Needs { signer_height: 410 }, meeting.Meeting())
+    else panic("it's possible")
+  expect shown.signer.rect == Rect(513, 0, 513, 610) and shown.captions == plan.anchors.captions
+}
