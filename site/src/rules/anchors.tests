@@ -1,3 +1,5 @@
+import random
+
 const screen = Extent { width: 100, height: 60 }
 
 const least = Minimums {
@@ -36,4 +38,51 @@ test "each tightest screen fits, and one a pixel smaller doesn't" {
   expect place(drawn, Extent { width, height }, least) is not none
   expect place(drawn, Extent { width: width - 1, height }, least) is none
   expect place(drawn, Extent { width, height: height - 1 }, least) is none
+}
+
+// How many pixels `rect` sticks out of `home`, over all four sides.
+fn sticks_out(rect: Rect, home: Rect) -> Int {
+  [
+    home.x - rect.x,
+    home.y - rect.y,
+    rect.right() - home.right(),
+    rect.bottom() - home.bottom(),
+  ].sum(pixels => max(pixels, 0))
+}
+
+fn any_rect(edit dice: random.Rng, size: Extent, within: Extent) -> Rect {
+  size.at(dice.below(within.width - size.width + 1), dice.below(within.height - size.height + 1))
+}
+
+fn any_size(edit dice: random.Rng, most: Extent) -> Extent {
+  Extent { width: 1 + dice.below(most.width), height: 1 + dice.below(most.height) }
+}
+
+test "no sound arrangement keeps the interpreter closer to the place that she drew" (seed: u16) {
+  var dice = random.new(seed)
+  for _ in 0..200 {
+    small = Extent { width: 4 + dice.below(16), height: 4 + dice.below(16) }
+    hers = Minimums {
+      interpreter: any_size(edit dice, small),
+      captions: any_size(edit dice, small),
+    }
+
+    rival = Anchors {
+      interpreter: any_rect(edit dice, hers.interpreter, small),
+      captions: any_rect(edit dice, hers.captions, small),
+      partner: any_rect(edit dice, hers.interpreter, small),
+    }
+
+    if not rival.is_sound(small, hers) { continue }
+
+    for _ in 0..5 {
+      wishes = List.filled_by(3, _ => any_rect(edit dice, any_size(edit dice, small), small))
+      wish = Anchors { interpreter: wishes[0], captions: wishes[1], partner: wishes[2] }
+      placed = place(wish, small, hers) else panic("the rival fits")
+
+      // Her place grows to her minimum, if she drew it smaller.
+      home = wish.interpreter.kept_on(small, hers.interpreter)
+      expect sticks_out(placed.interpreter, home) <= sticks_out(rival.interpreter, home)
+    }
+  }
 }
