@@ -72,7 +72,46 @@ pub fn place(drawn: Anchors, screen: Extent, least: Minimums) -> Anchors? {
     if around(wish, drawn, screen, least) is some(anchors) { return anchors }
   }
 
-  packed
+  // The others can't fit around any part of her place that was tried, so the interpreter moves.
+  best = with_least_move(drawn, screen, least, packed)
+  around(best.interpreter, drawn, screen, least) else best
+}
+
+// Pushes the captions and the second interpreter out of the way, in every way that they can be, and
+// gives the interpreter whichever gap is closest to the place that she drew.
+fn with_least_move(drawn: Anchors, screen: Extent, least: Minimums, packed: Anchors) -> Anchors {
+  require packed.is_sound(screen, least)
+  claim result.is_sound(screen, least)
+
+  home = drawn.interpreter.kept_on(screen, least.interpreter)
+  var best = packed
+  for captions in spots(least.captions, least.interpreter, screen) {
+    for partner in spots(least.interpreter, least.captions, screen) {
+      for interpreter in space.closest_parts(home, least.interpreter, screen, [captions, partner]) {
+        trial = Anchors { interpreter, captions, partner }
+        if trial.is_sound(screen, least)
+            and upheaval(trial, home, drawn) < upheaval(best, home, drawn) {
+          best = trial
+        }
+      }
+    }
+  }
+
+  best
+}
+
+// Along each axis, a block that's pushed aside ends up against an edge, or against the other one.
+fn spots(size: Extent, other: Extent, screen: Extent) -> List<Rect> {
+  (right, bottom) = (screen.width - size.width, screen.height - size.height)
+  [0, other.width, right - other.width, right].flat_map(
+    x => [0, other.height, bottom - other.height, bottom].map(y => size.at(x, y))
+  )
+}
+
+// The interpreter's place counts first, then the interpreter's size, and then the captions' place.
+fn upheaval(anchors: Anchors, home: Rect, drawn: Anchors) -> (Int, Int, Int) {
+  signer = anchors.interpreter
+  (signer.overhang(home), -signer.width * signer.height, anchors.captions.overhang(drawn.captions))
 }
 
 // Keeps this percentage of the size that `rect` has beyond `least`.

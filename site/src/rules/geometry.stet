@@ -40,6 +40,14 @@ pub fn Rect.is_inside(self, outer: Rect) -> Bool {
   outer.x <= @x and @right() <= outer.right() and outer.y <= @y and @bottom() <= outer.bottom()
 }
 
+// How far it sticks out of `outer`, over all four sides.
+pub fn Rect.overhang(self, outer: Rect) -> Int {
+  max(outer.x - @x, 0)
+    + max(@right() - outer.right(), 0)
+    + max(outer.y - @y, 0)
+    + max(@bottom() - outer.bottom(), 0)
+}
+
 pub fn Rect.is_on(self, screen: Extent) -> Bool { @is_inside(screen.at(0, 0)) }
 
 // The nearest rectangle that's on the screen, grown to `least` if the screen has room for that.

@@ -33,6 +33,17 @@ pub fn nearest_free(wish: Rect, least: Extent, screen: Extent, taken: [Rect]) ->
   best
 }
 
+// In each gap that holds `least`, the part of `wish` that's there, grown to `least` if it's
+// smaller.
+pub fn closest_parts(wish: Rect, least: Extent, screen: Extent, taken: [Rect]) -> List<Rect> {
+  free_rooms(screen, taken).filter(room => room.extent().holds(least)).map(room => {
+    width = max(min(wish.right(), room.right()) - max(wish.x, room.x), least.width)
+    height = max(min(wish.bottom(), room.bottom()) - max(wish.y, room.y), least.height)
+    x = wish.x.clamp(room.x, room.right() - width)
+    Rect(x, wish.y.clamp(room.y, room.bottom() - height), width, height)
+  })
+}
+
 // The rooms overlap each other, so that any free rectangle lies wholly within one of them.
 fn free_rooms(screen: Extent, taken: [Rect]) -> List<Rect> {
   claim every room in result { is_free(room, screen, taken) }
@@ -105,10 +116,6 @@ fn squeeze_span(start: Int, length: Int, least: Int, low: Int, high: Int) -> (In
 
 // Losing size counts for more than moving does. A block that's only trimmed hasn't moved.
 fn disturbance(wish: Rect, rect: Rect) -> Int {
-  moved = max(wish.x - rect.x, 0)
-    + max(rect.right() - wish.right(), 0)
-    + max(wish.y - rect.y, 0)
-    + max(rect.bottom() - wish.bottom(), 0)
   lost = max(wish.width - rect.width, 0) + max(wish.height - rect.height, 0)
-  moved + 3 * lost
+  rect.overhang(wish) + 3 * lost
 }
