@@ -64,3 +64,13 @@ test "an interpreter who would crowd out a handover is trimmed, and she's told w
     "Interpreter: trimmed to 888 × 468 to leave room for captions and a handover."
   )
 }
+
+test "trying a larger window and going back leaves her blocks as they were" {
+  tab = open_tab("/")
+  for width in ["1366", "1280"] {
+    tab.type("Window width", width)
+    tab.press("enter")
+  }
+
+  expect place_of(tab, ".signer.active") == [0, 300, 450, 420]
+}
