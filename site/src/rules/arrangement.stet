@@ -89,3 +89,12 @@ fn Arrangement.map_blocks(self, change: fn(Rect) -> Rect) -> Arrangement {
 
   changed
 }
+
+// Trying a larger window costs her nothing: going back gives just what she drew.
+pub proof fn resizing_comes_back(plan: Arrangement, width: ScreenSide, height: ScreenSide) {
+  require width >= plan.width and height >= plan.height
+  claim if plan.resized(width, height) returns larger
+      and larger.resized(plan.width, plan.height) returns back {
+    back == plan
+  }
+}
