@@ -86,3 +86,12 @@ test "no sound arrangement keeps the interpreter closer to the place that she dr
     }
   }
 }
+
+test "on a screen that only holds one row or column, the interpreter can stay near either end" {
+  (drawn_at, placed_at) = each((5, 5), (15, 10), (75, 80), (85, 85))
+  (across, down) = each((1, 0), (0, 1))
+  strip = Extent { width: 30 + 90 * across, height: 30 + 90 * down }
+  hers = Minimums { ..least, captions: Extent { width: 30 + 20 * across, height: 30 + 20 * down } }
+  wish = Anchors { ..drawn, interpreter: Rect(drawn_at * across, drawn_at * down, 30, 30) }
+  expect place(wish, strip, hers)?.interpreter == Rect(placed_at * across, placed_at * down, 30, 30)
+}
