@@ -74,3 +74,9 @@ test "trying a larger window and going back leaves her blocks as they were" {
 
   expect place_of(tab, ".signer.active") == [0, 300, 450, 420]
 }
+
+test "the keyboard can get from the interpreter's block to the interpreter's fields" {
+  tab = open_tab("/")
+  tab.press_in("Interpreter block", "enter")
+  expect tab.is_focused("From left") and tab.texts(css("#selected-block")) == ["Interpreter"]
+}
