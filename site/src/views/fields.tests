@@ -1,5 +1,6 @@
 import test_tabs { css, open_tab }
 import ../helpers { place_of }
+import ../rules/situation { Situation }
 
 with test_tabs
 
@@ -79,4 +80,24 @@ test "the keyboard can get from the interpreter's block to the interpreter's fie
   tab = open_tab("/")
   tab.press_in("Interpreter block", "enter")
   expect tab.is_focused("From left") and tab.texts(css("#selected-block")) == ["Interpreter"]
+}
+
+test "with keys alone, any block that can be dragged can be given an exact size" {
+  tab = open_tab("/")
+  tab.click("Monitor")
+  tab.click(Situation.all[each(0..4)].label)
+  for at in 1..=tab.count(css(".handle")) {
+    handle = ":nth-child({at} of .handle)"
+    tab.focus("Handover with slides")
+    for _ in 0..at { tab.press("tab") }
+
+    // One pixel less is off the grid, so the arrow keys couldn't get there.
+    width = place_of(tab, handle)[2] - 1
+    for key in ["enter", "tab", "tab"] { tab.press(key) }
+    expect tab.is_focused("Width")
+
+    tab.type("Width", "{width}")
+    tab.press("enter")
+    expect place_of(tab, handle)[2] == width
+  }
 }
