@@ -77,6 +77,7 @@ view HowTo() {
     } else {
       "Drag a block to move it, or its corners to resize it. The arrow keys move it too, and with Shift they resize it."
     }
+    " Enter goes to a block's numbers."
   </p>
 }
 

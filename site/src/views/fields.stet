@@ -14,7 +14,12 @@ pub view BlockFields() {
     key={editor.selected}
   >
     <b id="selected-block">{editor.selected.label}</b>
-    <Field label="From left" amount={@wish.x} on.set={editor.place(Rect { ..@wish, x: value })}/>
+    <Field
+      id="block-fields"
+      label="From left"
+      amount={@wish.x}
+      on.set={editor.place(Rect { ..@wish, x: value })}
+    />
     <Field label="From top" amount={@wish.y} on.set={editor.place(Rect { ..@wish, y: value })}/>
     <Field
       label="Width"
@@ -49,9 +54,9 @@ pub view ScreenFields() {
 }
 
 // A number that's out of range is taken as the nearest one that isn't.
-view Field(label: Str, amount: Int, on.set: Int, least: Int = 0) {
+view Field(label: Str, amount: Int, on.set: Int, least: Int = 0, ...input) {
   <label>
     {label}
-    <input inputmode="numeric" value={amount} on.change={on.set(value.clamp(least, max_side))}/>
+    <input inputmode="numeric" value={amount} on.change={on.set(value.clamp(least, max_side))} .../>
   </label>
 }

@@ -54,6 +54,8 @@ view Handle(block: Block, rect: Rect, on.press: Grip) {
     aria-describedby="how-to-arrange"
     on.focus={editor.select(block)}
     on.keydown={nudge(event)}
+    // Tabbing to the fields would select each block on the way.
+    on.keydown.enter={Window.focus("block-fields")}
   >
     // Not even a label is put over an interpreter or the captions.
     if not block.is_anchor() { <span class="tag">{block.label}</span> }
