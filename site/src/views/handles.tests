@@ -1,4 +1,4 @@
-import test_tabs { BrowserTab, css, open_blank_tab, open_tab }
+import test_tabs { BrowserTab, css, open_blank_tab, open_tab, wait }
 import ../helpers { place_of }
 
 with test_tabs
@@ -72,6 +72,16 @@ test "at actual size, a block and its minimum are as large as their figures say"
 
 fn sizes(tab: BrowserTab) -> List<(F64, F64)> {
   tab.bounding_boxes(css(".signer, .captions")).map(box => (box.width, box.height))
+}
+
+test "at actual size, the keyboard can scroll across the monitor without moving a block" {
+  tab = open_tab("/")
+  for button in ["Monitor", "Actual size"] { tab.click(button) }
+  before = tab.bounding_box(css(".stage")).x
+  tab.focus("Handover with slides")
+  for key in ["tab", "right"] { tab.press(key) }
+  wait(1s)
+  expect tab.bounding_box(css(".stage")).x < before and tab.is_disabled("Undo")
 }
 
 test "only the finger that took hold last moves anything" {
