@@ -84,6 +84,36 @@ test "at actual size, the keyboard can scroll across the monitor without moving 
   expect tab.bounding_box(css(".stage")).x < before and tab.is_disabled("Undo")
 }
 
+test "at actual size, the keyboard can bring each edge of any screen into view" {
+  set_time_limit(120s)
+  tab = open_tab("/")
+  tab.type("Characters in a line", "23")
+  tab.click("Actual size")
+  for device in ["Laptop", "Monitor", "Tablet", "Phone"] {
+    tab.click(device)
+    tab.focus("Handover with slides")
+    tab.press("tab")
+    for key in ["right", "down", "left", "up"] {
+      for _ in 0..8 {
+        if shows_edge(tab, key) { break }
+        for _ in 0..5 { tab.press(key) }
+      }
+
+      expect shows_edge(tab, key)
+    }
+  }
+}
+
+fn shows_edge(tab: BrowserTab, toward: Str) -> Bool {
+  (stage, frame) = (tab.bounding_box(css(".stage")), tab.bounding_box(css(".actual-size")))
+  match toward {
+    "right" => stage.x + stage.width <= frame.x + frame.width
+    "down" => stage.y + stage.height <= frame.y + frame.height
+    "left" => stage.x >= frame.x
+    else => stage.y >= frame.y
+  }
+}
+
 test "only the finger that took hold last moves anything" {
   tab = open_blank_tab()
   tab.add_touch_screen()
