@@ -34,7 +34,13 @@ view Canvas(shown: Layout) {
   var is_at_minimums = false
   live drawn = if @is_at_minimums { shown.at_minimums(workspace.wanted) } else { shown }
 
-  <div class.actual-size={@is_actual_size}>
+  // The blocks take the arrow keys, so the keyboard needs somewhere else to scroll from.
+  <div
+    class.actual-size={@is_actual_size}
+    role="group"
+    aria-label="Preview"
+    tabindex={if @is_actual_size { some(0) } else { none }}
+  >
     <Stage
       shown={@drawn}
       screen={workspace.screen}
