@@ -1,4 +1,4 @@
-import test_tabs { css, open_tab }
+import test_tabs { css, open_blank_tab, open_tab }
 import ../helpers { place_of }
 import ../rules/situation { Situation }
 
@@ -41,6 +41,18 @@ test "a number that's still being typed doesn't go to the block that's clicked n
   tab.pointer_up()
   expect tab.texts(css("#selected-block")) == ["Speaker"]
   expect place_of(tab, ".speaking") == [0, 0, 450, 300]
+  expect place_of(tab, ".signer.active") == [0, 300, 400, 420]
+}
+
+test "a number that's still being typed is kept when a finger drags another block" {
+  tab = open_blank_tab()
+  tab.add_touch_screen()
+  tab.visit("/")
+  tab.type("Width", "400")
+  tab.finger_down(css(".handles"), 100.0, 100.0)
+  tab.finger_move(css(".handles"), 100.0, 130.0)
+  tab.finger_up()
+  expect place_of(tab, ".speaking") != [0, 0, 450, 300]
   expect place_of(tab, ".signer.active") == [0, 300, 400, 420]
 }
 
