@@ -56,6 +56,39 @@ test "a number that's still being typed is kept when a finger drags another bloc
   expect place_of(tab, ".signer.active") == [0, 300, 400, 420]
 }
 
+test "however she next takes hold of a block, what she typed goes to the one it was meant for" {
+  set_time_limit(120s)
+  tab = open_blank_tab()
+  tab.add_touch_screen()
+  tab.visit("/")
+  for is_finger in [false, true] {
+    for block in ["Interpreter", "Speaker"] {
+      for distance in [0.0, 30.0] {
+        tab.click("Left")
+        tab.focus("Interpreter block")
+        tab.type("Width", "400")
+        handle = "{block} block"
+        if is_finger {
+          tab.finger_down(handle, 60.0, 60.0)
+          if distance > 0.0 { tab.finger_move(handle, 60.0 + distance, 60.0) }
+          tab.finger_up()
+        } else {
+          tab.point_at(handle, 60.0, 60.0)
+          tab.pointer_down()
+          tab.point_at(handle, 60.0 + distance, 60.0)
+          tab.pointer_up()
+        }
+
+        expect tab.texts(css("#selected-block")) == [block]
+        tab.focus("Discussion")
+        expect place_of(tab, ".signer.active")[2] == 400
+        tab.focus("Speaker block")
+        expect tab.value("Width") == "450"
+      }
+    }
+  }
+}
+
 test "the arrangement scales with its window, until her minimums no longer fit" {
   tab = open_tab("/")
   tab.type("Window width", "2560")
