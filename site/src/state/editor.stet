@@ -66,7 +66,6 @@ pub fn follow(pointer: Pointer) {
   held = @drag else return
   if pointer.id != held.origin.id { return }
 
-  @chosen = held.block
   (dx, dy) = (pointer.x - held.origin.x, pointer.y - held.origin.y)
   smallest = workspace.wanted.least(held.block)
   @last_drag = Drag { ..held, to: held.grip.pull(held.from, dx, dy, smallest, workspace.screen) }

@@ -1,4 +1,5 @@
 // The outlines over the stage by which blocks are moved and resized.
+import browser
 import ../rules/blocks { Block }
 import ../rules/geometry { Rect }
 import ../rules/grips { Grip }
@@ -52,6 +53,7 @@ view Handle(block: Block, rect: Rect, on.press: Grip) {
     aria-label="{block.label} block"
     tabindex="0"
     aria-describedby="how-to-arrange"
+    on.pointerdown={if block != editor.selected { take_focus(event) }}
     on.focus={editor.select(block)}
     on.keydown={nudge(event)}
     // Tabbing to the fields would select each block on the way.
@@ -63,6 +65,13 @@ view Handle(block: Block, rect: Rect, on.press: Grip) {
       <span class="grip" data-grip={grip.name} on.pointerdown={on.press(grip)}></span>
     }
   </Placed>
+}
+
+// Selecting a block replaces the fields, which only keep a number once the focus has left them. A
+// finger's drag doesn't move it. Scrolling now would take the block out from under her.
+fn take_focus(event: PointerEvent) {
+  handle = browser.event_of(event.handle)?.current_target?.as<Element>() else return
+  handle.focus(focus_visible: false, prevent_scroll: true)
 }
 
 fn nudge(event: KeyEvent) {

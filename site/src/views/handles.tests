@@ -114,6 +114,16 @@ fn shows_edge(tab: BrowserTab, toward: Str) -> Bool {
   }
 }
 
+test "a press on a block that's partly out of view scrolls nothing" {
+  tab = open_tab("/")
+  for button in ["Monitor", "Actual size"] { tab.click(button) }
+  tab.point_at("Slides block", 40.0, 60.0)
+  before = tab.bounding_box(css(".stage"))
+  tab.pointer_down()
+  tab.pointer_up()
+  expect tab.is_focused("Slides block") and tab.bounding_box(css(".stage")) == before
+}
+
 test "only the finger that took hold last moves anything" {
   tab = open_blank_tab()
   tab.add_touch_screen()
