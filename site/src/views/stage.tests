@@ -162,6 +162,18 @@ test "an interpreter's name is under their hands" {
   expect tab.count(css(".signer > .name ~ .figure:last-child")) == 2
 }
 
+test "in a narrow window, the speaker's label stays off the interpreter beside it" {
+  var hers = Profile { needs: Needs { speaker_width: 120 } }
+  hers.monitor.anchors.interpreter = Rect(120, 450, 560, 630)
+  hers.monitor.sharing.speaker = Rect(0, 600, 120, 90)
+  tab = open_tab("/")
+  tab.resize(360, 740)
+  tab.store(:local, "sightline", json.encode(hers))
+  tab.click("Monitor")
+  label = tab.bounding_box(css(".block-speaker .tag"))
+  expect label.x + label.width <= tab.bounding_box(css(".signer")).x + rounding
+}
+
 test "in the smallest block, captions have her text size and no row is cut off" {
   set_time_limit(120s)
   tab = open_tab("/")
