@@ -174,6 +174,29 @@ test "in a narrow window, the speaker's label stays off the interpreter beside i
   expect label.x + label.width <= tab.bounding_box(css(".signer")).x + rounding
 }
 
+test "at any scale, each label is within its own block, however small that is" {
+  set_time_limit(120s)
+  var hers = Profile { needs: Needs { slides_width: 240, speaker_width: 120, face_width: 80 } }
+  tab = open_tab("/")
+  for (width, height) in [(1280, 720), (4000, 720), (1280, 4000), (4000, 4000)] {
+    hers.laptop = Profile {}.laptop.resized(width, height)
+    for block in hers.needs.priorities {
+      drawn = hers.laptop.drawn(block, true)
+      hers.laptop.draw(block, true, hers.needs.least(block).at(drawn.x, drawn.y))
+    }
+
+    tab.store(:local, "sightline", json.encode(hers))
+    for window_width in [1280, 360] {
+      tab.resize(window_width, 700)
+      labels = tab.bounding_boxes(css(".tag"))
+      expect labels.size == 3
+      for at, block in tab.bounding_boxes(css(".handle:has(.tag)")) {
+        expect is_within(labels[at], block, 0.0)
+      }
+    }
+  }
+}
+
 test "in the smallest block, captions have her text size and no row is cut off" {
   set_time_limit(120s)
   tab = open_tab("/")
