@@ -27,11 +27,16 @@
   &:focus-visible { outline: 3px solid #fff; box-shadow: 0 0 0 5px var(--block); }
 }
 
+/* A label stops shrinking before its block does, and is cut short so that it covers no other. */
 .tag {
   position: absolute;
   top: calc(3 * var(--px));
   left: calc(3 * var(--px));
-  padding: 0.1em 0.6em;
+  max-width: calc(100% - 3 * var(--px));
+  max-height: calc(100% - 3 * var(--px));
+  padding: 0.1em min(0.6em, 10%);
+  overflow: hidden;
+  text-overflow: ellipsis;
   border-radius: calc(10 * var(--px)) 0;
   background: var(--block);
   color: #12181f;
