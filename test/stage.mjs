@@ -5,12 +5,7 @@
 // turn, which changes the picture of a protected tile only if one is over it or shows through.
 // It also reads the captions' font size, which a page test can only infer from a row's height.
 import assert from "node:assert/strict";
-import { spawn } from "node:child_process";
-import { once } from "node:events";
-import { mkdtemp, readFile, rm } from "node:fs/promises";
-import { createServer } from "node:http";
-import { tmpdir } from "node:os";
-import { extname, join } from "node:path";
+import { click, inChromium, withSite } from "./support/chromium.mjs";
 
 const protectedTiles = [".signer.active", ".signer.partner", ".captions"];
 
@@ -36,96 +31,7 @@ const buttons = [
   "Step 4", "Start handover", "Change speaker", "Switch signer", "Change speaker", "End handover",
 ];
 
-async function serveSite() {
-  const types = { ".html": "text/html", ".js": "text/javascript", ".css": "text/css" };
-  const server = createServer(async (request, response) => {
-    const path = new URL(request.url, "http://127.0.0.1").pathname.replace(/\/$/, "/index.html");
-    const body = await readFile(join(process.env.SITE, path)).catch(() => null);
-    response.writeHead(body ? 200 : 404, { "content-type": types[extname(path)] ?? "text/plain" });
-    response.end(body);
-  });
-  await once(server.listen(0, "127.0.0.1"), "listening");
-  return server;
-}
-
-// Starts Chromium, and returns a function that sends it a DevTools command.
-function startChromium(profile) {
-  const flags = ["--headless", "--remote-debugging-pipe", `--user-data-dir=${profile}`];
-  flags.push("--disable-background-networking");
-
-  // Without these, edges are smoothed a little differently when only part of a layer is redrawn.
-  flags.push("--disable-lcd-text", "--disable-partial-raster");
-
-  // Chromium can't have its sandbox as root. It loads only this site.
-  if (process.getuid() === 0) flags.push("--no-sandbox");
-
-  const browser = spawn(process.env.CHROME_PATH ?? "chromium", flags, {
-    stdio: ["ignore", "ignore", "ignore", "pipe", "pipe"],
-  });
-  const waiting = new Map();
-  let lastId = 0;
-  let unread = "";
-  browser.stdio[4].setEncoding("utf8").on("data", (text) => {
-    const messages = (unread + text).split("\0");
-    unread = messages.pop();
-    for (const message of messages.map(JSON.parse)) waiting.get(message.id)?.(message);
-  });
-
-  async function send(method, params, sessionId) {
-    const id = ++lastId;
-    browser.stdio[3].write(`${JSON.stringify({ id, method, params, sessionId })}\0`);
-    const reply = await new Promise((resolve) => waiting.set(id, resolve));
-    assert(!reply.error, `${method}: ${reply.error?.message}`);
-    return reply.result;
-  }
-
-  return { browser, send };
-}
-
-async function openPage(send, url) {
-  const { targetId } = await send("Target.createTarget", { url: "about:blank" });
-  const { sessionId } = await send("Target.attachToTarget", { targetId, flatten: true });
-  const command = (method, params) => send(method, params, sessionId);
-  await command("Emulation.setDeviceMetricsOverride", {
-    width: 1280, height: 900, deviceScaleFactor: 1, mobile: false,
-  });
-  await command("Emulation.setEmulatedMedia", {
-    features: [{ name: "prefers-reduced-motion", value: "no-preference" }],
-  });
-
-  await command("Page.enable");
-  await command("Page.addScriptToEvaluateOnNewDocument", {
-    source: `localStorage.setItem("sightline", ${JSON.stringify(JSON.stringify({ laptop }))})`,
-  });
-  await command("Page.navigate", { url });
-
-  // Time stands still for transitions, so they're only ever where `holdAt` has put them.
-  await command("Animation.enable");
-  await command("Animation.setPlaybackRate", { playbackRate: 0 });
-
-  async function run(inPage, ...args) {
-    const { result, exceptionDetails } = await command("Runtime.evaluate", {
-      expression: `(${inPage})(...${JSON.stringify(args)})`,
-      awaitPromise: true,
-      returnByValue: true,
-    });
-    assert(!exceptionDetails, exceptionDetails?.exception?.description);
-    return result.value;
-  }
-
-  const picture = async (clip) => (await command("Page.captureScreenshot", { clip })).data;
-  return { run, picture };
-}
-
-// The next five run in the page.
-async function click(label) {
-  const frame = () => new Promise(requestAnimationFrame);
-  const matches = (button) => (button.ariaLabel ?? button.textContent).replace(/^\d/, "") === label;
-  [...document.querySelectorAll("button")].find(matches).click();
-  await frame();
-  await frame();
-}
-
+// The next four run in the page.
 function holdAt(part) {
   for (const animation of document.getAnimations()) {
     if (part === 1) animation.finish();
@@ -191,10 +97,14 @@ async function checkStep(page, label) {
 }
 
 async function checkRehearsal(page) {
-  while (!(await page.run(() => document.querySelector(".stage") !== null))) {
-    await new Promise((resolve) => setTimeout(resolve, 50));
-  }
+  await page.command("Emulation.setEmulatedMedia", {
+    features: [{ name: "prefers-reduced-motion", value: "no-preference" }],
+  });
+  await page.load({ laptop });
 
+  // Time stands still for transitions, so they're only ever where `holdAt` has put them.
+  await page.command("Animation.enable");
+  await page.command("Animation.setPlaybackRate", { playbackRate: 0 });
   await page.run(click, "Rehearse");
   await page.run(holdAt, 1);
   const crossed = new Set();
@@ -210,21 +120,4 @@ async function checkRehearsal(page) {
   assert.deepEqual([...crossed].sort(), [...protectedTiles].sort());
 }
 
-const server = await serveSite();
-const profile = await mkdtemp(join(tmpdir(), "sightline-"));
-const { browser, send } = startChromium(profile);
-const closed = once(browser, "close");
-const limit = setTimeout(() => browser.kill("SIGKILL"), 300_000);
-try {
-  const url = `http://127.0.0.1:${server.address().port}/`;
-  await Promise.race([
-    openPage(send, url).then(checkRehearsal),
-    closed.then(() => assert.fail("Chromium ended early, or the check ran out of time")),
-  ]);
-} finally {
-  send("Browser.close");
-  await closed;
-  clearTimeout(limit);
-  server.close();
-  await rm(profile, { recursive: true, force: true, maxRetries: 5 });
-}
+await withSite((site) => inChromium(site, checkRehearsal));
