@@ -42,7 +42,11 @@ function holdAt(part) {
 function paintOthers(color) {
   const sheet = new CSSStyleSheet();
   sheet.replaceSync(`
-    .person, .slides, .counter { background: ${color} !important; > * { visibility: hidden; } }
+    .person, .slides, .counter {
+      background: ${color} !important;
+      forced-color-adjust: none;
+      > * { visibility: hidden; }
+    }
   `);
   document.adoptedStyleSheets = [sheet];
 }
@@ -96,9 +100,12 @@ async function checkStep(page, label) {
   return crossed;
 }
 
-async function checkRehearsal(page) {
+async function checkRehearsal(page, forcedColors) {
   await page.command("Emulation.setEmulatedMedia", {
-    features: [{ name: "prefers-reduced-motion", value: "no-preference" }],
+    features: [
+      { name: "prefers-reduced-motion", value: "no-preference" },
+      { name: "forced-colors", value: forcedColors },
+    ],
   });
   await page.load({ laptop });
 
@@ -120,4 +127,7 @@ async function checkRehearsal(page) {
   assert.deepEqual([...crossed].sort(), [...protectedTiles].sort());
 }
 
-await withSite((site) => inChromium(site, checkRehearsal));
+// A high-contrast theme forces its own colors on a page, and drops gradients.
+for (const forcedColors of ["none", "active"]) {
+  await withSite((site) => inChromium(site, (page) => checkRehearsal(page, forcedColors)));
+}
