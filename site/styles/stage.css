@@ -2,6 +2,8 @@
 .window {
   --night: #12181f;
   container-type: inline-size;
+  /* It's a picture of a meeting. A high-contrast theme would make the interpreters see-through. */
+  forced-color-adjust: none;
   width: min(100%, max(100dvh - 21rem, 24rem) * var(--width) / var(--height));
   margin-inline: auto;
   border-radius: 10px;
