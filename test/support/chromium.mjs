@@ -20,9 +20,9 @@ async function serveSite() {
 }
 
 // Starts Chromium, and returns a function that sends it a DevTools command.
-function startChromium(profile) {
+function startChromium(profile, extraFlags) {
   const flags = ["--headless", "--remote-debugging-pipe", `--user-data-dir=${profile}`];
-  flags.push("--disable-background-networking");
+  flags.push("--disable-background-networking", ...extraFlags);
 
   // Without these, edges are smoothed a little differently when only part of a layer is redrawn.
   flags.push("--disable-lcd-text", "--disable-partial-raster");
@@ -94,7 +94,7 @@ async function openPage(send, url) {
 export async function click(label) {
   const frame = () => new Promise(requestAnimationFrame);
   const matches = (button) => (button.ariaLabel ?? button.textContent).replace(/^\d/, "") === label;
-  [...document.querySelectorAll("button")].find(matches).click();
+  [...document.querySelectorAll("button, label")].find(matches).click();
   await frame();
   await frame();
 }
@@ -111,8 +111,8 @@ export async function withSite(use) {
   }
 }
 
-export async function inChromium(site, check) {
-  const { browser, send } = startChromium(site.profile);
+export async function inChromium(site, check, flags = []) {
+  const { browser, send } = startChromium(site.profile, flags);
   const closed = once(browser, "close");
   const limit = setTimeout(() => browser.kill("SIGKILL"), 300_000);
   try {
