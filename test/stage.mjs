@@ -3,7 +3,7 @@
 // captions. Stet's page tests see every transition as finished, so this drives the built site in
 // Chromium and holds the transitions partway. It then paints the other tiles black and white in
 // turn, which changes the picture of a protected tile only if one is over it or shows through.
-// It also reads the captions' font size, which a page test can only infer from a row's height.
+// It also reads the captions' font size as it's drawn, which a page test can't.
 import assert from "node:assert/strict";
 import { click, inChromium, withSite } from "./support/chromium.mjs";
 
@@ -54,8 +54,9 @@ function paintOthers(color) {
 // In the pixels of the meeting's window.
 function captionSizes(screenWidth) {
   const scale = document.querySelector(".stage").getBoundingClientRect().width / screenWidth;
-  const rows = [...document.querySelectorAll(".captions div")];
-  return rows.map((row) => (parseFloat(getComputedStyle(row).fontSize) / scale).toFixed(1));
+  const rows = [...document.querySelectorAll(".captions text")];
+  const drawn = (row) => parseFloat(getComputedStyle(row).fontSize) * row.getScreenCTM().d;
+  return rows.map((row) => (drawn(row) / scale).toFixed(1));
 }
 
 // Where a tile is, less the corners and gaps that are cut from it, and whether another is on it.

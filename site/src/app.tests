@@ -19,7 +19,7 @@ test "the interpreter is drawn in her signing space" {
 
 test "captions wrap to their block" {
   tab = open_tab("/")
-  expect tab.texts(css(".captions div"))
+  expect tab.texts(css(".captions text"))
     == ["Priya: Captions appear here, and", "nothing may cover them."]
 }
 

@@ -74,21 +74,9 @@
   stroke-dasharray: 2 1.6;
 }
 
-.captions {
-  padding: calc(10 * var(--px)) 0 calc(10 * var(--px)) calc(16 * var(--px));
-  background: #000;
-  color: #fff;
-  font-size: calc(var(--text) * var(--px));
-  line-height: 1.3;
-  white-space: nowrap;
-}
-
-.counter {
-  display: grid;
-  place-content: center;
-  font-size: calc(30 * var(--px));
-  font-weight: 700;
-}
+:is(.captions, .counter) text { fill: currentColor; dominant-baseline: central; }
+.captions { background: #000; color: #fff; }
+.counter { font-weight: 700; text-anchor: middle; }
 
 .head-count {
   display: flex;

@@ -67,7 +67,10 @@ test "at actual size, a block and its minimum are as large as their figures say"
   expect sizes(tab) == [(450.0, 420.0), (830.0, 110.0)]
   tab.click("Show minimums")
   expect sizes(tab) == [(300.0, 270.0), (520.0, 88.0)]
-  expect not tab.overflows_horizontally(css(".captions"))
+  block = tab.bounding_box(css(".captions"))
+  for row in tab.bounding_boxes(css(".captions text")) {
+    expect row.x + row.width <= block.x + block.width
+  }
 }
 
 fn sizes(tab: BrowserTab) -> List<(F64, F64)> {

@@ -23,7 +23,7 @@ test "a rehearsal plays, pauses, ends and can be replayed" {
   tab.click("Pause")
   wait(20s)
   expect title(tab) == "Marcus speaks" and tab.texts(css(".speaking .name")) == ["Marcus"]
-  expect tab.texts(css(".captions div")).join(" ")
+  expect tab.texts(css(".captions text")).join(" ")
     == "Marcus: Yes. Let's take turns, one voice at a time."
   tab.click("Play")
   wait(70s)
@@ -106,7 +106,7 @@ test "the panel gives this moment's figures" {
     "5 shown, and 6 in the overflow count.",
     "They're 138 px wide and 110 high. Your minimum is 200 × 150.",
   ]
-  expect tab.attribute(css(".captions"), "style")?.contains("--text: 34") == true
+  expect tab.attribute(css(".captions svg"), "font-size") == "34"
 }
 
 test "the table measures every step, and leads to it" {
@@ -155,7 +155,7 @@ test "while it plays, the hands move and the captions come a word at a time" {
   hand = css(".signer.active .figure > g > .hand")
   still = tab.attribute(hand, "transform")
   tab.click("Play")
-  expect tab.texts(css(".captions div")) == ["Priya:"]
+  expect tab.texts(css(".captions text")) == ["Priya:"]
   wait(1s)
   expect tab.has_text(css(".captions"), "Morning, all.")
     and not tab.has_text(css(".captions"), "see")

@@ -26,7 +26,9 @@ pub view Stage(
       }
       for at, face in shown.seating.faces { <PersonTile face={face} is_speaker={at == 0}/> }
       if shown.seating.counter is some(rect) {
-        <Placed rect={rect} class="tile counter">"+{shown.seating.overflow.size}"</Placed>
+        <Lettered rect={rect} text_size={30} class="tile counter">
+          <text x="50%" y="50%">"+{shown.seating.overflow.size}"</text>
+        </Lettered>
       }
 
       // These come last, so that a tile that's sliding to a new place passes under them.
@@ -72,12 +74,21 @@ view InterpreterTile(signer: Signer, is_active: Bool, wanted: Needs, clock: F64 
 }
 
 view CaptionsTile(rect: Rect, speech: Str, wanted: Needs) {
-  <Placed
-    rect={rect}
-    class="tile captions"
-    style.--text={captions.text_size(rect.extent(), wanted)}
-  >
-    for at, row in captions.rows(speech, rect.extent(), wanted) key at { <div>{row}</div> }
+  live size = captions.text_size(rect.extent(), wanted)
+  live row_height = F64(@size * needs.line_tenths) / 10.0
+
+  <Lettered rect={rect} text_size={@size} class="tile captions">
+    for at, row in captions.rows(speech, rect.extent(), wanted) key at {
+      <text x="16" y={F64(needs.caption_padding) + (F64(at) + 0.5) * @row_height}>{row}</text>
+    }
+  </Lettered>
+}
+
+// A tile whose text is always to scale. Outside an SVG, a browser's minimum font size would enlarge
+// the text and not the tile, which would cut it off.
+view Lettered(rect: Rect, text_size: Int, children: view(), ...div) {
+  <Placed rect={rect} ...>
+    <svg viewBox="0 0 {rect.width} {rect.height}" font-size={text_size}>children()</svg>
   </Placed>
 }
 

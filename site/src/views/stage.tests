@@ -211,12 +211,12 @@ test "in the smallest block, captions have her text size and no row is cut off" 
     for step in 1..=13 {
       tab.click("Step {step}")
       block = tab.bounding_box(css(".captions"))
-      rows = tab.bounding_boxes(css(".captions div"))
+      rows = tab.bounding_boxes(css(".captions text"))
       most_rows = max(most_rows, rows.size)
-      expect not tab.overflows_horizontally(css(".captions, .captions div"))
-      for row in rows {
+      expect tab.attribute(css(".captions svg"), "font-size") == "{text_size}"
+      for at, row in rows {
         // A line is 1.3 times as high as its text.
-        expect (row.height - 1.3 * F64(text_size) * pixel).abs() <= rounding
+        expect (row.y - rows[0].y - 1.3 * F64(at * text_size) * pixel).abs() <= rounding
         expect is_within(row, block, 0.0)
       }
     }
