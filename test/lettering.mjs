@@ -63,5 +63,6 @@ async function checkRehearsals(page) {
 
 // 24 px is the most that Chromium's settings offer.
 for (const [check, size] of [[checkMonitor, 16], [checkRehearsals, 24]]) {
-  await withSite((site) => inChromium(site, check, [`--blink-settings=minimumFontSize=${size}`]));
+  const flags = [`--blink-settings=minimumFontSize=${size}`];
+  await withSite((site) => inChromium(site, check, { flags }));
 }

@@ -32,6 +32,8 @@ function startChromium(profile, extraFlags) {
 
   const browser = spawn(process.env.CHROME_PATH ?? "chromium", flags, {
     stdio: ["ignore", "ignore", "ignore", "pipe", "pipe"],
+    // It gets a group of its own, so that all of it can be killed. It ends if its pipe closes.
+    detached: true,
   });
   const waiting = new Map();
   let lastId = 0;
@@ -111,17 +113,19 @@ export async function withSite(use) {
   }
 }
 
-export async function inChromium(site, check, flags = []) {
+export async function inChromium(site, check, { flags = [], endsInCrash = false } = {}) {
   const { browser, send } = startChromium(site.profile, flags);
   const closed = once(browser, "close");
-  const limit = setTimeout(() => browser.kill("SIGKILL"), 300_000);
+  const kill = () => process.kill(-browser.pid, "SIGKILL");
+  const limit = setTimeout(kill, 300_000);
   try {
     await Promise.race([
       openPage(send, site.url).then(check),
       closed.then(() => assert.fail("Chromium ended early, or the check ran out of time")),
     ]);
   } finally {
-    send("Browser.close");
+    if (endsInCrash) kill();
+    else send("Browser.close");
     await closed;
     clearTimeout(limit);
   }
