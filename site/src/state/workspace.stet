@@ -13,7 +13,12 @@ pub var device = Device.laptop
 pub var history = undo.History<Profile>.new()
 var last_stream: Stream? = none
 
-live saved = storage.slot("sightline", Profile {}, on.outside_change: forget_history())
+// Only `:unsent` outlasts a crash. Until she changes something, a profile that an earlier release
+// kept in the usual area stands in.
+live earlier = storage.slot("sightline", Profile {})
+
+live saved =
+  storage.slot("sightline", @earlier.value, area: :unsent, on.outside_change: forget_history())
 
 pub live current = @saved.value
 pub live plan = @current.plan(@device)

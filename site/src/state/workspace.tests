@@ -49,8 +49,30 @@ test "two tabs keep each other's changes, and Undo can't erase the other's" {
 }
 
 test "a save that can't be read gives way to the usual needs" {
-  tab = open_blank_tab()
-  tab.store(:local, "sightline", `{"needs": {"line_length": 0}}`)
-  tab.visit("/")
+  tab = open_tab("/")
+  area = each(test_tabs.TabStorageArea.unsent, test_tabs.TabStorageArea.local)
+  tab.store(area, "sightline", `{"needs": {"line_length": 0}}`)
+  tab.reload()
   expect tab.value("Characters in a line") == "32"
+}
+
+test "a profile from an earlier release is kept, through her next change and its undoing" {
+  tab = open_blank_tab()
+  tab.store(:local, "sightline", `{"needs": {"text_size": 30}}`)
+  tab.visit("/")
+  expect tab.value("Text size") == "30"
+  tab.type("Lines", "3")
+  tab.click("Undo")
+  expect tab.value("Text size") == "30" and tab.value("Lines") == "2"
+  tab.click("Redo")
+  tab.reload()
+  expect tab.value("Text size") == "30" and tab.value("Lines") == "3"
+}
+
+test "if there's no room to save a change, she's told, and can go on working" {
+  tab = open_tab("/")
+  tab.set_storage_full(true)
+  tab.type("Lines", "3")
+  expect tab.value("Lines") == "3"
+  expect tab.is_visible("Your changes couldn't be saved on this device.")
 }

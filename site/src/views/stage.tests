@@ -14,7 +14,7 @@ with test_tabs
 const rounding = 0.05
 
 fn rehearse(tab: BrowserTab, hers: Profile, device: Device) {
-  tab.store(:local, "sightline", json.encode(hers))
+  tab.store(:unsent, "sightline", json.encode(hers))
   for button in ["Rehearse", device.label] { tab.click(button) }
 }
 
@@ -168,7 +168,7 @@ test "in a narrow window, the speaker's label stays off the interpreter beside i
   hers.monitor.sharing.speaker = Rect(0, 600, 120, 90)
   tab = open_tab("/")
   tab.resize(360, 740)
-  tab.store(:local, "sightline", json.encode(hers))
+  tab.store(:unsent, "sightline", json.encode(hers))
   tab.click("Monitor")
   label = tab.bounding_box(css(".block-speaker .tag"))
   expect label.x + label.width <= tab.bounding_box(css(".signer")).x + rounding
@@ -185,7 +185,7 @@ test "at any scale, each label is within its own block, however small that is" {
       hers.laptop.draw(block, true, hers.needs.least(block).at(drawn.x, drawn.y))
     }
 
-    tab.store(:local, "sightline", json.encode(hers))
+    tab.store(:unsent, "sightline", json.encode(hers))
     for window_width in [1280, 360] {
       tab.resize(window_width, 700)
       labels = tab.bounding_boxes(css(".tag"))
