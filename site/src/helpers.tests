@@ -14,3 +14,14 @@ pub fn raise_priority(tab: BrowserTab, block: Str, places: Int) {
   for _ in 0..places { tab.press("up") }
   tab.press("space")
 }
+
+// Whether that edge of the stage is in its frame, at actual size.
+pub fn shows_edge(tab: BrowserTab, toward: Str) -> Bool {
+  (stage, frame) = (tab.bounding_box(css(".stage")), tab.bounding_box(css(".actual-size")))
+  match toward {
+    "right" => stage.x + stage.width <= frame.x + frame.width
+    "down" => stage.y + stage.height <= frame.y + frame.height
+    "left" => stage.x >= frame.x
+    else => stage.y >= frame.y
+  }
+}

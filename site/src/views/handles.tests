@@ -1,5 +1,5 @@
 import test_tabs { BrowserTab, css, open_blank_tab, open_tab, wait }
-import ../helpers { place_of }
+import ../helpers { place_of, shows_edge }
 
 with test_tabs
 
@@ -104,16 +104,6 @@ test "at actual size, the keyboard can bring each edge of any screen into view" 
 
       expect shows_edge(tab, key)
     }
-  }
-}
-
-fn shows_edge(tab: BrowserTab, toward: Str) -> Bool {
-  (stage, frame) = (tab.bounding_box(css(".stage")), tab.bounding_box(css(".actual-size")))
-  match toward {
-    "right" => stage.x + stage.width <= frame.x + frame.width
-    "down" => stage.y + stage.height <= frame.y + frame.height
-    "left" => stage.x >= frame.x
-    else => stage.y >= frame.y
   }
 }
 
