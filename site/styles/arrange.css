@@ -17,6 +17,7 @@
 .switches { --gap: 1.1rem; }
 
 .handles { position: absolute; inset: 0; touch-action: none; }
+.actual-size .handles { touch-action: auto; }
 
 .handle {
   border-radius: calc(10 * var(--px));
@@ -49,15 +50,6 @@
   border: 2px dashed #fff;
   border-radius: calc(10 * var(--px));
   box-shadow: 0 0 0 1px #12181f, inset 0 0 0 1px #12181f;
-}
-
-.actual-size {
-  max-height: max(100dvh - 18.5rem, 26rem);
-  overflow: auto;
-  padding: 8px;
-
-  .window { width: calc(var(--width) * 1px); }
-  .handles { touch-action: auto; }
 }
 
 /* A grip fills its block, and each side in its name pins it to that edge. */

@@ -1,4 +1,6 @@
 /* The rehearsal's player, and the panels that report on it. */
+.scale { margin-block: -0.4rem -0.2rem; }
+
 .player {
   grid-template-columns: 6.5rem 1fr auto auto;
   align-items: center;

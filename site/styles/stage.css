@@ -19,6 +19,16 @@
   user-select: none;
 }
 
+.actual-size {
+  max-height: max(100dvh - 18.5rem, 26rem);
+  overflow: auto;
+  /* Or else the browser could scroll to follow a tile that moves. */
+  overflow-anchor: none;
+  padding: 8px;
+
+  .window { width: calc(var(--width) * 1px); }
+}
+
 .placed {
   position: absolute;
   left: calc(var(--x) * var(--px));

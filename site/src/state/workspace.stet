@@ -1,4 +1,4 @@
-// Her profile, which is saved at every change, and which of her screens she's working on.
+// Her profile, which is saved at every change, and how she's looking at it.
 import storage
 import extra/undo
 import ../rules/arrangement { Arrangement, ScreenSide }
@@ -10,6 +10,7 @@ import ../rules/starters { Starter }
 type Stream = slider(Setting) | name | note
 
 pub var device = Device.laptop
+pub var is_actual_size = false
 pub var history = undo.History<Profile>.new()
 var last_stream: Stream? = none
 
@@ -26,6 +27,8 @@ pub live screen = @plan.screen()
 pub live wanted = @current.needs
 
 pub fn choose_device(chosen: Device) { @device = chosen }
+
+pub fn set_actual_size(is_on: Bool) { @is_actual_size = is_on }
 
 pub fn set_need(setting: Setting, value: Int) { change(it => it.needs.set(setting, value)) }
 

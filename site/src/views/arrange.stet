@@ -5,6 +5,7 @@ import ../rules/situation { Situation }
 import ../rules/starters { Starter }
 import ../state/editor
 import ../state/workspace
+import ./actual_size { ActualSizeSwitch, Frame }
 import ./devices { DevicePicker }
 import ./fields { BlockFields, ScreenFields }
 import ./handles { Handles }
@@ -29,18 +30,11 @@ pub view Arrange() {
 }
 
 view Canvas(shown: Layout) {
-  // With both of these on, she can judge by eye whether her minimums are large enough.
-  var is_actual_size = false
+  // With this on at actual size, she can judge by eye whether her minimums are large enough.
   var is_at_minimums = false
   live drawn = if @is_at_minimums { shown.at_minimums(workspace.wanted) } else { shown }
 
-  // The blocks take the arrow keys, so the keyboard needs somewhere else to scroll from.
-  <div
-    class.actual-size={@is_actual_size}
-    role="group"
-    aria-label="Preview"
-    tabindex={if @is_actual_size { some(0) } else { none }}
-  >
+  <Frame>
     <Stage
       shown={@drawn}
       screen={workspace.screen}
@@ -49,21 +43,17 @@ view Canvas(shown: Layout) {
     >
       <Handles shown={shown}/>
     </Stage>
-  </div>
+  </Frame>
   <section class="panel" aria-label="Selected block">
     <div class="toolbar"><BlockFields/><Adjustments shown={shown}/></div>
     <div class="toolbar">
       <HowTo/>
       <div class="row switches">
-        <Switch label="Show minimums" is_on={edit @is_at_minimums}/>
-        <Switch label="Actual size" is_on={edit @is_actual_size}/>
+        <label><input type="checkbox" role="switch" checked={edit @is_at_minimums}/>"Show minimums"</label>
+        <ActualSizeSwitch/>
       </div>
     </div>
   </section>
-}
-
-view Switch(label: Str, edit is_on: Bool) {
-  <label><input type="checkbox" role="switch" checked={edit @is_on}/>{label}</label>
 }
 
 view SituationPicker() {

@@ -1,8 +1,10 @@
 // The screen on which a scripted meeting tests her arrangement.
+import ../rules/layout { Layout }
 import ../rules/script { Script }
 import ../rules/surprises { Surprise }
 import ../state/rehearsal
 import ../state/workspace
+import ./actual_size { ActualSizeSwitch, Frame }
 import ./devices { DevicePicker }
 import ./impossible { Impossible }
 import ./needs_panel { PrioritiesPanel }
@@ -15,15 +17,7 @@ pub view Rehearse() {
     <div class="bench rehearsing" class.playing={rehearsal.is_playing}>
       <div class="toolbar"><DevicePicker/><ScriptPicker/></div>
       if rehearsal.shown is some(shown) {
-        <Stage
-          key={workspace.device}
-          shown={shown}
-          screen={workspace.screen}
-          wanted={workspace.wanted}
-          speech={rehearsal.speech}
-          slide={rehearsal.scene.slide}
-          clock={rehearsal.clock}
-        ></Stage>
+        <Picture shown={shown}/>
         <Player/>
       } else {
         <Impossible/>
@@ -39,6 +33,34 @@ pub view Rehearse() {
     </aside>
     if rehearsal.shown is not none { <StepByStep/> }
   </div>
+}
+
+view Picture(shown: Layout) {
+  task find_interpreter {
+    run while workspace.is_actual_size
+    restart on workspace.device, rehearsal.chosen
+
+    await next_draw()
+    actual_size.center_interpreter()
+  }
+
+  // The switch is above the stage, whose height it changes.
+  <div class="row scale">
+    <ActualSizeSwitch/>
+    if not workspace.is_actual_size { <p class="hint">"The picture is drawn to scale."</p> }
+  </div>
+  <Frame>
+    // The key keeps tiles from sliding to a new screen or scale.
+    <Stage
+      key={(workspace.device, workspace.is_actual_size)}
+      shown={shown}
+      screen={workspace.screen}
+      wanted={workspace.wanted}
+      speech={rehearsal.speech}
+      slide={rehearsal.scene.slide}
+      clock={rehearsal.clock}
+    ></Stage>
+  </Frame>
 }
 
 view ScriptPicker() {

@@ -1,4 +1,4 @@
-// The meeting's window, drawn to scale.
+// The meeting's window, drawn to scale or at actual size.
 import icons { Icon }
 import ../rules/captions
 import ../rules/cast
