@@ -25,3 +25,5 @@ pub fn shows_edge(tab: BrowserTab, toward: Str) -> Bool {
     else => stage.y >= frame.y
   }
 }
+
+pub fn warnings(tab: BrowserTab) -> List<Text> { tab.texts(css(".shortfall b")) }

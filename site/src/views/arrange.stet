@@ -49,7 +49,9 @@ view Canvas(shown: Layout) {
     <div class="toolbar">
       <HowTo/>
       <div class="row switches">
-        <label><input type="checkbox" role="switch" checked={edit @is_at_minimums}/>"Show minimums"</label>
+        <label>
+          <input type="checkbox" role="switch" checked={edit @is_at_minimums}/>"Show minimums"
+        </label>
         <ActualSizeSwitch/>
       </div>
     </div>

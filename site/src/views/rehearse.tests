@@ -1,6 +1,6 @@
 import random
 import test_tabs { BrowserTab, css, open_tab, wait }
-import ../helpers { place_of, raise_priority }
+import ../helpers { place_of, raise_priority, warnings }
 import ../rules/needs { Setting }
 import ../rules/profile { Device }
 import ../rules/surprises { Surprise }
@@ -301,8 +301,6 @@ fn lacking_on_stage(tab: BrowserTab) -> List<Text> {
 
   lacking
 }
-
-fn warnings(tab: BrowserTab) -> List<Text> { tab.texts(css(".shortfall b")) }
 
 fn steps_marked(tab: BrowserTab, mark: Str) -> List<Int> {
   var steps = List<Int>()
