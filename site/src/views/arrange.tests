@@ -1,5 +1,11 @@
+import json
+import random
 import test_tabs { BrowserTab, css, open_tab }
 import ../helpers { place_of, raise_priority, warnings }
+import ../rules/blocks { Block }
+import ../rules/geometry { Rect }
+import ../rules/needs { Setting }
+import ../rules/profile { Device, Profile }
 
 with test_tabs
 
@@ -66,4 +72,76 @@ test "she's told once of slides or a speaker that aren't shown" {
   expect warnings_by_situation(tab) == ["Handover with slides: The speaker isn't shown"]
   expect tab.texts(css(".adjustments li"))
     == ["Gallery: no room, so they're in the overflow count."]
+}
+
+test "whatever she needs and draws, Arrange warns of just the limits that the guide names" {
+  set_time_limit(120s)
+  tab = open_tab("/")
+  var dice = random.new(1), seen = Set<Text>()
+  for _ in 0..40 {
+    device = Device.all[dice.below(Device.all.size)]
+    tab.store(:unsent, "sightline", json.encode(drawn_at_random(device, edit dice)))
+    tab.click("Share")
+    advice = tab.texts(css(".setup > p"))[Int(device)]
+    sentences = advice.replace(" and in ", ", in ").split('.').list()
+    for button in ["Arrange", device.label] { tab.click(button) }
+    for when in Situation.all {
+      tab.click(when.label)
+      named = sentences.filter(sentence => "{sentence},".contains(" in {when.label},"))
+      expect warnings(tab) == named.map(sentence => Text(sentence.cut_text(" in ").0.trim()))
+
+      // No note repeats a warning, or contradicts one.
+      notes = tab.texts(css(".adjustments li")).join(" ")
+      expect not notes.contains("Slides: no room")
+      expect not notes.contains("Speaker: no room, so they're in the overflow count")
+      expect named.is_empty() or not notes.contains("Everything fits")
+      for warning in warnings(tab) { _ = seen.add(warning) }
+    }
+  }
+
+  expect seen.size == 3
+}
+
+// Some of these are impossible on the phone, for which the guide names no limits.
+fn drawn_at_random(device: Device, edit dice: random.Rng) -> Profile {
+  var hers = Profile {}
+  hers.needs.set(:line_length, 20 + dice.below(6))
+  for setting in [Setting.slides_width, Setting.speaker_width, Setting.face_width] {
+    hers.needs.set(setting, setting.least + dice.below(setting.most - setting.least + 1))
+  }
+
+  var order: List<Block> = hers.needs.priorities
+  dice.shuffle(edit order)
+  hers.needs.priorities = order
+  for _ in 0..3 {
+    (x, y) = (dice.below(device.width), dice.below(device.height))
+    rect = Rect(x, y, 1 + dice.below(device.width - x), 1 + dice.below(device.height - y))
+    hers.plan(device).draw(Block.all[dice.below(Block.all.size)], dice.below(2) == 0, rect)
+  }
+
+  hers
+}
+
+test "a warning follows a drag before it's dropped, and neither covers the stage nor moves it" {
+  tab = open_tab("/")
+  (width, scrolled) = each((1280, 0.0), (1280, 140.0), (390, 0.0))
+  tab.resize(width, 720)
+  tab.type("Speaker: minimum width", "250")
+  tab.scroll_by(css(".stage"), 0.0, -2000.0)
+
+  // With the page at its end, a taller panel could push the stage from under her pointer.
+  tab.scroll_by(css(".stage"), 0.0, scrolled)
+  scale = tab.bounding_box(css(".stage")).width / 1280.0
+  tab.point_at(css(".handles"), 200.0 * scale, 500.0 * scale)
+  steady = css(".stage, aside")
+  before = tab.bounding_boxes(steady)
+  tab.pointer_down()
+
+  // In the middle of its column, the interpreter leaves no room for the speaker.
+  tab.point_at(css(".handles"), 200.0 * scale, 340.0 * scale)
+  expect warnings(tab) == [too_small]
+  expect not tab.bounding_box(css(".shortfall")).overlaps(tab.bounding_box(css(".window")))
+  expect tab.bounding_boxes(steady) == before
+  tab.press("escape")
+  expect warnings(tab).is_empty() and tab.bounding_boxes(steady) == before
 }
