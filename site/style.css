@@ -3,6 +3,7 @@
 @import "./styles/frame.css";
 @import "./styles/needs.css";
 @import "./styles/stage.css";
+@import "./styles/warnings.css";
 @import "./styles/arrange.css";
 @import "./styles/rehearse.css";
 @import "./styles/share.css";

@@ -1,5 +1,5 @@
 import test_tabs { css, open_tab }
-import ./helpers { place_of, raise_priority }
+import ./helpers { place_of, raise_priority, warnings }
 
 with test_tabs
 
@@ -88,10 +88,10 @@ test "each situation says what had to give way" {
   tab.type("Lines", "3")
   expect tab.texts(css(".adjustments li")) == [
     "Captions: set to 830 × 122 to meet your minimum.",
-    "Slides: no room at your minimum, so they aren't shown.",
     "Speaker: moved to make room.",
     "Gallery: moved to make room.",
   ]
+  expect warnings(tab) == ["The slides aren't shown"]
 }
 
 test "starting afresh changes only the screen that's showing" {

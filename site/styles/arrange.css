@@ -91,6 +91,8 @@
   .starters .hint { width: 100%; }
 }
 
+.arranging { grid-auto-rows: max-content; }
+
 /* The stage stays in view while she scrolls through her needs. */
 @media (min-width: 62rem) and (min-height: 44rem) {
   .arranging { position: sticky; top: 0.75rem; }

@@ -27,26 +27,6 @@
   }
 }
 
-.promises {
-  display: grid;
-  gap: 0.55rem;
-  margin: 0;
-  padding: 0;
-  font-size: 0.9rem;
-
-  li { display: grid; grid-template-columns: auto 1fr; column-gap: 0.6rem; margin: 0; }
-  svg { grid-row: span 2; width: 1.2rem; height: 1.2rem; margin-top: 0.1rem; color: var(--primary-text); }
-
-  .shortfall {
-    margin-inline: -0.5rem;
-    padding: 0.4rem 0.5rem;
-    border-radius: 0.5rem;
-    background: color-mix(in srgb, var(--amber) 20%, var(--card));
-
-    svg, .hint { color: inherit; }
-  }
-}
-
 .surprises { display: grid; grid-template-columns: 1fr 1fr; gap: 0.4rem; }
 
 .report {

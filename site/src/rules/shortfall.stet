@@ -1,9 +1,12 @@
-// The ways in which a possible layout can still let her down. The guide and the rehearsal both
-// judge by these. It's no shortfall that other people are in the overflow count.
+// The ways in which a possible layout can still let her down. The guide, Arrange and the
+// rehearsal all judge by these. It's no shortfall that other people are in the overflow count.
+import ./arrangement { Arrangement }
 import ./geometry { Extent, Rect }
 import ./layout { Layout }
+import ./meeting { Meeting }
 import ./needs { Needs }
 import ./seating
+import ./situation { Situation }
 
 pub table Shortfall | label: Str {
   no_slides         | "The slides aren't shown"
@@ -16,11 +19,13 @@ pub fn as_drawn(shown: Layout, is_sharing: Bool, wanted: Needs) -> List<Shortfal
   find(is_sharing, shown.shared.slides, shown.seating.speaker(), wanted)
 }
 
-// For the guide, which can't know the crowd.
+// For the guide and Arrange, which can't know the crowd.
 pub fn with_full_gallery(shown: Layout, is_sharing: Bool, wanted: Needs) -> List<Shortfall> {
-  blocks = shown.shared
-  speaker = seating.smallest_speaker(blocks.speaker, blocks.gallery, wanted.least(:gallery))
-  find(is_sharing, blocks.slides, speaker, wanted)
+  find(is_sharing, shown.shared.slides, speaker_with_full_gallery(shown, wanted), wanted)
+}
+
+pub fn speaker_with_full_gallery(shown: Layout, wanted: Needs) -> Extent? {
+  seating.smallest_speaker(shown.shared.speaker, shown.shared.gallery, wanted.least(:gallery))
 }
 
 // `speaker` is the size of their tile, whether that's their own block or a place in the gallery.
@@ -33,4 +38,20 @@ fn find(is_sharing: Bool, slides: Rect?, speaker: Extent?, wanted: Needs) -> Lis
   }
 
   found
+}
+
+// Arrange and the guide lay out different crowds, and still find the same shortfalls.
+pub proof fn crowd_makes_no_difference(
+  plan: Arrangement,
+  wanted: Needs,
+  when: Situation,
+  one: Meeting,
+  other: Meeting,
+) {
+  require when.describes(one) and when.describes(other)
+  claim if layout.lay_out(plan, wanted, one) returns some(first)
+      and layout.lay_out(plan, wanted, other) returns some(second) {
+    with_full_gallery(first, when.is_sharing, wanted)
+      == with_full_gallery(second, when.is_sharing, wanted)
+  }
 }

@@ -36,11 +36,11 @@ pub fn Situation.sample(self, guests: u8) -> Meeting {
   sample
 }
 
-// A sentence for each block that isn't shown as she drew it.
+// A sentence for each block that isn't shown as she drew it, unless a shortfall says the same.
 pub fn Situation.adjustments(self, plan: Arrangement, wanted: Needs, shown: Layout) -> List<Text> {
   Block.all.filter(block => @has(block)).filter_map(block => {
     (drawn, least) = (plan.drawn(block, @is_sharing), wanted.least(block))
-    rect = shown.place_of(block) else return "{block.label}: {no_room(block, shown)}"
+    rect = shown.place_of(block) else return no_room(block, shown)
     if rect == drawn { return none }
 
     purpose = if block == :interpreter {
@@ -61,10 +61,11 @@ pub fn Situation.adjustments(self, plan: Arrangement, wanted: Needs, shown: Layo
   })
 }
 
-fn no_room(block: Block, shown: Layout) -> Text {
+// Slides or a speaker that aren't shown at all are a shortfall.
+fn no_room(block: Block, shown: Layout) -> Text? {
   match block {
-    :slides => "no room at your minimum, so they aren't shown."
-    :speaker if shown.shared.gallery is not none => "no room, so they come first in the gallery."
-    else => "no room, so they're in the overflow count."
+    :speaker if shown.shared.gallery is not none => "Speaker: no room, so they come first in the gallery."
+    :gallery => "Gallery: no room, so they're in the overflow count."
+    else => none
   }
 }

@@ -22,6 +22,8 @@ var last_drag: Drag? = none
 // A drag lapses if another screen comes up under it, as it can with Undo.
 live drag = if @last_drag?.device == workspace.device { @last_drag } else { none }
 
+pub live is_dragging = @drag is not none
+
 // A drag is only previewed here, and changes her profile when it's dropped.
 pub live plan = if @drag is some(held) and held.to != held.from {
   redrawn(held.block, held.to)

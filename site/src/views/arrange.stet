@@ -1,6 +1,7 @@
 // The screen on which she arranges the blocks.
 import icons { Icon }
 import ../rules/layout { Layout }
+import ../rules/shortfall
 import ../rules/situation { Situation }
 import ../rules/starters { Starter }
 import ../state/editor
@@ -12,12 +13,21 @@ import ./handles { Handles }
 import ./impossible { Impossible }
 import ./needs_panel { NeedsPanel }
 import ./stage { Stage }
+import ./warnings { Warnings }
 
 const sample_speech = "Priya: Captions appear here, and nothing may cover them."
 
 pub view Arrange() {
+  // The bench keeps its height during a drag. If the page were scrolled, a warning that came or
+  // went would otherwise move the stage under her pointer.
+  var held_height = 0.0
+
   <div class="workbench">
-    <div class="bench arranging">
+    <div
+      class="bench arranging"
+      style.height={if editor.is_dragging { some("{@held_height}px") } else { none }}
+      on.pointerdown={if editor.is_dragging { @held_height = event.height }}
+    >
       <div class="toolbar"><DevicePicker/><SituationPicker/></div>
       if editor.preview is some(shown) { <Canvas shown={shown}/> } else { <Impossible/> }
       <div class="toolbar">
@@ -33,6 +43,7 @@ view Canvas(shown: Layout) {
   // With this on at actual size, she can judge by eye whether her minimums are large enough.
   var is_at_minimums = false
   live drawn = if @is_at_minimums { shown.at_minimums(workspace.wanted) } else { shown }
+  live limits = shortfall.with_full_gallery(shown, editor.showing.is_sharing, workspace.wanted)
 
   <Frame>
     <Stage
@@ -45,7 +56,15 @@ view Canvas(shown: Layout) {
     </Stage>
   </Frame>
   <section class="panel" aria-label="Selected block">
-    <div class="toolbar"><BlockFields/><Adjustments shown={shown}/></div>
+    <div class="toolbar">
+      <BlockFields/><Adjustments shown={shown} has_limits={not @limits.is_empty()}/>
+    </div>
+    <Warnings
+      kinds={@limits}
+      speaker={shortfall.speaker_with_full_gallery(shown, workspace.wanted)}
+      is_gallery_full
+      aria-live="polite"
+    />
     <div class="toolbar">
       <HowTo/>
       <div class="row switches">
@@ -90,11 +109,11 @@ view Starters() {
   </div>
 }
 
-view Adjustments(shown: Layout) {
+view Adjustments(shown: Layout, has_limits: Bool) {
   live notes = editor.showing.adjustments(editor.plan, workspace.wanted, shown)
 
   <ul class="adjustments" aria-live="polite">
-    if @notes.is_empty() {
+    if @notes.is_empty() and not has_limits {
       <li class="fine"><Icon name={icons.circle_check}/>"Everything fits as you drew it."</li>
     }
     for note in @notes { <li><Icon name={icons.info}/>{note}</li> }

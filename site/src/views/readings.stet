@@ -4,16 +4,17 @@ import extra/data_table { column }
 import ../rules/captions
 import ../rules/layout { Layout }
 import ../rules/report { Reading }
-import ../rules/shortfall { Shortfall }
+import ../rules/shortfall
 import ../state/rehearsal
 import ../state/workspace
+import ./warnings { Warnings }
 
 pub view RightNow(shown: Layout) {
   live wanted = workspace.wanted
 
-  <section class="panel">
+  <section class="panel promises">
     <h2>"Right now"</h2>
-    <ul class="promises">
+    <ul>
       <Promise title="{shown.signer.interpreter.label} is signing at {shown.signer.rect.extent().label()}">
         "Uncovered. Your minimum is {@wanted.least(:interpreter).label()}."
       </Promise>
@@ -30,31 +31,16 @@ pub view RightNow(shown: Layout) {
       <Promise title="{rehearsal.scene.now.present.size.with_noun("person is", "people are")} here">
         "{shown.seating.faces.size} shown, and {shown.seating.overflow.size} in the overflow count."
       </Promise>
-      for kind in shortfall.as_drawn(shown, rehearsal.scene.now.is_sharing, @wanted) {
-        <Warning kind={kind} shown={shown}/>
-      }
     </ul>
+    <Warnings
+      kinds={shortfall.as_drawn(shown, rehearsal.scene.now.is_sharing, @wanted)}
+      speaker={shown.seating.speaker()}
+    />
   </section>
 }
 
 view Promise(title: Str, children: view()) {
   <li><Icon name={icons.circle_check}/><b>{title}</b><span class="hint">children()</span></li>
-}
-
-view Warning(kind: Shortfall, shown: Layout) {
-  live least = workspace.wanted.least(if kind == :no_slides { :slides } else { :speaker })
-
-  <li class="shortfall">
-    <Icon name={icons.triangle_alert}/><b>{kind.label}</b>
-    <span class="hint">
-      if kind == :small_speaker and shown.seating.speaker() is some(tile) {
-        "They're {tile.width} px wide and {tile.height} high. "
-      } else {
-        "There's no room. "
-      }
-      "Your minimum is {@least.label()}."
-    </span>
-  </li>
 }
 
 pub view StepByStep() {
