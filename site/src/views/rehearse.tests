@@ -250,6 +250,33 @@ test "a warning doesn't push away the button that she's pressing" {
   expect warnings(tab).size == 1 and tab.bounding_box(css(".surprises")) == before
 }
 
+// Where the matches are on the page, however far that's scrolled.
+fn places(tab: BrowserTab, selector: Str) -> List<(F64, F64)> {
+  top = tab.bounding_box(css(".masthead")).y
+  tab.bounding_boxes(css(selector)).map(box => (box.x, box.y - top))
+}
+
+test "a warning doesn't push away the slider that caused it" {
+  tab = open_rehearsal()
+  (width, height) = each((1280, 720), (390, 800))
+  tab.resize(width, height)
+  tab.click("Step 6")
+  controls = ".slider input, .surprises button"
+  before = places(tab, controls)
+  expect before.size == 9 and warnings(tab).is_empty()
+  tab.type("Speaker: minimum width", "500")
+  expect warnings(tab).size == 1 and places(tab, controls) == before
+}
+
+test "at 1280 × 720, both warnings can be seen without scrolling" {
+  tab = open_rehearsal()
+  tab.resize(1280, 720)
+  for button in ["Phone", "Characters in a line: 23", "Step 9"] { tab.click(button) }
+  boxes = tab.bounding_boxes(css(".shortfall"))
+  expect tab.bounding_box(css(".masthead")).y == 0.0
+  expect boxes.size == 2 and boxes.all(box => box.y + box.height <= 720.0)
+}
+
 test "the table's columns all fit beside the panels in a small window" {
   tab = open_rehearsal()
   tab.resize(1024, 768)
