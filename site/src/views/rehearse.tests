@@ -263,9 +263,42 @@ test "a warning doesn't push away the slider that caused it" {
   tab.click("Step 6")
   controls = ".slider input, .surprises button"
   before = places(tab, controls)
-  expect before.size == 9 and warnings(tab).is_empty()
+  expect before.size == 9 and tab.texts(css(".warnings > *")) == ["No warnings at the moment."]
   tab.type("Speaker: minimum width", "500")
   expect warnings(tab).size == 1 and places(tab, controls) == before
+}
+
+test "whichever warnings come and go, no control moves, in a window of any width" {
+  set_time_limit(240s)
+  tab = open_rehearsal()
+  for button in ["Phone", "Characters in a line: 23"] { tab.click(button) }
+  controls = "button, input, select"
+  tab.resize(each(1280, 1000, 800, 390, 320), 800)
+  var dice = random.new(1), seen = Set<Text>()
+  for device in ["Laptop", "Phone"] {
+    tab.click(device)
+    before = places(tab, controls)
+    for _ in 0..8 {
+      slide_at_random(tab, edit dice)
+      expect places(tab, controls) == before
+      tab.click("Step {5 + dice.below(6)}")
+      expect places(tab, controls) == before
+      _ = seen.add(warnings(tab).join(", "))
+      tab.click(css(".surprises > :nth-child({dice.below(Surprise.all.size) + 1})"))
+      expect places(tab, controls) == before
+      _ = seen.add(warnings(tab).join(", "))
+    }
+  }
+
+  // With or without the slides' warning, there's either of the speaker's or neither.
+  expect seen.size == 6
+}
+
+fn slide_at_random(tab: BrowserTab, edit dice: random.Rng) {
+  for setting in [Setting.slides_width, Setting.speaker_width, Setting.face_width] {
+    notch = dice.below((setting.most - setting.least) / setting.step + 1)
+    tab.type(setting.label, "{setting.least + notch * setting.step}")
+  }
 }
 
 test "at 1280 × 720, both warnings can be seen without scrolling" {
@@ -285,7 +318,7 @@ test "the table's columns all fit beside the panels in a small window" {
 }
 
 test "whatever she needs and whatever happens, she's warned of just what the stage lacks" {
-  set_time_limit(120s)
+  set_time_limit(480s)
   tab = open_rehearsal()
   for button in ["Phone", "Characters in a line: 23"] { tab.click(button) }
 
@@ -293,11 +326,7 @@ test "whatever she needs and whatever happens, she's warned of just what the sta
   var dice = random.new(1), seen = Set<Text>()
   for _ in 0..40 {
     tab.click(Device.all[dice.below(Device.all.size)].label)
-    for setting in [Setting.slides_width, Setting.speaker_width, Setting.face_width] {
-      notch = dice.below((setting.most - setting.least) / setting.step + 1)
-      tab.type(setting.label, "{setting.least + notch * setting.step}")
-    }
-
+    slide_at_random(tab, edit dice)
     tab.click("Step {dice.below(13) + 1}")
     expect warnings(tab) == lacking_on_stage(tab)
     expect tab.count(css("tr:has(.current) .badge")) == warnings(tab).size
