@@ -13,6 +13,9 @@
   .fine svg { color: var(--primary-text); }
 }
 
+/* An empty list takes no room, but is still there for a screen reader to watch. */
+.arranging :is(.warnings, .adjustments):empty { position: absolute; }
+
 .starters { --gap: 0.4rem; }
 .switches { --gap: 1.1rem; }
 

@@ -86,6 +86,13 @@
 
 .hint { margin: 0; color: var(--muted-foreground); font-size: 0.82rem; line-height: 1.4; }
 
+.steady {
+  display: grid;
+
+  &::before { content: attr(data-longest); visibility: hidden; }
+  &::before, > span { grid-area: 1 / 1; }
+}
+
 @media (max-width: 62rem) {
   .workbench { grid-template-columns: minmax(0, 1fr); }
 }

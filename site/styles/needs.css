@@ -20,8 +20,8 @@
   font-size: 0.86rem;
   font-weight: 400;
 
-  span { grid-column: 1; }
-  b { grid-column: 2; font-variant-numeric: tabular-nums; }
+  > span { grid-column: 1; }
+  b { grid-column: 2; text-align: right; font-variant-numeric: tabular-nums; }
   input { grid-column: 1 / -1; width: 100%; height: 1.5rem; min-height: 0; margin: 0; }
 }
 

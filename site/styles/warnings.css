@@ -20,6 +20,3 @@
 
   .hint { color: inherit; }
 }
-
-/* An empty list takes no room, but is still there for a screen reader to watch. */
-:is(.warnings, .adjustments):empty { position: absolute; }

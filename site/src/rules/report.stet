@@ -50,6 +50,11 @@ fn measure(step: Int, scene: Scene, shown: Layout, wanted: Needs) -> Reading {
   }
 }
 
+// The page keeps room for this much.
+pub const longest_summary = "The slides have no room in 00 steps. "
+  + "The speaker is too small in 00 steps, and isn't shown in 00 steps. "
+  + "The overflow count reaches 00."
+
 // What her arrangement costs, in a few sentences.
 pub fn summary(all: [Reading]) -> Text {
   hidden = all.map(reading => reading.overflow).max() else 0

@@ -64,7 +64,7 @@ view Canvas(shown: Layout) {
       speaker={shortfall.speaker_with_full_gallery(shown, workspace.wanted)}
       is_gallery_full
       aria-live="polite"
-    />
+    ></Warnings>
     <div class="toolbar">
       <HowTo/>
       <div class="row switches">

@@ -4,6 +4,7 @@ import extra/sortable { Sortable }
 import ../rules/blocks { Block }
 import ../rules/needs { Setting }
 import ../state/workspace
+import ./steady { Steady }
 
 pub view NeedsPanel() {
   <section class="panel">
@@ -67,7 +68,9 @@ view Slider(setting: Setting, ...label) {
 
   <label class="slider" ...>
     <span>{setting.label}</span>
-    <b aria-hidden="true">{setting.show(@amount)}</b>
+    <b aria-hidden="true">
+      <Steady longest={setting.show(setting.most)}>{setting.show(@amount)}</Steady>
+    </b>
     <input
       type="range"
       aria-label={setting.label}

@@ -7,7 +7,10 @@ import ../rules/report { Reading }
 import ../rules/shortfall
 import ../state/rehearsal
 import ../state/workspace
+import ./steady { Steady }
 import ./warnings { Warnings }
+
+const room_for_partner = "There's room for a second interpreter."
 
 pub view RightNow(shown: Layout) {
   live wanted = workspace.wanted
@@ -23,19 +26,25 @@ pub view RightNow(shown: Layout) {
       </Promise>
       if shown.partner is some(partner) {
         <Promise title="Both interpreters are in view">
-          "{partner.interpreter.label} has {partner.rect.extent().label()}."
+          <Steady longest={room_for_partner}>
+            "{partner.interpreter.label} has {partner.rect.extent().label()}."
+          </Steady>
         </Promise>
       } else {
-        <Promise title="Ready for a handover">"There's room for a second interpreter."</Promise>
+        <Promise title="Ready for a handover">{room_for_partner}</Promise>
       }
       <Promise title="{rehearsal.scene.now.present.size.with_noun("person is", "people are")} here">
-        "{shown.seating.faces.size} shown, and {shown.seating.overflow.size} in the overflow count."
+        <Steady longest="00 shown, and 00 in the overflow count.">
+          "{shown.seating.faces.size} shown, and {shown.seating.overflow.size} in the overflow count."
+        </Steady>
       </Promise>
     </ul>
     <Warnings
       kinds={shortfall.as_drawn(shown, rehearsal.scene.now.is_sharing, @wanted)}
       speaker={shown.seating.speaker()}
-    />
+    >
+      <p class="hint">"No warnings at the moment."</p>
+    </Warnings>
   </section>
 }
 
@@ -58,7 +67,7 @@ pub view StepByStep() {
 
   <section class="report">
     <h2>"The whole meeting"</h2>
-    <p>{report.summary(@readings)}</p>
+    <p><Steady longest={report.longest_summary}>{report.summary(@readings)}</Steady></p>
     <data_table.Table table={@table} label="Steps of the rehearsal">
       view cell(reading, field) { <Cell reading={reading} field={field}/> }
     </data_table.Table>
@@ -82,7 +91,7 @@ view Cell(reading: Reading, field: Str) {
     </button>
     "interpreters" => "{reading.interpreters}"
     "caption_size" => "{reading.caption_size} px"
-    "slide_width" => {
+    "slide_width" => <Steady longest="No room">
       if reading.slide_width is some(width) {
         "{width} px"
       } else if reading.shortfalls.has(:no_slides) {
@@ -90,19 +99,17 @@ view Cell(reading: Reading, field: Str) {
       } else {
         "–"
       }
-    }
-    "speaker_width" => {
+    </Steady>
+    "speaker_width" => <Steady longest="Too small 000 px">
       if reading.speaker_width is some(width) {
-        <span>
-          if reading.shortfalls.has(:small_speaker) {
-            <span class="badge warning">"Too small"</span>" "
-          }
-          "{width} px"
-        </span>
+        if reading.shortfalls.has(:small_speaker) {
+          <span class="badge warning">"Too small"</span>" "
+        }
+        "{width} px"
       } else {
         <span class="badge danger">"Not shown"</span>
       }
-    }
+    </Steady>
     "shown" => "{reading.shown}"
     else => "{reading.overflow}"
   }

@@ -4,9 +4,10 @@ import ../rules/geometry { Extent }
 import ../rules/shortfall { Shortfall }
 import ../state/workspace
 
-// `speaker` is the size of the tile that was judged.
-pub view Warnings(kinds: List<Shortfall>, speaker: Extent?, is_gallery_full: Bool = false, ...div) {
+// `speaker` is the size of the tile that was judged. The children show while there's no warning.
+pub view Warnings(kinds: List<Shortfall>, speaker: Extent?, children: view(), is_gallery_full: Bool = false, ...div) {
   <div class="warnings" ...>
+    if kinds.is_empty() { children() }
     for kind in kinds {
       least = workspace.wanted.least(if kind == :no_slides { :slides } else { :speaker })
       <p class="shortfall">
