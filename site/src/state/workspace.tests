@@ -1,4 +1,4 @@
-import test_tabs { open_blank_tab, open_tab }
+import test_tabs { BrowserTab, open_blank_tab, open_tab }
 import ../helpers { place_of }
 
 with test_tabs
@@ -54,6 +54,35 @@ test "a save that can't be read gives way to the usual needs" {
   tab.store(area, "sightline", `{"needs": {"line_length": 0}}`)
   tab.reload()
   expect tab.value("Characters in a line") == "32"
+}
+
+const unreadable = `{"needs": {"line_length": 0}}`
+
+fn has_notice(tab: BrowserTab) -> Bool {
+  tab.is_visible(
+    "Your saved profile couldn't be read, and your next change replaces it. These needs and layouts may not be yours."
+  )
+}
+
+test "she's told of a save that can't be read, on every tab, until she replaces it" {
+  tab = open_tab("/")
+  expect not has_notice(tab)
+  area = each(test_tabs.TabStorageArea.unsent, test_tabs.TabStorageArea.local)
+  tab.store(area, "sightline", unreadable)
+  for _ in 0..2 {
+    tab.reload()
+    for part in ["Rehearse", "Share", "Arrange"] {
+      tab.click(part)
+      expect has_notice(tab)
+    }
+
+    expect tab.value("Characters in a line") == "32" and tab.stored(area, "sightline") == unreadable
+  }
+
+  tab.type("Lines", "3")
+  expect not has_notice(tab)
+  tab.reload()
+  expect tab.value("Lines") == "3" and not has_notice(tab)
 }
 
 test "a profile from an earlier release is kept, through her next change and its undoing" {
