@@ -1,4 +1,4 @@
-import test_tabs { BrowserTab, open_blank_tab, open_tab }
+import test_tabs { BrowserTab, css, open_blank_tab, open_tab }
 import ../helpers { place_of }
 
 with test_tabs
@@ -83,6 +83,59 @@ test "she's told of a save that can't be read, on every tab, until she replaces 
   expect not has_notice(tab)
   tab.reload()
   expect tab.value("Lines") == "3" and not has_notice(tab)
+}
+
+test "she's told just when her newest save can't be read, and only a change touches it" {
+  readable = `{"needs": {"text_size": 30}}`
+  broken: List<Text?> = [unreadable, "", `{"needs": {"text_si`, `{"left_out": ["watch"]}`]
+  saves: List<Text?> = [none, readable]
+  (latest, older) = ((saves + broken)[each(0..6)], (saves + broken)[each(0..3)])
+  tab = open_tab("/")
+  tab.store(:unsent, "sightline", latest)
+  tab.store(:local, "sightline", older)
+  tab.reload()
+  is_lost = broken.has(if latest is none { older } else { latest })
+  expect has_notice(tab) == is_lost
+
+  // None of these changes her profile.
+  for button in ["Monitor", "Handover", "Show minimums", "Rehearse", "Add a person", "Share"] {
+    tab.click(button)
+  }
+
+  tab.press("ctrl+z")
+  expect has_notice(tab) == is_lost
+  expect tab.stored(:unsent, "sightline") == latest and tab.stored(:local, "sightline") == older
+  tab.type("Your name", "Ada")
+  expect not has_notice(tab)
+  tab.click("Undo")
+  tab.reload()
+  expect not has_notice(tab)
+}
+
+test "the notice follows what another tab saves" {
+  (first, second) = (open_tab("/"), open_tab("/"))
+  first.type("Lines", "3")
+  first.store(:unsent, "sightline", unreadable)
+  expect has_notice(first) and has_notice(second) and first.value("Lines") == "3"
+  second.type("Lines", "4")
+  expect not has_notice(first) and first.value("Lines") == "4"
+}
+
+test "the notice isn't printed, and moves no slider as it goes" {
+  tab = open_tab("/")
+  tab.resize(1280, 720)
+  tab.store(:unsent, "sightline", unreadable)
+  tab.set_printing(true)
+  expect not has_notice(tab)
+  tab.set_printing(false)
+  before = tab.bounding_box("Signer's height")
+  expect has_notice(tab)
+  tab.type("Signer's height", "250")
+  expect not has_notice(tab) and tab.bounding_box("Signer's height") == before
+
+  // Its room goes when she next changes tabs.
+  for part in ["Share", "Arrange"] { tab.click(part) }
+  expect tab.bounding_box("Signer's height").y < before.y
 }
 
 test "a profile from an earlier release is kept, through her next change and its undoing" {
