@@ -51,6 +51,7 @@ view Page() {
       <UndoButtons/>
     </header>
     <main>
+      <UnreadableNotice key={@part}/>
       <tabs.Panel id="parts">
         match @part {
           :arrange => <Arrange/>
@@ -79,6 +80,25 @@ view Title() {
       <p>"Meeting layouts that keep your interpreter in view"</p>
     </hgroup>
   </div>
+}
+
+// The change that ends this may be the pull of a slider. So it keeps its room for as long as she
+// stays on the tab, and nothing moves under her pointer.
+view UnreadableNotice() {
+  var has_room = workspace.is_unreadable
+
+  task take_room {
+    run while workspace.is_unreadable
+
+    @has_room = true
+  }
+
+  if @has_room {
+    <p class="alert warning unreadable" class.over={not workspace.is_unreadable} role="alert">
+      <Icon name={icons.triangle_alert}/>
+      "Your saved profile couldn't be read, and your next change replaces it. These needs and layouts may not be yours."
+    </p>
+  }
 }
 
 view UndoButtons() {

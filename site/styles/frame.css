@@ -51,6 +51,12 @@
   font-size: 0.78rem;
 }
 
+.unreadable {
+  margin: 0 0 1rem;
+
+  &.over { visibility: hidden; }
+}
+
 [role="tabpanel"] { margin: 0; padding: 0; }
 
 .workbench {

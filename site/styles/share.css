@@ -7,7 +7,7 @@
 .included { display: grid; grid-template-columns: 1fr 1fr; gap: 0.4rem; }
 
 @media print {
-  .masthead, .workbench > aside { display: none; }
+  .masthead, .unreadable, .workbench > aside { display: none; }
   .app { padding: 0; }
   .workbench { display: block; }
 }

@@ -21,6 +21,9 @@ live earlier = storage.slot("sightline", Profile {})
 live saved =
   storage.slot("sightline", @earlier.value, area: :unsent, on.outside_change: forget_history())
 
+// The earlier release's save only counts while there's no later one.
+pub live is_unreadable = @saved.is_unreadable or (@saved.found is none and @earlier.is_unreadable)
+
 pub live current = @saved.value
 pub live plan = @current.plan(@device)
 pub live screen = @plan.screen()
