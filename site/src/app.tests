@@ -43,6 +43,14 @@ test "priorities decide who gives way when two blocks want the same room" {
   expect tab.texts(css(".head-count strong")) == ["+7 more"]
 }
 
+test "a displaced speaker moves across the monitor sooner than shrink to the minimum" {
+  tab = open_tab("/")
+  for button in ["Monitor", "Middle"] { tab.click(button) }
+  tab.type("Signer's height", "440")
+  tab.click("Handover with slides")
+  expect place_of(tab, ".speaking") == [1410, 0, 510, 420]
+}
+
 test "an impossible layout is reported and not drawn, and a remedy mends it" {
   tab = open_tab("/")
   tab.click("Phone")

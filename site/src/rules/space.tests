@@ -14,6 +14,20 @@ test "a block that's wholly in the way moves, and keeps its size" {
   expect nearest_free(Rect(0, 10, 35, 30), least, screen, left_column) == Rect(40, 10, 35, 30)
 }
 
+test "a block would rather move than lose size, by up to three pixels for each that it keeps" {
+  // Trimming would cost it `lost`. To keep its size it has to move by `distance`, to past the wall.
+  lost = each(20, 25, 35)
+  (distance, moves) = each((3 * lost - 1, true), (3 * lost + 1, false))
+  (wish, trimmed, moved) =
+    (Rect(0, 0, 40, 40), Rect(0, 0, 40 - lost, 40), Rect(distance, 0, 40, 40))
+  wall = Rect(40 - lost, 0, distance - (40 - lost), 40)
+  is_downward = each(false, true)
+  [placed, strip, obstacle] = [if moves { moved } else { trimmed }, Rect(0, 0, 200, 40), wall].map(
+    rect => if is_downward { Rect(rect.y, rect.x, rect.height, rect.width) } else { rect }
+  ) else panic("there are three")
+  expect nearest_free(wish, Extent { width: 5, height: 5 }, strip.extent(), [obstacle]) == placed
+}
+
 test "a block has no place if every gap is too small" {
   expect nearest_free(Rect(0, 0, 30, 20), least, screen, [Rect(29, 19, 42, 22)]) is none
 }
