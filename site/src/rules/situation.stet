@@ -64,7 +64,8 @@ pub fn Situation.adjustments(self, plan: Arrangement, wanted: Needs, shown: Layo
 // Slides or a speaker that aren't shown at all are a shortfall.
 fn no_room(block: Block, shown: Layout) -> Text? {
   match block {
-    :speaker if shown.shared.gallery is not none => "Speaker: no room, so they come first in the gallery."
+    :speaker if shown.shared.gallery is not none =>
+      "Speaker: no room, so they come first in the gallery."
     :gallery => "Gallery: no room, so they're in the overflow count."
     else => none
   }

@@ -5,7 +5,13 @@ import ../rules/shortfall { Shortfall }
 import ../state/workspace
 
 // `speaker` is the size of the tile that was judged. The children show while there's no warning.
-pub view Warnings(kinds: List<Shortfall>, speaker: Extent?, children: view(), is_gallery_full: Bool = false, ...div) {
+pub view Warnings(
+  kinds: List<Shortfall>,
+  speaker: Extent?,
+  children: view(),
+  is_gallery_full: Bool = false,
+  ...div,
+) {
   <div class="warnings" ...>
     if kinds.is_empty() { children() }
     for kind in kinds {
