@@ -9,6 +9,12 @@ pub fn place_of(tab: BrowserTab, selector: Str) -> List<Int> {
   })
 }
 
+// Where the matches are on the page, however far that's scrolled.
+pub fn places(tab: BrowserTab, selector: Str) -> List<(F64, F64)> {
+  top = tab.bounding_box(css(".masthead")).y
+  tab.bounding_boxes(css(selector)).map(box => (box.x, box.y - top))
+}
+
 pub fn raise_priority(tab: BrowserTab, block: Str, places: Int) {
   tab.press_in("Move {block}", "space")
   for _ in 0..places { tab.press("up") }
@@ -24,6 +30,13 @@ pub fn shows_edge(tab: BrowserTab, toward: Str) -> Bool {
     "left" => stage.x >= frame.x
     else => stage.y >= frame.y
   }
+}
+
+pub fn verdict(tab: BrowserTab) -> Text { tab.texts(css(".screen-verdict .badge")).join("") }
+
+// The situations that Arrange marks as having a limit.
+pub fn marked(tab: BrowserTab) -> List<Text> {
+  tab.texts(css("button[aria-describedby=has-limit]:has(.limit-mark svg)"))
 }
 
 pub fn warnings(tab: BrowserTab) -> List<Text> { tab.texts(css(".shortfall b")) }

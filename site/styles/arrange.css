@@ -1,4 +1,48 @@
 /* The tools around the stage while she arranges it. */
+.arranging > .panel { padding-block: 0.5rem; gap: 0.4rem; }
+
+/* The warnings are beside the verdict, so that a low window has room for both. */
+.judgment {
+  display: flex;
+  flex-wrap: wrap;
+  align-items: start;
+  gap: 0.4rem 1.5rem;
+  padding-bottom: 0.4rem;
+  border-bottom: 1px solid var(--border);
+
+  .warnings { flex: 1 1 22rem; gap: 0.25rem; }
+  .warnings .shortfall { padding-block: 0.15rem; line-height: 1.4; }
+}
+
+/* It's as high as a warning, so the first of those moves nothing. */
+.screen-verdict {
+  --gap: 0.6rem;
+  min-height: 2.75rem;
+
+  .badge { font-size: 0.88rem; font-weight: 600; }
+  .steady::before { padding-inline: 0.6em; font-size: 0.88rem; font-weight: 600; }
+}
+
+/* A mark sits on its button's corner and takes no room, so nothing moves as it comes or goes. */
+.situations {
+  overflow: visible;
+
+  button { position: relative; }
+
+  .limit-mark {
+    position: absolute;
+    top: -0.6rem;
+    right: -0.1rem;
+    z-index: 1;
+    padding: 0.15rem;
+    border-radius: 50%;
+    background: var(--amber);
+    color: #2a1c00;
+
+    svg { display: block; width: 0.8rem; height: 0.8rem; color: inherit; }
+  }
+}
+
 .adjustments {
   display: flex;
   flex-wrap: wrap;

@@ -26,6 +26,8 @@ pub data Setup {
   key heading: Text,
   screen: Extent,
   verdict: Verdict,
+  // The situations that have a limit.
+  limited: List<Situation> = [],
   advice: Text,
   diagrams: List<Diagram>,
 }
@@ -89,7 +91,7 @@ fn during_the_meeting() -> Section {
   }
 }
 
-fn setup(device: Device, hers: Profile) -> Setup {
+pub fn setup(device: Device, hers: Profile) -> Setup {
   claim never panics
   claim terminates
 
@@ -159,7 +161,8 @@ fn setup(device: Device, hers: Profile) -> Setup {
 
   if shortfalls.is_empty() { return found }
 
-  Setup { ..found, verdict: :limited, advice: describe_limits(shortfalls) }
+  limited = Situation.all.filter(when => shortfalls.any(limit => limit.1 == when))
+  Setup { ..found, verdict: :limited, limited, advice: describe_limits(shortfalls) }
 }
 
 fn describe_limits(shortfalls: [(Shortfall, Situation)]) -> Text {

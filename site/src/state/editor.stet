@@ -1,4 +1,5 @@
 // What she's looking at and holding while she arranges.
+import ../guide/guide { Setup }
 import ../rules/arrangement { Arrangement }
 import ../rules/blocks { Block }
 import ../rules/geometry { Rect }
@@ -32,6 +33,7 @@ pub live plan = if @drag is some(held) and held.to != held.from {
 }
 
 pub live preview = layout.lay_out(@plan, workspace.wanted, @showing.sample(sample_guests))
+pub live judged = judge(@plan)
 
 // In a handover the other blocks make way by her priorities, so she only places the anchors.
 pub live movable =
@@ -79,6 +81,13 @@ pub fn drop(pointer_id: Int) {
 }
 
 pub fn cancel_drag() { @last_drag = none }
+
+// What the guide would say of the screen on show, if it were drawn like this.
+fn judge(drawing: Arrangement) -> Setup {
+  var hers = copy workspace.current
+  hers.plan(workspace.device) = drawing
+  guide.setup(workspace.device, hers)
+}
 
 fn redrawn(block: Block, rect: Rect) -> Arrangement {
   var changed = workspace.plan

@@ -13,6 +13,7 @@ import ./handles { Handles }
 import ./impossible { Impossible }
 import ./needs_panel { NeedsPanel }
 import ./stage { Stage }
+import ./verdict { Verdict }
 import ./warnings { Warnings }
 
 const sample_speech = "Priya: Captions appear here, and nothing may cover them."
@@ -29,7 +30,7 @@ pub view Arrange() {
       on.pointerdown={if editor.is_dragging { @held_height = event.height }}
     >
       <div class="toolbar"><DevicePicker/><SituationPicker/></div>
-      if editor.preview is some(shown) { <Canvas shown={shown}/> } else { <Impossible/> }
+      if editor.preview is some(shown) { <Canvas shown={shown}/> } else { <Impossible/><Verdict/> }
       <div class="toolbar">
         if editor.preview is not none { <Starters/> }
         <ScreenFields/>
@@ -55,16 +56,19 @@ view Canvas(shown: Layout) {
       <Handles shown={shown}/>
     </Stage>
   </Frame>
-  <section class="panel" aria-label="Selected block">
-    <div class="toolbar">
+  <div class="panel">
+    <section class="judgment" aria-label="Verdict">
+      <Verdict/>
+      <Warnings
+        kinds={@limits}
+        speaker={shortfall.speaker_with_full_gallery(shown, workspace.wanted)}
+        is_gallery_full
+        aria-live="polite"
+      ></Warnings>
+    </section>
+    <section class="toolbar" aria-label="Selected block">
       <BlockFields/><Adjustments shown={shown} has_limits={not @limits.is_empty()}/>
-    </div>
-    <Warnings
-      kinds={@limits}
-      speaker={shortfall.speaker_with_full_gallery(shown, workspace.wanted)}
-      is_gallery_full
-      aria-live="polite"
-    ></Warnings>
+    </section>
     <div class="toolbar">
       <HowTo/>
       <div class="row switches">
@@ -74,17 +78,27 @@ view Canvas(shown: Layout) {
         <ActualSizeSwitch/>
       </div>
     </div>
-  </section>
+  </div>
 }
 
 view SituationPicker() {
-  <div class="segmented" role="group" aria-label="Situation">
+  <div class="segmented situations" role="group" aria-label="Situation">
     for choice in Situation.all {
-      <button type="button" aria-pressed={choice == editor.showing} on.click={editor.show(choice)}>
+      has_limit = editor.judged.limited.has(choice)
+      <button
+        type="button"
+        aria-pressed={choice == editor.showing}
+        aria-describedby={if has_limit { some("has-limit") } else { none }}
+        on.click={editor.show(choice)}
+      >
         {choice.label}
+        if has_limit {
+          <span class="limit-mark"><Icon name={icons.triangle_alert}/></span>
+        }
       </button>
     }
   </div>
+  <span id="has-limit" hidden>"Has a limit"</span>
 }
 
 view HowTo() {

@@ -1,7 +1,7 @@
 import json
 import random
 import test_tabs { BrowserTab, css, open_tab }
-import ../helpers { place_of, raise_priority, warnings }
+import ../helpers { marked, place_of, raise_priority, verdict, warnings }
 import ../rules/blocks { Block }
 import ../rules/geometry { Rect }
 import ../rules/needs { Setting }
@@ -84,11 +84,14 @@ test "whatever she needs and draws, Arrange warns of just the limits that the gu
     tab.click("Share")
     advice = tab.texts(css(".setup > p"))[Int(device)]
     sentences = advice.replace(" and in ", ", in ").split('.').list()
+    in_guide = tab.texts(css(".verdict"))[Int(device)]
     for button in ["Arrange", device.label] { tab.click(button) }
+    expect verdict(tab) == in_guide
     for when in Situation.all {
       tab.click(when.label)
       named = sentences.filter(sentence => "{sentence},".contains(" in {when.label},"))
       expect warnings(tab) == named.map(sentence => Text(sentence.cut_text(" in ").0.trim()))
+      expect marked(tab).has(when.label) == not named.is_empty()
 
       // No note repeats a warning, or contradicts one.
       notes = tab.texts(css(".adjustments li")).join(" ")
@@ -139,7 +142,7 @@ test "a warning follows a drag before it's dropped, and neither covers the stage
 
   // In the middle of its column, the interpreter leaves no room for the speaker.
   tab.point_at(css(".handles"), 200.0 * scale, 340.0 * scale)
-  expect warnings(tab) == [too_small]
+  expect warnings(tab) == [too_small] and marked(tab).has("Presentation")
   expect not tab.bounding_box(css(".shortfall")).overlaps(tab.bounding_box(css(".window")))
   expect tab.bounding_boxes(steady) == before
   tab.press("escape")

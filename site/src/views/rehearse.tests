@@ -1,6 +1,6 @@
 import random
 import test_tabs { BrowserTab, css, open_tab, wait }
-import ../helpers { place_of, raise_priority, warnings }
+import ../helpers { place_of, places, raise_priority, warnings }
 import ../rules/needs { Setting }
 import ../rules/profile { Device }
 import ../rules/surprises { Surprise }
@@ -248,12 +248,6 @@ test "a warning doesn't push away the button that she's pressing" {
   before = tab.bounding_box(css(".surprises"))
   tab.click("Start handover")
   expect warnings(tab).size == 1 and tab.bounding_box(css(".surprises")) == before
-}
-
-// Where the matches are on the page, however far that's scrolled.
-fn places(tab: BrowserTab, selector: Str) -> List<(F64, F64)> {
-  top = tab.bounding_box(css(".masthead")).y
-  tab.bounding_boxes(css(selector)).map(box => (box.x, box.y - top))
 }
 
 test "a warning doesn't push away the slider that caused it" {
