@@ -1,0 +1,78 @@
+// An exhaustive search for a way to place a few rectangles of given sizes.
+//
+// Every piece starts as far up and left as it may be. While some rule is broken, the search tries
+// each link that would keep it, and pushes pieces right or down just as far as its links demand.
+// So no piece is ever past its place in an answer that has those links, and none is missed.
+import ./geometry { Extent, Rect }
+
+pub type Axis = across | down
+
+pub data Piece { size: Extent, within: Rect }
+
+// `follows` has the second piece start where the first one ends, or later. `reaches` has it end
+// that many pixels past the first one's start, or later.
+pub type Bond = follows | reaches(Int)
+
+// The pieces are given by their positions in the list.
+pub data Link { first: Size, second: Size, axis: Axis, bond: Bond }
+
+// A rule is kept if any one of its links holds.
+pub type Rule = List<Link>
+
+// Rectangles that only touch along an edge are apart.
+pub fn apart(one: Size, other: Size) -> Rule {
+  [
+    Link { first: one, second: other, axis: :across, bond: :follows },
+    Link { first: one, second: other, axis: :down, bond: :follows },
+    Link { first: other, second: one, axis: :across, bond: :follows },
+    Link { first: other, second: one, axis: :down, bond: :follows },
+  ]
+}
+
+// How much further the second piece has to go for the link to hold.
+fn Link.lack(self, places: [Rect]) -> Int {
+  (first, second) = (places[@first], places[@second])
+  match (@bond, @axis) {
+    (:follows, :across) => first.right() - second.x
+    (:follows, :down) => first.bottom() - second.y
+    (:reaches(pixels), :across) => first.x + pixels - second.right()
+    (:reaches(pixels), :down) => first.y + pixels - second.bottom()
+  }
+}
+
+pub fn Link.holds(self, places: [Rect]) -> Bool { @lack(places) <= 0 }
+
+// A place for each piece, if there's any way to keep the rules. It's quickest when the rules that
+// are hardest to keep come first.
+pub fn solve(pieces: [Piece], rules: [Rule]) -> List<Rect>? {
+  if not pieces.all(piece => piece.within.extent().holds(piece.size)) { return none }
+
+  search(pieces.map(piece => piece.size.at(piece.within.x, piece.within.y)), pieces, rules, [])
+}
+
+fn search(start: [Rect], pieces: [Piece], rules: [Rule], links: [Link]) -> List<Rect>? {
+  places = try pushed(start, pieces, links)
+  broken = rules.first_where(rule => not rule.any(link => link.holds(places))) else return places
+  for link in broken {
+    if search(places, pieces, rules, [link] + links) is some(found) { return found }
+  }
+
+  none
+}
+
+// Returns none if the links would push a piece out of its bounds.
+fn pushed(start: [Rect], pieces: [Piece], links: [Link]) -> List<Rect>? {
+  var places: List<Rect> = start
+  loop {
+    link = links.first_where(link => not link.holds(places)) else return places
+    (rect, lack) = (places[link.second], link.lack(places))
+    moved = match link.axis {
+      :across => Rect { ..rect, x: rect.x + lack }
+      :down => Rect { ..rect, y: rect.y + lack }
+    }
+
+    if not moved.is_inside(pieces[link.second].within) { return none }
+
+    places[link.second] = moved
+  }
+}
