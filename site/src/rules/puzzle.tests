@@ -1,0 +1,16 @@
+const laptop = Extent { width: 1280, height: 720 }
+
+test "a block gets its own place, or else shares one, or else is left out" {
+  expect grant_by_priority(laptop, Needs {}) == grants.all_own
+  expect grant_by_priority(laptop, Needs { signer_height: 420 })
+    == Grants { ..grants.all_own, slides: :shared }
+  expect grant_by_priority(Extent { width: 390, height: 780 }, Needs { line_length: 23 })
+    == Grants { ..grants.all_own, slides: :left_out }
+}
+
+test "of two blocks that can't both fit, the one that she put first does" {
+  wanted = Needs { slides_width: 900, speaker_width: 400 }
+  expect grant_by_priority(laptop, wanted) == Grants { ..grants.all_own, speaker: :left_out }
+  expect grant_by_priority(laptop, Needs { ..wanted, priorities: [:speaker, :slides, :gallery] })
+    == Grants { ..grants.all_own, slides: :left_out }
+}
