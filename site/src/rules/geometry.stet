@@ -12,6 +12,8 @@ pub fn Extent.holds(self, other: Extent) -> Bool {
 
 pub fn Extent.is_tall(self) -> Bool { @height > @width }
 
+pub fn Extent.area(self) -> Int { Int(@width) * @height }
+
 pub fn Extent.at(self, x: Int, y: Int) -> Rect { Rect { x, y, width: @width, height: @height } }
 
 pub fn Extent.centered_in(self, outer: Rect) -> Rect {

@@ -1,5 +1,6 @@
 // What a layout that's being found owes to each block.
 import ./blocks { Block }
+import ./needs { Needs }
 
 // The places that an arrangement has, and whether each is used with slides and without them.
 pub table Spot | block: Block | is_sharing: Bool | is_talking: Bool {
@@ -22,6 +23,12 @@ pub table spot_of(block: Block, is_sharing: Bool) -> Spot {
   :speaker | false => :talking_speaker
   :gallery | true => :gallery
   :gallery | false => :talking_gallery
+}
+
+// The spots of the blocks that aren't anchors, in her order.
+pub fn by_priority(wanted: Needs, is_sharing: Bool) -> List<Spot> {
+  blocks = wanted.priorities.filter(block => is_sharing or block != :slides)
+  blocks.map(block => spot_of(block, is_sharing))
 }
 
 // A shared place may overlap the second interpreter's, and no other.
@@ -57,16 +64,10 @@ pub fn Grants.giving(self, spot: Spot, grant: Grant) -> Grants {
   }
 }
 
-// Gives a spot the best that there's room for.
-pub fn Grants.with_best(self, spot: Spot, fits: fn(Grants) -> Bool) -> Grants {
-  if fits(@giving(spot, :own)) { return @giving(spot, :own) }
-  if fits(@giving(spot, :shared)) { return @giving(spot, :shared) }
-
-  self
-}
+pub fn Grants.has(self, spot: Spot) -> Bool { @of(spot) != :left_out }
 
 pub fn Grants.keeps_apart(self, one: Spot, other: Spot) -> Bool {
-  if one == other or @of(one) == :left_out or @of(other) == :left_out { return false }
+  if one == other or not @has(one) or not @has(other) { return false }
   if one == :partner { return @of(other) == :own }
   if other == :partner { return @of(one) == :own }
 

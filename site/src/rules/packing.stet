@@ -29,6 +29,29 @@ pub fn apart(one: Size, other: Size) -> Rule {
   ]
 }
 
+// Two pieces that are apart, and keep these rules, touch along at least `length` of an edge.
+pub fn touching(one: Size, other: Size, length: Int) -> List<Rule> {
+  var rules = List<Rule>()
+  for axis in Axis.all {
+    for link in meeting(one, other, axis, 0) { rules.push([link]) }
+  }
+
+  // Both links hold across, or else both hold down.
+  for across in meeting(one, other, :across, length) {
+    for down in meeting(one, other, :down, length) { rules.push([across, down]) }
+  }
+
+  rules
+}
+
+// If both of these hold, the pieces have that many pixels of the axis in common.
+fn meeting(one: Size, other: Size, axis: Axis, pixels: Int) -> List<Link> {
+  [
+    Link { first: one, second: other, axis, bond: :reaches(pixels) },
+    Link { first: other, second: one, axis, bond: :reaches(pixels) },
+  ]
+}
+
 // How much further the second piece has to go for the link to hold.
 fn Link.lack(self, places: [Rect]) -> Int {
   (first, second) = (places[@first], places[@second])

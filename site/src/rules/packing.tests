@@ -59,3 +59,17 @@ test "it finds a way just when trying every pixel does" (seed: u16) {
     expect places[..at].all(other => other.is_apart_from(rect))
   }
 }
+
+test "the rules for touching hold just for pieces that share enough of an edge" {
+  (length, fixed) = (each(1, 2), Rect(4, 4, 3, 2))
+  for x in 0..10 {
+    for y in 0..10 {
+      rect = Rect(x, y, 2, 3)
+      across = min(rect.right(), fixed.right()) - max(x, fixed.x)
+      down = min(rect.bottom(), fixed.bottom()) - max(y, fixed.y)
+      rules = touching(0, 1, length) + [apart(0, 1)]
+      expect rules.all(rule => rule.any(link => link.holds([fixed, rect])))
+        == (min(across, down) == 0 and max(across, down) >= length)
+    }
+  }
+}
