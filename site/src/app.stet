@@ -30,6 +30,7 @@ view Page() {
   fn open(next: Part) {
     editor.cancel_drag()
     rehearsal.pause()
+    if next != @part { workspace.drop_finding() }
     @part = next
   }
 

@@ -23,6 +23,13 @@
   .steady::before { padding-inline: 0.6em; font-size: 0.88rem; font-weight: 600; }
 }
 
+.finding {
+  flex-basis: 100%;
+  font-size: 0.88rem;
+
+  p { margin: 0; }
+}
+
 /* A mark sits on its button's corner and takes no room, so nothing moves as it comes or goes. */
 .situations {
   overflow: visible;
@@ -58,7 +65,7 @@
 }
 
 /* An empty list takes no room, but is still there for a screen reader to watch. */
-.arranging :is(.warnings, .adjustments):empty { position: absolute; }
+.arranging :is(.warnings, .adjustments, .finding):empty { position: absolute; }
 
 .starters { --gap: 0.4rem; }
 .switches { --gap: 1.1rem; }

@@ -1,7 +1,10 @@
 // Her profile, which is saved at every change, and how she's looking at it.
 import storage
 import extra/undo
+import ../guide/finding { Finding }
+import ../guide/guide
 import ../rules/arrangement { Arrangement, ScreenSide }
+import ../rules/finder
 import ../rules/needs { Priorities, Setting }
 import ../rules/profile { Device, Profile }
 import ../rules/starters { Starter }
@@ -13,6 +16,10 @@ pub var device = Device.laptop
 pub var is_actual_size = false
 pub var history = undo.History<Profile>.new()
 var last_stream: Stream? = none
+
+// What her latest search for a layout found, for as long as that describes what she sees.
+pub var latest_finding: Finding? = none
+pub var searches = 0
 
 // Only `:unsent` outlasts a crash. Until she changes something, a profile that an earlier release
 // kept in the usual area stands in.
@@ -29,7 +36,10 @@ pub live plan = @current.plan(@device)
 pub live screen = @plan.screen()
 pub live wanted = @current.needs
 
-pub fn choose_device(chosen: Device) { @device = chosen }
+pub fn choose_device(chosen: Device) {
+  if chosen != @device { drop_finding() }
+  @device = chosen
+}
 
 pub fn set_actual_size(is_on: Bool) { @is_actual_size = is_on }
 
@@ -60,6 +70,21 @@ pub fn resize(width: ScreenSide, height: ScreenSide) { set_plan(@plan.resized(wi
 
 pub fn set_plan(changed: Arrangement) { change(it => it.plan(@device) = changed) }
 
+pub fn find_layout() {
+  if guide.setup(@device, @current).verdict == :works { return report(finding.already_works) }
+
+  found = finder.find(@plan, @wanted) else return
+  set_plan(found.plan)
+  report(finding.of(found, @wanted))
+}
+
+fn report(latest: Finding) {
+  @latest_finding = latest
+  @searches += 1
+}
+
+pub fn drop_finding() { @latest_finding = none }
+
 pub fn step_back() {
   var step = copy @current
   if @history.undo(edit step) { restore(step) }
@@ -74,6 +99,7 @@ pub fn step_forward() {
 fn restore(step: Profile) {
   @device = Device.all.first_where(other => step.plan(other) != @current.plan(other)) else @device
   end_stream()
+  drop_finding()
   @saved.set(step)
 }
 
@@ -84,11 +110,13 @@ fn change(make_change: fn(edit Profile), stream: Stream? = none) {
 
   if stream is none or stream != @last_stream { @history.record(@current) }
   @last_stream = stream
+  drop_finding()
   @saved.set(changed)
 }
 
 // Otherwise Undo would erase what another tab has done.
 fn forget_history() {
   end_stream()
+  drop_finding()
   @history.clear()
 }

@@ -13,7 +13,7 @@ import ./handles { Handles }
 import ./impossible { Impossible }
 import ./needs_panel { NeedsPanel }
 import ./stage { Stage }
-import ./verdict { Verdict }
+import ./verdict { Finding, Verdict }
 import ./warnings { Warnings }
 
 const sample_speech = "Priya: Captions appear here, and nothing may cover them."
@@ -65,6 +65,7 @@ view Canvas(shown: Layout) {
         is_gallery_full
         aria-live="polite"
       ></Warnings>
+      <Finding/>
     </section>
     <section class="toolbar" aria-label="Selected block">
       <BlockFields/><Adjustments shown={shown} has_limits={not @limits.is_empty()}/>

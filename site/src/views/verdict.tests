@@ -25,7 +25,7 @@ test "the verdict and the marks follow each change, and move neither the stage n
   expect places(tab, steady) == before
 }
 
-test "at 1280 × 720, the verdict and both warnings can be seen without scrolling" {
+test "at 1280 × 720, the verdict, the button and both warnings can be seen without scrolling" {
   tab = open_tab("/")
   tab.resize(1280, 720)
   tab.click("Phone")
@@ -33,9 +33,9 @@ test "at 1280 × 720, the verdict and both warnings can be seen without scrollin
   for button in ["Characters in a line: 23", "Handover with slides"] { tab.click(button) }
   for _ in ["to scale", "at actual size"] {
     tab.scroll_by(css(".masthead"), 0.0, -2000.0)
-    boxes = tab.bounding_boxes(css(".screen-verdict, .shortfall"))
+    boxes = tab.bounding_boxes(css(".screen-verdict :is(.badge, button), .shortfall"))
     expect tab.bounding_box(css(".masthead")).y == 0.0
-    expect boxes.size == 3 and boxes.all(box => box.y + box.height <= 720.0)
+    expect boxes.size == 4 and boxes.all(box => box.y + box.height <= 720.0)
     tab.click("Actual size")
   }
 }

@@ -1,0 +1,39 @@
+// What she's told when she has asked for a layout.
+import ../rules/blocks { Block }
+import ../rules/finder { Found }
+import ../rules/grants { Grant }
+import ../rules/needs { Needs }
+
+pub data Finding { message: Text }
+
+pub const already_works = Finding {
+  message: "This screen already works for you, so nothing was changed.",
+}
+
+pub fn of(found: Found, wanted: Needs) -> Finding {
+  anchors = if found.has_moved {
+    "The interpreter and captions moved."
+  } else {
+    "The interpreter and captions stayed where they were."
+  }
+
+  var others =
+    grants.by_priority(wanted, true).filter_map(spot => setback(spot.block, found.grants.of(spot)))
+  if others.is_empty() {
+    others.push("The slides, speaker and gallery have their own places.")
+  }
+
+  Finding { message: "{anchors} {others.join(" ")}" }
+}
+
+fn setback(block: Block, grant: Grant) -> Text? {
+  name = block.label.lower_ascii()
+  match (grant, block) {
+    (:own, _) => none
+    (:shared, :slides) =>
+      "The slides share the second interpreter's place, and give way in a handover."
+    (:shared, _) => "The {name} shares the second interpreter's place, and gives way in a handover."
+    (:left_out, :slides) => "The slides are left out."
+    (:left_out, _) => "The {name} is left out."
+  }
+}

@@ -1,0 +1,129 @@
+import test_tabs { BrowserTab, css, open_tab }
+import ../helpers { marked, place_of, raise_priority, verdict, warnings }
+import ../rules/situation { Situation }
+
+with test_tabs
+
+const find = "Find a layout"
+const stayed = "The interpreter and captions stayed where they were."
+const moved = "The interpreter and captions moved."
+const all_own = "The slides, speaker and gallery have their own places."
+
+fn message(tab: BrowserTab) -> Text { tab.texts(css(".finding[role=status] p")).join(" ") }
+
+fn anchors(tab: BrowserTab) -> List<List<Int>> {
+  [place_of(tab, ".signer.active"), place_of(tab, ".captions")]
+}
+
+// Every tile's place in every situation. It leaves Presentation on show.
+fn drawing(tab: BrowserTab) -> List<List<Int>> {
+  var found = List<List<Int>>()
+  for when in Situation.all {
+    tab.click(when.label)
+    for at in 1..=tab.count(css(".stage > .tile")) {
+      found.push(place_of(tab, ".stage > :nth-child({at})"))
+    }
+  }
+
+  tab.click("Presentation")
+  found
+}
+
+test "a press makes the usual laptop work, around the same interpreter and captions" {
+  tab = open_tab("/")
+  is_gallery_first = each(false, true)
+  if is_gallery_first { raise_priority(tab, "Gallery", 2) }
+  before = drawing(tab)
+  expect verdict(tab) == "Works, with limits" and marked(tab) == ["Handover with slides"]
+  tab.click(find)
+  expect verdict(tab) == "Works for me" and marked(tab).is_empty()
+  for when in Situation.all {
+    tab.click(when.label)
+    expect tab.texts(css(".adjustments li")) == ["Everything fits as you drew it."]
+    expect anchors(tab) == [[0, 300, 450, 420], [450, 610, 830, 110]]
+  }
+
+  expect message(tab) == "{stayed} {all_own}"
+  tab.click("Presentation")
+  (slides, gallery) = (place_of(tab, ".slides"), place_of(tab, ".handle.block-gallery"))
+  expect slides[2] >= 640 and slides[3] >= 360 and (gallery[2] / 120) * (gallery[3] / 90) >= 4
+
+  tab.click("Share")
+  expect tab.texts(css(".verdict"))[0] == "Works for me"
+  tab.click("Rehearse")
+  for step in 1..=13 {
+    tab.click("Step {step}")
+    expect warnings(tab).is_empty()
+  }
+
+  for button in ["Arrange", "Undo"] { tab.click(button) }
+  expect drawing(tab) == before and tab.is_disabled("Undo") != is_gallery_first
+}
+
+test "a press only redraws the screen on show, if that has limits, and the drawing is saved" {
+  tab = open_tab("/")
+  for button in ["Monitor", find] { tab.click(button) }
+  expect message(tab) == "This screen already works for you, so nothing was changed."
+  expect tab.is_disabled("Undo")
+  tab.click("Phone")
+  expect not tab.is_visible(find)
+  for button in ["Tablet", find] { tab.click(button) }
+  expect verdict(tab) == "Works for me" and anchors(tab)[0] == [0, 540, 480, 420]
+  tab.click("Laptop")
+  expect marked(tab) == ["Handover with slides"]
+  tab.reload()
+  tab.click("Tablet")
+  expect verdict(tab) == "Works for me"
+}
+
+test "it finds a layout where no rows and columns fit" {
+  tab = open_tab("/")
+  tab.type("Signer's height", "340")
+  tab.type("Text size", "41")
+  tab.click("Handover with slides")
+  expect warnings(tab).has("The slides aren't shown")
+  tab.click(find)
+  expect verdict(tab) == "Works for me"
+  expect anchors(tab) == [[0, 300, 450, 420], [450, 593, 830, 127]]
+}
+
+test "the interpreter and captions move for wide slides, and keep together" {
+  tab = open_tab("/")
+  tab.type("Slides: minimum width", "900")
+  tab.click(find)
+  expect verdict(tab) == "Works for me" and message(tab) == "{moved} {all_own}"
+  [signer, captions] = anchors(tab) else panic("there are two")
+  expect signer[2] > 300 and signer[3] > 270
+  expect 2 * signer[0] + signer[2] <= 1280 and 2 * signer[1] + signer[3] >= 720
+  shared = [0, 1].map(
+    axis => min(signer[axis] + signer[axis + 2], captions[axis] + captions[axis + 2])
+      - max(signer[axis], captions[axis])
+  )
+  expect shared.min() == 0 and shared.any(pixels => pixels > 0)
+  slides = place_of(tab, ".slides")
+  expect slides[2] >= 900 and slides[3] >= 507
+}
+
+test "the message goes at her next change, Undo, Redo, or switch of screen or tab" {
+  (tab, other) = (open_tab("/"), open_tab("/"))
+  for button in ["Right", "Undo", "Monitor", find] { tab.click(button) }
+
+  // None of these is a change or a switch.
+  for button in ["Monitor", "Arrange", "Handover", "Show minimums", "Actual size"] {
+    tab.click(button)
+  }
+
+  expect message(tab).contains("already works")
+  match each("slider", "key", "starter", "Redo", "Undo", "screen", "tab", "elsewhere") {
+    "slider" => tab.type("Lines", "1")
+    "key" => tab.press_in("Interpreter block", "up")
+    "starter" => tab.click("Middle")
+    "Redo" => tab.click("Redo")
+    "Undo" => for button in ["Laptop", find, "Undo"] { tab.click(button) }
+    "screen" => for button in ["Tablet", "Monitor"] { tab.click(button) }
+    "tab" => for button in ["Share", "Arrange"] { tab.click(button) }
+    else => other.type("Lines", "1")
+  }
+
+  expect message(tab) == ""
+}
