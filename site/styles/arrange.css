@@ -24,10 +24,12 @@
 }
 
 .finding {
+  display: grid;
   flex-basis: 100%;
-  font-size: 0.88rem;
+  gap: 0.2rem;
 
-  p { margin: 0; }
+  p:not(.hint) { margin: 0; font-size: 0.88rem; line-height: 1.4; }
+  .offers { --gap: 0.4rem; }
 }
 
 /* A mark sits on its button's corner and takes no room, so nothing moves as it comes or goes. */

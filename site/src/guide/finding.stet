@@ -1,16 +1,18 @@
 // What she's told when she has asked for a layout.
 import ../rules/blocks { Block }
+import ../rules/conflict { Remedy }
 import ../rules/finder { Found }
 import ../rules/grants { Grant }
 import ../rules/needs { Needs }
 
-pub data Finding { message: Text }
+// `offers` is none if the screen has no limits left.
+pub data Finding { message: Text, offers: List<Remedy>? = none }
 
 pub const already_works = Finding {
   message: "This screen already works for you, so nothing was changed.",
 }
 
-pub fn of(found: Found, wanted: Needs) -> Finding {
+pub fn of(found: Found, wanted: Needs, has_limits: Bool) -> Finding {
   anchors = if found.has_moved {
     "The interpreter and captions moved."
   } else {
@@ -23,7 +25,10 @@ pub fn of(found: Found, wanted: Needs) -> Finding {
     others.push("The slides, speaker and gallery have their own places.")
   }
 
-  Finding { message: "{anchors} {others.join(" ")}" }
+  Finding {
+    message: "{anchors} {others.join(" ")}",
+    offers: if has_limits { finder.offers(found.plan, wanted) } else { none },
+  }
 }
 
 fn setback(block: Block, grant: Grant) -> Text? {

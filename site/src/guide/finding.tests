@@ -8,7 +8,7 @@ test "each block that shares a place or is left out is named, in her order" {
     has_moved: true,
   }
 
-  expect of(found, Needs { priorities: [:gallery, :slides, :speaker] }).message
+  expect of(found, Needs { priorities: [:gallery, :slides, :speaker] }, false).message
     == "The interpreter and captions moved. "
       + "The gallery shares the second interpreter's place, and gives way in a handover. "
       + "The speaker is left out."

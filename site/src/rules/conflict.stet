@@ -30,17 +30,20 @@ pub fn reason(screen: Extent, wanted: Needs) -> Text {
 
 pub data Remedy { key setting: Setting, value: Int }
 
+pub fn Remedy.label(self) -> Text { "{@setting.label}: {@setting.show(@value)}" }
+
 // For each setting that could mend it alone, the smallest change that does.
 pub fn remedies(screen: Extent, wanted: Needs) -> List<Remedy> {
-  Setting.all.filter_map(setting => remedy(setting, screen, wanted))
+  Setting.all.filter_map(setting => remedy(setting, wanted, trial => is_possible(screen, trial)))
 }
 
-fn remedy(setting: Setting, screen: Extent, wanted: Needs) -> Remedy? {
+// The highest value below hers that's enough, if there is one.
+pub fn remedy(setting: Setting, wanted: Needs, is_enough: fn(Needs) -> Bool) -> Remedy? {
   var trial = copy wanted
   while trial.get(setting) > setting.least {
     value = max(trial.get(setting) - setting.step, setting.least)
     trial.set(setting, value)
-    if is_possible(screen, trial) { return Remedy { setting, value } }
+    if is_enough(trial) { return Remedy { setting, value } }
   }
 
   none

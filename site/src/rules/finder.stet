@@ -1,11 +1,12 @@
 // Finds a layout that works for her, or comes as near to that as any can.
 import ./anchors
 import ./arrangement { Arrangement }
+import ./conflict { Remedy }
 import ./geometry { Rect }
 import ./grants { Grants, Spot }
 import ./growth { Draft, Shape }
 import ./layout
-import ./needs { Needs }
+import ./needs { Needs, Setting }
 import ./puzzle { Puzzle }
 import ./situation { Situation }
 
@@ -19,6 +20,18 @@ pub fn find(plan: Arrangement, wanted: Needs) -> Found? {
   staying = around(shown.interpreter, shown.captions, asked)
   draft = staying else moved(shown.interpreter, asked)
   Found { plan: with_talking(draft).drawing(), grants: asked.grants, has_moved: staying is none }
+}
+
+// Each slider that could alone give all three blocks their own places, at the highest value that
+// does.
+pub fn offers(plan: Arrangement, wanted: Needs) -> List<Remedy> {
+  Setting.all.filter_map(
+    setting => conflict.remedy(
+      setting,
+      wanted,
+      trial => Puzzle { plan, wanted: trial, grants: grants.all_own }.fits(),
+    )
+  )
 }
 
 // Returns none if the other blocks can't have what they've been granted with these two in place.

@@ -69,6 +69,7 @@ fn check_press(seed: Int) {
   check_anchors(trial)
   check_no_growth(trial, true)
   check_no_growth(trial, false)
+  check_offers(trial)
 
   // Pressing again changes nothing.
   expect find(trial.found.plan, trial.wanted) == Found { ..trial.found, has_moved: false }
@@ -101,6 +102,25 @@ fn check_anchors(trial: Trial) {
   expect is_in_quarter(now.interpreter, was.signer.rect, before.screen())
   expect touch(now.interpreter, now.captions)
     == Puzzle { plan: before, wanted, grants: found.grants, contact: 1 }.fits()
+}
+
+// Going by what a press would grant, an offer is enough and the notch above it isn't. A slider with
+// no offer isn't enough even at its lowest.
+fn check_offers(trial: Trial) {
+  if trial.found.grants == grants.all_own { return }
+
+  offered = offers(trial.found.plan, trial.wanted)
+  for setting in Setting.all {
+    var lowered = copy trial.wanted, too_high = setting.least
+    if offered.first_where(offer => offer.setting == setting) is some(offer) {
+      lowered.set(setting, offer.value)
+      expect find(trial.found.plan, lowered)?.grants == grants.all_own
+      too_high = min(offer.value + setting.step, trial.wanted.get(setting))
+    }
+
+    lowered.set(setting, too_high)
+    expect puzzle.grant_by_priority(trial.before, lowered) != grants.all_own
+  }
 }
 
 // No block could grow on any side.

@@ -4,8 +4,9 @@ import extra/undo
 import ../guide/finding { Finding }
 import ../guide/guide
 import ../rules/arrangement { Arrangement, ScreenSide }
+import ../rules/conflict { Remedy }
 import ../rules/finder
-import ../rules/needs { Priorities, Setting }
+import ../rules/needs { Needs, Priorities, Setting }
 import ../rules/profile { Device, Profile }
 import ../rules/starters { Starter }
 
@@ -71,12 +72,27 @@ pub fn resize(width: ScreenSide, height: ScreenSide) { set_plan(@plan.resized(wi
 pub fn set_plan(changed: Arrangement) { change(it => it.plan(@device) = changed) }
 
 pub fn find_layout() {
-  if guide.setup(@device, @current).verdict == :works { return report(finding.already_works) }
-
-  found = finder.find(@plan, @wanted) else return
-  set_plan(found.plan)
-  report(finding.of(found, @wanted))
+  if works() { report(finding.already_works) } else { redraw_for(@wanted) }
 }
+
+pub fn take_offer(offer: Remedy) {
+  var lowered = copy @wanted
+  lowered.set(offer.setting, offer.value)
+  redraw_for(lowered)
+}
+
+// The needs and the drawing change together, as one step of Undo.
+fn redraw_for(chosen: Needs) {
+  found = finder.find(@plan, chosen) else return
+  change(it => {
+    it.needs = chosen
+    it.plan(@device) = found.plan
+  })
+
+  report(finding.of(found, chosen, not works()))
+}
+
+fn works() -> Bool { guide.setup(@device, @current).verdict == :works }
 
 fn report(latest: Finding) {
   @latest_finding = latest

@@ -9,6 +9,18 @@ const stayed = "The interpreter and captions stayed where they were."
 const moved = "The interpreter and captions moved."
 const all_own = "The slides, speaker and gallery have their own places."
 
+const offering = "Any one of these changes would give all three blocks their own places, and would apply to all your screens:"
+
+fn offers(tab: BrowserTab) -> List<Text> { tab.texts(css(".finding button")) }
+
+// What the guide says of the laptop's limits.
+fn limits_in_guide(tab: BrowserTab) -> Text {
+  tab.click("Share")
+  advice = tab.texts(css(".setup > p"))[0]
+  tab.click("Arrange")
+  advice.replace("I can always see the interpreter and captions. ", "")
+}
+
 fn message(tab: BrowserTab) -> Text { tab.texts(css(".finding[role=status] p")).join(" ") }
 
 fn anchors(tab: BrowserTab) -> List<List<Int>> {
@@ -102,6 +114,84 @@ test "the interpreter and captions move for wide slides, and keep together" {
   expect shared.min() == 0 and shared.any(pixels => pixels > 0)
   slides = place_of(tab, ".slides")
   expect slides[2] >= 900 and slides[3] >= 507
+}
+
+test "slides that share a place bring offers, and a press or an offer is one step of Undo" {
+  tab = open_tab("/")
+  tab.type("Signer's height", "420")
+  before = drawing(tab)
+  tab.click(find)
+  expect anchors(tab) == [[0, 247, 525, 473], [525, 610, 755, 110]]
+  pressed = drawing(tab)
+  expect limits_in_guide(tab) == "The slides aren't shown in Handover with slides."
+  for _ in 0..2 {
+    tab.click(find)
+    expect drawing(tab) == pressed
+    expect message(tab)
+      == "{stayed} The slides share the second interpreter's place, and give way in a handover. {offering}"
+    expect offers(tab) == [
+      "Signer's height: 400 px",
+      "Room beside each shoulder: 16 cm",
+      "Room above the head: 5 cm",
+      "Slides: minimum width: 420 px",
+    ]
+  }
+
+  tab.click("Slides: minimum width: 420 px")
+  expect verdict(tab) == "Works for me" and message(tab).ends_with(all_own) and tab.is_focused(find)
+  expect offers(tab).is_empty()
+  expect tab.value("Signer's height") == "420" and tab.value("Slides: minimum width") == "420"
+  tab.click("Undo")
+  expect tab.value("Slides: minimum width") == "480" and drawing(tab) == pressed
+  tab.click("Undo")
+  expect tab.value("Signer's height") == "420" and drawing(tab) == before
+}
+
+const narrower: List<Text> = ["Slides: minimum width: 800 px", "Speaker: minimum width: 280 px"]
+
+fn open_crowded() -> BrowserTab {
+  tab = open_tab("/")
+  tab.type("Slides: minimum width", "900")
+  tab.type("Speaker: minimum width", "400")
+  tab
+}
+
+test "a speaker who's left out by wide slides still has room without them" {
+  tab = open_crowded()
+  tab.click(find)
+  expect message(tab) == "{moved} The speaker is left out. {offering}" and offers(tab) == narrower
+  expect limits_in_guide(tab)
+    == "The speaker is too small in Presentation and in Handover with slides."
+  tab.click(find)
+  expect offers(tab) == narrower
+  tab.type("Lines", "1")
+  expect message(tab) == "" and offers(tab).is_empty()
+}
+
+test "with the speaker first, it's the slides that are left out" {
+  tab = open_crowded()
+  raise_priority(tab, "Speaker", 1)
+  tab.click(find)
+  expect message(tab) == "{stayed} The slides are left out. {offering}" and offers(tab) == narrower
+  expect anchors(tab) == [[0, 300, 450, 420], [450, 610, 830, 110]]
+  expect limits_in_guide(tab)
+    == "The slides aren't shown in Presentation and in Handover with slides."
+}
+
+test "on the phone, no single change would do, and the page doesn't scroll sideways" {
+  tab = open_tab("/")
+  tab.resize(390, 800)
+  for button in ["Phone", "Characters in a line: 23", "Handover"] { tab.click(button) }
+  expect warnings(tab) == ["The speaker is too small"]
+  tab.click(find)
+  expect message(tab)
+    == "{moved} The slides are left out. No single change would do enough to give all three blocks their own places."
+  expect marked(tab) == ["Presentation", "Handover with slides"] and offers(tab).is_empty()
+  for when in Situation.all {
+    tab.click(when.label)
+    speaker = place_of(tab, ".speaking")
+    expect speaker[2] >= 200 and speaker[3] >= 150 and not tab.overflows_horizontally(css("html"))
+  }
 }
 
 test "the message goes at her next change, Undo, Redo, or switch of screen or tab" {

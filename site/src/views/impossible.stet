@@ -22,7 +22,7 @@ pub view Impossible() {
       }
       for remedy in @remedies {
         <button type="button" on.click={workspace.set_need(remedy.setting, remedy.value)}>
-          "{remedy.setting.label}: {remedy.setting.show(remedy.value)}"
+          {remedy.label()}
         </button>
       }
     </div>
