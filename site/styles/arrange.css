@@ -1,5 +1,5 @@
 /* The tools around the stage while she arranges it. */
-.arranging > .panel { padding-block: 0.5rem; gap: 0.4rem; }
+.arranging > .panel { margin-top: -0.25rem; padding-block: 0.4rem 0.6rem; gap: 0.4rem; }
 
 /* The warnings are beside the verdict, so that a low window has room for both. */
 .judgment {
@@ -10,14 +10,15 @@
   padding-bottom: 0.4rem;
   border-bottom: 1px solid var(--border);
 
-  .warnings { flex: 1 1 22rem; gap: 0.25rem; }
-  .warnings .shortfall { padding-block: 0.15rem; line-height: 1.4; }
+  .warnings { flex: 1 1 22rem; gap: 0.15rem; }
+  .warnings .shortfall { padding-block: 0.15rem; }
+  .warnings .shortfall > * { line-height: 1.25; }
 }
 
 /* It's as high as a warning, so the first of those moves nothing. */
 .screen-verdict {
   --gap: 0.6rem;
-  min-height: 2.75rem;
+  min-height: 2.5rem;
 
   .badge { font-size: 0.88rem; font-weight: 600; }
   .steady::before { padding-inline: 0.6em; font-size: 0.88rem; font-weight: 600; }

@@ -30,7 +30,7 @@ pub view Arrange() {
       on.pointerdown={if editor.is_dragging { @held_height = event.height }}
     >
       <div class="toolbar"><DevicePicker/><SituationPicker/></div>
-      if editor.preview is some(shown) { <Canvas shown={shown}/> } else { <Impossible/><Verdict/> }
+      if editor.preview is some(shown) { <Canvas shown={shown}/> } else { <Verdict/><Impossible/> }
       <div class="toolbar">
         if editor.preview is not none { <Starters/> }
         <ScreenFields/>

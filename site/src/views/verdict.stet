@@ -47,9 +47,13 @@ view Offers(offers: List<Remedy>) {
   }
 
   if offers.is_empty() {
-    <p class="hint">"No single change would do enough to give all three blocks their own places."</p>
+    <p class="hint">
+      "No single change would do enough to give all three blocks their own places."
+    </p>
   } else {
-    <p class="hint">"Any one of these changes would give all three blocks their own places, and would apply to all your screens:"</p>
+    <p class="hint">
+      "Any one of these changes would give all three blocks their own places, and would apply to all your screens:"
+    </p>
     <div class="row offers">
       for offer in offers {
         <button type="button" class="small" on.click={accept(offer)}>{offer.label()}</button>

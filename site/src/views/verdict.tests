@@ -28,9 +28,10 @@ test "the verdict and the marks follow each change, and move neither the stage n
 test "at 1280 × 720, the verdict, the button and both warnings can be seen without scrolling" {
   tab = open_tab("/")
   tab.resize(1280, 720)
-  tab.click("Phone")
-  expect tab.bounding_boxes(css(".screen-verdict")).all(box => box.y + box.height <= 720.0)
-  for button in ["Characters in a line: 23", "Handover with slides"] { tab.click(button) }
+
+  // The notice of an unreadable save takes some of the room.
+  tab.store(:unsent, "sightline", "broken")
+  for button in ["Phone", "Characters in a line: 23", "Handover with slides"] { tab.click(button) }
   for _ in ["to scale", "at actual size"] {
     tab.scroll_by(css(".masthead"), 0.0, -2000.0)
     boxes = tab.bounding_boxes(css(".screen-verdict :is(.badge, button), .shortfall"))
@@ -38,4 +39,17 @@ test "at 1280 × 720, the verdict, the button and both warnings can be seen with
     expect boxes.size == 4 and boxes.all(box => box.y + box.height <= 720.0)
     tab.click("Actual size")
   }
+}
+
+test "at 1280 × 720, an impossible screen's verdict is in view however many remedies it has" {
+  tab = open_tab("/")
+  tab.resize(1280, 720)
+  for (field, size) in [("Window width", "1119"), ("Window height", "357")] {
+    tab.type(field, size)
+    tab.press("enter")
+  }
+
+  tab.scroll_by(css(".masthead"), 0.0, -2000.0)
+  box = tab.bounding_box(css(".screen-verdict"))
+  expect tab.count(css(".impossible button")) == 6 and box.y + box.height <= 720.0
 }
