@@ -58,7 +58,7 @@ fn moved(from: Rect, asked: Puzzle) -> Draft {
 // The captions touch the interpreter along a whole side's length, or else at all, if they can.
 fn with_most_contact(asked: Puzzle) -> Puzzle {
   (signer, text) = (asked.wanted.least(:interpreter), asked.wanted.least(:captions))
-  side = min(min(signer.width, signer.height), min(text.width, text.height))
+  side = u16(min(min(signer.width, signer.height), min(text.width, text.height)))
   contact = [side, 1].first_where(contact => Puzzle { ..copy asked, contact }.fits()) else 0
   Puzzle { ..asked, contact }
 }

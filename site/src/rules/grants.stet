@@ -3,26 +3,26 @@ import ./blocks { Block }
 import ./needs { Needs }
 
 // The places that an arrangement has, and whether each is used with slides and without them.
-pub table Spot | block: Block | is_sharing: Bool | is_talking: Bool {
-  interpreter | :interpreter | true | true
-  captions | :captions | true | true
-  partner | :partner | true | true
-  slides | :slides | true | false
-  speaker | :speaker | true | false
-  gallery | :gallery | true | false
-  talking_speaker | :speaker | false | true
-  talking_gallery | :gallery | false | true
+pub table Spot    | block: Block | is_sharing: Bool | is_talking: Bool {
+  interpreter     | :interpreter | true             | true
+  captions        | :captions    | true             | true
+  partner         | :partner     | true             | true
+  slides          | :slides      | true             | false
+  speaker         | :speaker     | true             | false
+  gallery         | :gallery     | true             | false
+  talking_speaker | :speaker     | false            | true
+  talking_gallery | :gallery     | false            | true
 }
 
 pub table spot_of(block: Block, is_sharing: Bool) -> Spot {
-  :interpreter | _ => :interpreter
-  :captions | _ => :captions
-  :partner | _ => :partner
-  :slides | _ => :slides
-  :speaker | true => :speaker
-  :speaker | false => :talking_speaker
-  :gallery | true => :gallery
-  :gallery | false => :talking_gallery
+  :interpreter | _     => :interpreter
+  :captions    | _     => :captions
+  :partner     | _     => :partner
+  :slides      | _     => :slides
+  :speaker     | true  => :speaker
+  :speaker     | false => :talking_speaker
+  :gallery     | true  => :gallery
+  :gallery     | false => :talking_gallery
 }
 
 // The spots of the blocks that aren't anchors, in her order.

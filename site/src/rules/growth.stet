@@ -33,9 +33,9 @@ pub fn Draft.drawing(self) -> Arrangement {
 // What's in use with slides, plus what's in use without them. The second interpreter's place
 // doesn't count, since it's empty for most of a meeting.
 pub fn Draft.area_used(self) -> Int {
-  Spot.all.filter(spot => spot != :partner).sum(
-    spot => @place(spot).extent().area() * if spot.block.is_anchor() { 2 } else { 1 }
-  )
+  Spot.all
+    .filter(spot => spot != :partner)
+    .sum(spot => @place(spot).extent().area() * if spot.block.is_anchor() { 2 } else { 1 })
 }
 
 // The blocks take turns to grow by the same percentage of their minimums, and are rearranged

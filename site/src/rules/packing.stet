@@ -11,7 +11,7 @@ pub data Piece { size: Extent, within: Rect }
 
 // `follows` has the second piece start where the first one ends, or later. `reaches` has it end
 // that many pixels past the first one's start, or later.
-pub type Bond = follows | reaches(Int)
+pub type Bond = follows | reaches(u16)
 
 // The pieces are given by their positions in the list.
 pub data Link { first: Size, second: Size, axis: Axis, bond: Bond }
@@ -30,7 +30,7 @@ pub fn apart(one: Size, other: Size) -> Rule {
 }
 
 // Two pieces that are apart, and keep these rules, touch along at least `length` of an edge.
-pub fn touching(one: Size, other: Size, length: Int) -> List<Rule> {
+pub fn touching(one: Size, other: Size, length: u16) -> List<Rule> {
   var rules = List<Rule>()
   for axis in Axis.all {
     for link in meeting(one, other, axis, 0) { rules.push([link]) }
@@ -45,7 +45,7 @@ pub fn touching(one: Size, other: Size, length: Int) -> List<Rule> {
 }
 
 // If both of these hold, the pieces have that many pixels of the axis in common.
-fn meeting(one: Size, other: Size, axis: Axis, pixels: Int) -> List<Link> {
+fn meeting(one: Size, other: Size, axis: Axis, pixels: u16) -> List<Link> {
   [
     Link { first: one, second: other, axis, bond: :reaches(pixels) },
     Link { first: other, second: one, axis, bond: :reaches(pixels) },
@@ -63,17 +63,32 @@ fn Link.lack(self, places: [Rect]) -> Int {
   }
 }
 
-pub fn Link.holds(self, places: [Rect]) -> Bool { @lack(places) <= 0 }
+pub fn Link.holds(self, places: [Rect]) -> Bool {
+  @first < places.size and @second < places.size and @lack(places) <= 0
+}
 
 // A place for each piece, if there's any way to keep the rules. It's quickest when the rules that
 // are hardest to keep come first.
 pub fn solve(pieces: [Piece], rules: [Rule]) -> List<Rect>? {
+  claim if result is some(places) { is_answer(places, pieces, rules) }
+  claim if result is none {
+    every rival: List<Rect> { not is_answer(rival, pieces, rules) }
+  }
+
   if not pieces.all(piece => piece.within.extent().holds(piece.size)) { return none }
 
   search(pieces.map(piece => piece.size.at(piece.within.x, piece.within.y)), pieces, rules, [])
 }
 
 fn search(start: [Rect], pieces: [Piece], rules: [Rule], links: [Link]) -> List<Rect>? {
+  proved require are_placed(start, pieces)
+  claim if result is some(found) { is_answer(found, pieces, rules) }
+  claim if result is none {
+    every rival: List<Rect> {
+      not (is_answer(rival, pieces, rules) and is_ahead(rival, start, pieces, links))
+    }
+  }
+
   places = try pushed(start, pieces, links)
   broken = rules.first_where(rule => not rule.any(link => link.holds(places))) else return places
   for link in broken {
@@ -85,8 +100,21 @@ fn search(start: [Rect], pieces: [Piece], rules: [Rule], links: [Link]) -> List<
 
 // Returns none if the links would push a piece out of its bounds.
 fn pushed(start: [Rect], pieces: [Piece], links: [Link]) -> List<Rect>? {
+  proved require are_placed(start, pieces)
+  claim if result is some(found) { are_placed(found, pieces) }
+  claim every rival: List<Rect> {
+    if is_ahead(rival, start, pieces, links) {
+      result is some(found) and is_ahead(rival, found, pieces, links)
+    }
+  }
+
   var places: List<Rect> = start
   loop {
+    invariant are_placed(places, pieces)
+    invariant every rival: List<Rect> {
+      if is_ahead(rival, start, pieces, links) { is_ahead(rival, places, pieces, links) }
+    }
+
     link = links.first_where(link => not link.holds(places)) else return places
     (rect, lack) = (places[link.second], link.lack(places))
     moved = match link.axis {
@@ -98,4 +126,26 @@ fn pushed(start: [Rect], pieces: [Piece], links: [Link]) -> List<Rect>? {
 
     places[link.second] = moved
   }
+}
+
+pub spec fn is_answer(places: [Rect], pieces: [Piece], rules: [Rule]) -> Bool {
+  are_placed(places, pieces) and every rule in rules { is_kept(rule, places) }
+}
+
+pub spec fn is_kept(rule: [Link], places: [Rect]) -> Bool {
+  any link in rule { link.holds(places) }
+}
+
+pub spec fn are_placed(places: [Rect], pieces: [Piece]) -> Bool {
+  places.size == pieces.size and every at, piece in pieces {
+    places[at].extent() == piece.size and places[at].is_inside(piece.within)
+  }
+}
+
+// `rival` has these links, and could still be reached by pushing `places` right and down.
+spec fn is_ahead(rival: [Rect], places: [Rect], pieces: [Piece], links: [Link]) -> Bool {
+  are_placed(rival, pieces)
+    and places.size == rival.size
+    and (every link in links { link.holds(rival) })
+    and every at, rect in places { rect.x <= rival[at].x and rect.y <= rival[at].y }
 }

@@ -61,7 +61,7 @@ test "it finds a way just when trying every pixel does" (seed: u16) {
 }
 
 test "the rules for touching hold just for pieces that share enough of an edge" {
-  (length, fixed) = (each(1, 2), Rect(4, 4, 3, 2))
+  (length, fixed) = (u16(each(1, 2)), Rect(4, 4, 3, 2))
   for x in 0..10 {
     for y in 0..10 {
       rect = Rect(x, y, 2, 3)

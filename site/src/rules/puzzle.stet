@@ -15,7 +15,7 @@ pub data Puzzle {
   grants: Grants = Grants {},
   tethers: List<Tether> = List.filled(Spot.all.size, Tether.free),
   // The captions have to touch the interpreter along this many pixels.
-  contact: Int = 0,
+  contact: u16 = 0,
 }
 
 pub fn Puzzle.tied(take self, spot: Spot, tether: Tether) -> Puzzle {
