@@ -3,6 +3,7 @@ import ../rules/anchors { Anchors }
 import ../rules/arrangement { Arrangement }
 import ../rules/conflict
 import ../rules/geometry { Extent }
+import ../rules/grants
 import ../rules/layout { Layout }
 import ../rules/meeting { Meeting }
 import ../rules/needs { Needs }
@@ -104,6 +105,9 @@ pub fn setup(device: Device, hers: Profile) -> Setup {
     }
   }
 
+  // It always does if every block has a place of its own.
+  claim if grants.has_own_places(hers.plan(device), hers.needs) { result.verdict == :works }
+
   // Any other screen has a situation in which no meeting with a full gallery does.
   claim result.verdict == :works
     or any when: Situation { lets_her_down(hers.plan(device), hers.needs, when) }
@@ -120,6 +124,15 @@ pub fn setup(device: Device, hers: Profile) -> Setup {
     }
   }
 
+  // A situation is called limited just if it lets her down, and then so is the screen.
+  claim every when in result.limited { lets_her_down(hers.plan(device), hers.needs, when) }
+  claim every when: Situation {
+    result.verdict == :impossible
+      or result.limited.has(when)
+      or always_suits_her(hers.plan(device), hers.needs, when)
+  }
+
+  claim (result.verdict == :limited) == not result.limited.is_empty()
   claim result.diagrams.size == if result.verdict == :impossible { 0 } else { Situation.all.size }
 
   (plan, wanted) = (hers.plan(device), hers.needs)
@@ -140,6 +153,7 @@ pub fn setup(device: Device, hers: Profile) -> Setup {
   for done, when in Situation.all {
     // Once one situation has been laid out, the screen is known to be possible.
     invariant done == 0 or placed is not none
+    invariant if grants.has_own_places(plan, wanted) { shortfalls.is_empty() }
     invariant if shortfalls.is_empty() {
       every earlier in Situation.all[..done] { always_suits_her(plan, wanted, earlier) }
     } else {
@@ -150,6 +164,12 @@ pub fn setup(device: Device, hers: Profile) -> Setup {
       else return Setup { ..found, verdict: :impossible, advice: conflict.reason(screen, wanted) }
     found.diagrams.push(diagram.of(shown, when, screen, wanted))
     kinds = shortfall.with_full_gallery(shown, when.is_sharing, wanted)
+    prove if grants.has_own_places(plan, wanted) { kinds.is_empty() } by {
+      grants.own_places_are_kept(plan, wanted, when.sample(0))
+      prove grants.is_as_drawn(:slides, shown, plan, when.sample(0))
+      prove grants.is_as_drawn(:speaker, shown, plan, when.sample(0))
+    }
+
     prove if kinds.is_empty() {
       always_suits_her(plan, wanted, when)
     } else {

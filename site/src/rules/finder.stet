@@ -1,8 +1,8 @@
 // Finds a layout that works for her, or comes as near to that as any can.
-import ./anchors
+import ./anchors { Anchors }
 import ./arrangement { Arrangement }
 import ./conflict { Remedy }
-import ./geometry { Rect }
+import ./geometry { Extent, Rect }
 import ./grants { Grants, Spot }
 import ./growth { Draft, Shape }
 import ./layout
@@ -15,8 +15,29 @@ pub data Found { plan: Arrangement, grants: Grants, has_moved: Bool }
 
 // Returns none if her minimums are impossible on this screen.
 pub fn find(plan: Arrangement, wanted: Needs) -> Found? {
+  spec screen = plan.screen()
+  spec before = anchors.place(plan.anchors, screen, wanted.minimums())
+  claim (result is none) == (before is none)
+  claim if result is some(found) { found.plan.screen() == screen }
+  claim if result is some(found) { found.grants.are_met(found.plan, wanted, true) }
+  claim if result is some(found) { found.grants.deny_only_the_impossible(screen, wanted) }
+  claim if result is some(found) and found.grants == grants.all_own {
+    grants.has_own_places(found.plan, wanted)
+  }
+
+  // The interpreter and captions stay just as they were shown, unless no layout could keep them.
+  claim if result is some(found) and before is some(was) {
+    if found.has_moved {
+      every rival: Arrangement {
+        not (keeps(rival, screen, was) and found.grants.are_met(rival, wanted, true))
+      }
+    } else {
+      keeps(found.plan, screen, was)
+    }
+  }
+
   shown = try anchors.place(plan.anchors, plan.screen(), wanted.minimums())
-  asked = Puzzle { plan, wanted, grants: puzzle.grant_by_priority(plan, wanted) }
+  asked = Puzzle(plan, wanted, puzzle.grant_by_priority(plan, wanted))
   staying = around(shown.interpreter, shown.captions, asked)
   draft = staying else moved(shown.interpreter, asked)
   Found { plan: with_talking(draft).drawing(), grants: asked.grants, has_moved: staying is none }
@@ -26,21 +47,25 @@ pub fn find(plan: Arrangement, wanted: Needs) -> Found? {
 // does.
 pub fn offers(plan: Arrangement, wanted: Needs) -> List<Remedy> {
   Setting.all.filter_map(
-    setting => conflict.remedy(
-      setting,
-      wanted,
-      trial => Puzzle { plan, wanted: trial, grants: grants.all_own }.fits(),
-    )
+    setting => conflict.remedy(setting, wanted, trial => Puzzle(plan, trial, grants.all_own).fits())
   )
 }
 
 // Returns none if the other blocks can't have what they've been granted with these two in place.
 fn around(interpreter: Rect, captions: Rect, asked: Puzzle) -> Draft? {
+  proved require interpreter.is_on(asked.plan.screen())
+    and interpreter.extent().holds(asked.wanted.least(:interpreter))
+  proved require captions.is_on(asked.plan.screen())
+    and captions.extent().holds(asked.wanted.least(:captions))
+
   pinned = asked.tied(:interpreter, :pinned(interpreter)).tied(:captions, :pinned(captions))
   fullest(pinned, grants.by_priority(asked.wanted, true))
 }
 
 fn moved(from: Rect, asked: Puzzle) -> Draft {
+  proved require asked == Puzzle(asked.plan, asked.wanted, asked.grants)
+  claim answers(result, asked)
+
   loose = with_most_contact(asked.tied(:interpreter, :in_quarter_of(from)))
   spots = [Spot.interpreter] + grants.by_priority(asked.wanted, true) + [Spot.captions]
   var draft = fullest(loose, spots) else panic("a layout can be mirrored into any quarter")
@@ -48,9 +73,11 @@ fn moved(from: Rect, asked: Puzzle) -> Draft {
   // Another press would draw the rest afresh around these two, and has to change nothing. So that's
   // done here, and done again if it leaves those two any room to grow.
   loop {
+    invariant answers(draft, asked)
+
     settled = around(draft.place(:interpreter), draft.place(:captions), asked)
       else panic("the draft is one way to fit the rest")
-    draft = Draft { ..settled, puzzle: Puzzle { ..copy loose, grants: settled.puzzle.grants } }
+    draft = settled.unpinned(loose)
     if not draft.fill([:interpreter, :captions]) { return settled }
   }
 }
@@ -59,16 +86,21 @@ fn moved(from: Rect, asked: Puzzle) -> Draft {
 fn with_most_contact(asked: Puzzle) -> Puzzle {
   (signer, text) = (asked.wanted.least(:interpreter), asked.wanted.least(:captions))
   side = u16(min(min(signer.width, signer.height), min(text.width, text.height)))
-  contact = [side, 1].first_where(contact => Puzzle { ..copy asked, contact }.fits()) else 0
-  Puzzle { ..asked, contact }
+  contact = [side, 1].first_where(contact => asked.with_contact(contact).fits()) else 0
+  asked.with_contact(contact)
 }
 
 // Grows `spots` and then the second interpreter, with each shape of gallery, and keeps whichever
 // leaves the least empty. The speaker and gallery without slides only hold on to their minimums.
 fn fullest(asked: Puzzle, spots: [Spot]) -> Draft? {
+  claim (result is none) == not asked.fits()
+  claim if result is some(draft) {
+    answers(draft, asked) and draft.puzzle.tethers == asked.tethers
+  }
+
   if not asked.fits() { return none }
 
-  first = try growth.start(asked.granting(grants.by_priority(asked.wanted, false)))
+  first = growth.start(granting_talking(asked)) else panic("nothing is granted that doesn't fit")
   drafts = Shape.all.map(shape => {
     var draft = copy first
     draft.grow(spots, shape)
@@ -80,10 +112,39 @@ fn fullest(asked: Puzzle, spots: [Spot]) -> Draft? {
   drafts.max_by(draft => with_talking(draft).area_used())
 }
 
+// Without slides, the speaker and gallery go by her priorities again.
+fn granting_talking(asked: Puzzle) -> Puzzle {
+  claim result == asked.with_grants(result.grants) and extends(result.grants, asked.grants)
+
+  if asked.grants.speaker == :own and asked.grants.gallery == :own {
+    return asked.with_grants(Grants {
+      ..asked.grants,
+      talking_speaker: :own,
+      talking_gallery: :own,
+    })
+  }
+
+  var whole = asked
+  for spot in grants.by_priority(asked.wanted, false) { whole.grant(spot) }
+
+  whole
+}
+
 // Hands out the room that the speaker and gallery have when no slides are shared.
 fn with_talking(sharing: Draft) -> Draft {
+  claim every asked: Puzzle {
+    if answers(sharing, asked) { answers(result, asked) }
+  }
+
+  claim result.place(:interpreter) == sharing.place(:interpreter)
+    and result.place(:captions) == sharing.place(:captions)
+
   var asked = sharing.puzzle
-  for spot in Spot.all {
+  for done, spot in Spot.all {
+    invariant done < 1
+      or asked.tethers[Int(Spot.interpreter)] == :pinned(sharing.place(:interpreter))
+    invariant done < 2 or asked.tethers[Int(Spot.captions)] == :pinned(sharing.place(:captions))
+
     if spot.is_sharing and asked.grants.has(spot) {
       asked = asked.tied(spot, :pinned(sharing.place(spot)))
     }
@@ -95,7 +156,9 @@ fn with_talking(sharing: Draft) -> Draft {
   // so long as a handover still finds a gap for each that could have had a place of its own.
   if asked.grants.slides == :shared {
     owners = grants.by_priority(asked.wanted, false).filter(spot => asked.grants.of(spot) == :own)
-    for spot in owners { asked.grants = asked.grants.giving(spot, :shared) }
+    for spot in owners {
+      asked = asked.with_grants(asked.grants.giving(spot, :shared))
+    }
 
     drafts.extend(talking_drafts(asked).filter(draft => shows_in_handover(draft, owners)))
   }
@@ -104,6 +167,8 @@ fn with_talking(sharing: Draft) -> Draft {
 }
 
 fn talking_drafts(asked: Puzzle) -> List<Draft> {
+  claim every draft in result { draft.puzzle == asked }
+
   first = growth.start(asked) else panic("their minimums were held for them")
   Shape.all.map(shape => {
     var draft = copy first
@@ -115,4 +180,23 @@ fn talking_drafts(asked: Puzzle) -> List<Draft> {
 fn shows_in_handover(draft: Draft, spots: [Spot]) -> Bool {
   shown = layout.lay_out(draft.drawing(), draft.puzzle.wanted, Situation.handover.sample(0))
   spots.all(spot => shown?.place_of(spot.block) is not none)
+}
+
+spec fn keeps(plan: Arrangement, screen: Extent, was: Anchors) -> Bool {
+  plan.screen() == screen
+    and plan.anchors.interpreter == was.interpreter
+    and plan.anchors.captions == was.captions
+}
+
+spec fn answers(draft: Draft, asked: Puzzle) -> Bool {
+  draft.puzzle.plan == asked.plan
+    and draft.puzzle.wanted == asked.wanted
+    and extends(draft.puzzle.grants, asked.grants)
+}
+
+// It's the same with slides. If all three have their own places then, so do both without them.
+spec fn extends(whole: Grants, sharing: Grants) -> Bool {
+  (whole.slides, whole.speaker, whole.gallery) == (sharing.slides, sharing.speaker, sharing.gallery)
+    and (sharing != grants.all_own
+      or (whole.talking_speaker, whole.talking_gallery) == (:own, :own))
 }

@@ -1,6 +1,5 @@
 import random
 import ./blocks { Block }
-import ./geometry { Extent }
 import ./layout { Layout }
 import ./needs { Setting }
 import ./profile { Profile }
@@ -101,7 +100,7 @@ fn check_anchors(trial: Trial) {
 
   expect is_in_quarter(now.interpreter, was.signer.rect, before.screen())
   expect touch(now.interpreter, now.captions)
-    == Puzzle { plan: before, wanted, grants: found.grants, contact: 1 }.fits()
+    == Puzzle(before, wanted, found.grants).with_contact(1).fits()
 }
 
 // Going by what a press would grant, an offer is enough and the notch above it isn't. A slider with

@@ -1,5 +1,9 @@
 // What a layout that's being found owes to each block.
+import ./arrangement { Arrangement }
 import ./blocks { Block }
+import ./geometry { Extent }
+import ./layout { Layout }
+import ./meeting { Meeting }
 import ./needs { Needs }
 
 // The places that an arrangement has, and whether each is used with slides and without them.
@@ -27,6 +31,8 @@ pub table spot_of(block: Block, is_sharing: Bool) -> Spot {
 
 // The spots of the blocks that aren't anchors, in her order.
 pub fn by_priority(wanted: Needs, is_sharing: Bool) -> List<Spot> {
+  claim every spot in result { spot.is_sharing == is_sharing }
+
   blocks = wanted.priorities.filter(block => is_sharing or block != :slides)
   blocks.map(block => spot_of(block, is_sharing))
 }
@@ -75,3 +81,86 @@ pub fn Grants.keeps_apart(self, one: Spot, other: Spot) -> Bool {
 }
 
 pub const all_own = Grants { slides: :own, speaker: :own, gallery: :own }
+
+// With slides shared or without them, `plan` has room for both interpreters and the captions, and
+// gives each other block what it's been granted.
+pub spec fn Grants.are_met(self, plan: Arrangement, wanted: Needs, is_sharing: Bool) -> Bool {
+  plan.anchors.is_sound(plan.screen(), wanted.minimums()) and every block: Block {
+    if @places(block, is_sharing) {
+      rect = plan.drawn(block, is_sharing)
+      rect.is_on(plan.screen())
+        and rect.extent().holds(wanted.least(block))
+        and rect.is_apart_from(plan.anchors.interpreter)
+        and rect.is_apart_from(plan.anchors.captions)
+        and (rect.is_apart_from(plan.anchors.partner) or @of(spot_of(block, is_sharing)) == :shared)
+        and every other: Block {
+          if other != block and @places(other, is_sharing) {
+            rect.is_apart_from(plan.drawn(other, is_sharing))
+          }
+        }
+    }
+  }
+}
+
+spec fn Grants.places(self, block: Block, is_sharing: Bool) -> Bool {
+  not block.is_anchor() and (is_sharing or block != :slides) and @has(spot_of(block, is_sharing))
+}
+
+// No layout at all of this screen meets them with slides shared.
+pub spec fn Grants.are_impossible(self, screen: Extent, wanted: Needs) -> Bool {
+  every rival: Arrangement {
+    not (rival.screen() == screen and @are_met(rival, wanted, true))
+  }
+}
+
+pub spec fn Grants.deny_only_the_impossible(self, screen: Extent, wanted: Needs) -> Bool {
+  every rank in 0..wanted.priorities.size { @is_best_for(rank, screen, wanted) }
+}
+
+// A block is denied its own place, or a shared one, only if no layout at all could give it that
+// along with what the blocks before it were granted.
+pub spec fn Grants.is_best_for(self, rank: Size, screen: Extent, wanted: Needs) -> Bool {
+  require rank < wanted.priorities.size
+
+  (spot, before) = (spot_of(wanted.priorities[rank], true), @only(wanted.priorities[..rank]))
+  (@of(spot) == :own or before.giving(spot, :own).are_impossible(screen, wanted))
+    and (@has(spot) or before.giving(spot, :shared).are_impossible(screen, wanted))
+}
+
+pub spec fn Grants.only(self, blocks: [Block]) -> Grants {
+  Grants {
+    slides: if blocks.has(:slides) { @slides } else { :left_out },
+    speaker: if blocks.has(:speaker) { @speaker } else { :left_out },
+    gallery: if blocks.has(:gallery) { @gallery } else { :left_out },
+  }
+}
+
+// Every block has a place of its own, with slides and without them.
+pub spec fn has_own_places(plan: Arrangement, wanted: Needs) -> Bool {
+  all_own.are_met(plan, wanted, true)
+    and Grants { talking_speaker: :own, talking_gallery: :own }.are_met(plan, wanted, false)
+}
+
+// Then each block is just where it was drawn, whatever happens in a meeting.
+pub proof fn own_places_are_kept(plan: Arrangement, wanted: Needs, now: Meeting) {
+  require has_own_places(plan, wanted)
+  claim if layout.lay_out(plan, wanted, now) returns laid_out {
+    laid_out is some(shown) and every block: Block { is_as_drawn(block, shown, plan, now) }
+  }
+
+  if layout.lay_out(plan, wanted, now) returns some(shown) {
+    prove is_as_drawn(:interpreter, shown, plan, now) and is_as_drawn(:captions, shown, plan, now)
+    prove is_as_drawn(:partner, shown, plan, now)
+    prove is_as_drawn(wanted.priorities[0], shown, plan, now)
+    prove is_as_drawn(wanted.priorities[1], shown, plan, now)
+    prove is_as_drawn(wanted.priorities[2], shown, plan, now)
+  }
+}
+
+pub spec fn is_as_drawn(block: Block, shown: Layout, plan: Arrangement, now: Meeting) -> Bool {
+  if (block == :slides and not now.is_sharing) or (block == :partner and now.handover == :solo) {
+    shown.place_of(block) is none
+  } else {
+    shown.place_of(block) == plan.drawn(block, now.is_sharing)
+  }
+}

@@ -11,17 +11,34 @@ const percent_a_face = 10
 pub type Shape = square | wide | tall
 
 // An answer to a puzzle, whose blocks can go on growing.
-pub data Draft { puzzle: Puzzle, places: List<Rect> }
+pub type Draft { pub readonly puzzle: Puzzle, places: List<Rect> }
+  claim @places.size == Spot.all.size and @puzzle.has_apart(@places)
+  claim every spot: Spot { @puzzle.allows(spot, @places[Int(spot)]) }
 
 // Every block starts at its minimum.
 pub fn start(asked: Puzzle) -> Draft? {
   Draft { puzzle: asked, places: try asked.solve(asked.least_sizes()) }
 }
 
+// The same places, as an answer to a puzzle that pins none of them.
+pub fn Draft.unpinned(self, loose: Puzzle) -> Draft {
+  proved require loose.plan == @puzzle.plan and loose.wanted == @puzzle.wanted
+  proved require every spot: Spot { loose.tethers[Int(spot)] is not :pinned(_) }
+
+  Draft { ..self, puzzle: loose.with_grants(@puzzle.grants) }
+}
+
 pub fn Draft.place(self, spot: Spot) -> Rect { @places[Int(spot)] }
 
 // A block that's left out stays as she drew it.
 pub fn Draft.drawing(self) -> Arrangement {
+  claim result.screen() == @puzzle.plan.screen()
+  claim every spot: Spot {
+    if @puzzle.grants.has(spot) { result.drawn(spot.block, spot.is_sharing) == @place(spot) }
+  }
+
+  claim every is_sharing: Bool { @puzzle.grants.are_met(result, @puzzle.wanted, is_sharing) }
+
   var plan = @puzzle.plan
   for spot in Spot.all {
     if @puzzle.grants.has(spot) { plan.draw(spot.block, spot.is_sharing, @place(spot)) }

@@ -21,6 +21,12 @@ pub type Rule = List<Link>
 
 // Rectangles that only touch along an edge are apart.
 pub fn apart(one: Size, other: Size) -> Rule {
+  claim every places: List<Rect> {
+    if one < places.size and other < places.size {
+      is_kept(result, places) == places[one].is_apart_from(places[other])
+    }
+  }
+
   [
     Link { first: one, second: other, axis: :across, bond: :follows },
     Link { first: one, second: other, axis: :down, bond: :follows },

@@ -8,44 +8,94 @@ import ./packing { Link, Piece, Rule }
 
 pub type Tether = free | pinned(Rect) | in_quarter_of(Rect)
 
-pub data Puzzle {
+pub type Puzzle {
   // The drawing that's to be replaced.
-  plan: Arrangement,
-  wanted: Needs,
-  grants: Grants = Grants {},
-  tethers: List<Tether> = List.filled(Spot.all.size, Tether.free),
+  pub readonly plan: Arrangement,
+  pub readonly wanted: Needs,
+  pub readonly grants: Grants,
+  pub readonly tethers: List<Tether> = List.filled(Spot.all.size, Tether.free),
   // The captions have to touch the interpreter along this many pixels.
-  contact: u16 = 0,
+  pub readonly contact: u16 = 0,
+}
+  claim @tethers.size == Spot.all.size
+  claim every spot: Spot {
+    if @tethers[Int(spot)] is :pinned(rect) {
+      rect.is_on(@plan.screen()) and rect.extent().holds(@wanted.least(spot.block))
+    }
+  }
+
+pub fn Puzzle.new(plan: Arrangement, wanted: Needs, granted: Grants) -> Puzzle {
+  Puzzle { plan, wanted, grants: granted }
 }
 
+pub fn Puzzle.with_grants(take self, granted: Grants) -> Puzzle {
+  Puzzle { ..self, grants: granted }
+}
+
+pub fn Puzzle.with_contact(self, contact: u16) -> Puzzle { Puzzle { ..self, contact } }
+
 pub fn Puzzle.tied(take self, spot: Spot, tether: Tether) -> Puzzle {
+  proved require if tether is :pinned(rect) {
+    rect.is_on(@plan.screen()) and rect.extent().holds(@wanted.least(spot.block))
+  }
+
   var changed = self
   changed.tethers[Int(spot)] = tether
   changed
 }
 
-// Gives each spot in turn the best that there's room for, along with what's been granted.
-pub fn Puzzle.granting(self, spots: [Spot]) -> Puzzle {
-  var asked = self
-  for spot in spots {
-    asked.grants = asked.grants.giving(spot, asked.best_for(spot))
+// Gives a spot the best that there's room for, along with what's been granted.
+pub fn Puzzle.grant(edit self, spot: Spot) {
+  spec before = old self
+  claim self == before.with_grants(before.grants.giving(spot, @grants.of(spot)))
+  claim if @contact == 0 {
+    every rival: Arrangement {
+      (@grants.of(spot) == :own or not @with_grants(@grants.giving(spot, :own)).is_met_by(rival))
+        and (@grants.has(spot) or not @with_grants(@grants.giving(spot, :shared)).is_met_by(rival))
+    }
   }
 
-  asked
+  @grants = @grants.giving(spot, :own)
+  if @fits() { return }
+
+  @grants = @grants.giving(spot, :shared)
+  if not @fits() { @grants = @grants.giving(spot, :left_out) }
 }
 
-fn Puzzle.best_for(self, spot: Spot) -> Grant {
-  if Puzzle { ..self, grants: @grants.giving(spot, :own) }.fits() { return :own }
-  if Puzzle { ..self, grants: @grants.giving(spot, :shared) }.fits() { return :shared }
+pub fn Puzzle.fits(self) -> Bool {
+  claim if not result and @contact == 0 {
+    every rival: Arrangement { not @is_met_by(rival) }
+  }
 
-  :left_out
+  sizes = @least_sizes()
+  found = @solve(sizes)
+  prove if found is none and @contact == 0 {
+    every rival: Arrangement { not @is_met_by(rival) }
+  } by {
+    prove every rival: Arrangement { not @is_met_by(rival) } by {
+      prove not @is_placing(@shrunk(rival), sizes)
+    }
+  }
+
+  found is not none
 }
 
-pub fn Puzzle.fits(self) -> Bool { @solve(@least_sizes()) is not none }
+// Each block of `rival` at its minimum, in the top left corner of its place.
+fn Puzzle.shrunk(self, rival: Arrangement) -> List<Rect> {
+  Spot.all.map(spot => {
+    rect = if @grants.has(spot) {
+      rival.drawn(spot.block, spot.is_sharing)
+    } else {
+      Rect(0, 0, 0, 0)
+    }
+
+    @least_size(spot).at(rect.x, rect.y)
+  })
+}
 
 pub fn Puzzle.least_sizes(self) -> List<Extent> { Spot.all.map(spot => @least_size(spot)) }
 
-fn Puzzle.least_size(self, spot: Spot) -> Extent {
+pub fn Puzzle.least_size(self, spot: Spot) -> Extent {
   if not @grants.has(spot) { return Extent { width: 0, height: 0 } }
   if @tethers[Int(spot)] is :pinned(rect) { return rect.extent() }
 
@@ -53,12 +103,21 @@ fn Puzzle.least_size(self, spot: Spot) -> Extent {
 }
 
 pub fn Puzzle.solve(self, sizes: [Extent]) -> List<Rect>? {
+  require sizes.size == Spot.all.size
+  claim if result is some(places) { @is_placing(places, sizes) }
+  claim if result is none and @contact == 0 {
+    every rival: List<Rect> { not @is_placing(rival, sizes) }
+  }
+
   packing.solve(@pieces(sizes), @rules(sizes))
 }
 
 // This is far quicker, since the blocks that are shown with slides keep to the sides of each other
 // that they have in `places`.
 pub fn Puzzle.solve_like(self, places: [Rect], sizes: [Extent]) -> List<Rect>? {
+  require sizes.size == Spot.all.size
+  claim if result is some(found) { @is_placing(found, sizes) }
+
   rules = @rules(sizes).map(rule => rule.filter(link => link.holds(places) or is_for_talking(link)))
   packing.solve(@pieces(sizes), rules)
 }
@@ -96,24 +155,110 @@ fn same_half(start: Int, end: Int, length: Int, whole: Int) -> (Int, Int) {
   (if start + end > whole { whole - reach } else { 0 }, whole)
 }
 
-// The largest blocks come first, since they're the likeliest not to fit.
 fn Puzzle.rules(self, sizes: [Extent]) -> List<Rule> {
-  var rules = List<Rule>()
-  if @contact > 0 {
-    rules = packing.touching(Int(Spot.captions), Int(Spot.interpreter), @contact)
-  }
-
-  spots = Spot.all.sorted_by(spot => (not spot.is_sharing, -sizes[Int(spot)].area()))
-  for at, one in spots {
-    for other in spots[..at] {
-      if @grants.keeps_apart(one, other) { rules.push(packing.apart(Int(other), Int(one))) }
+  claim every places: List<Rect> {
+    if places.size == Spot.all.size {
+      are_kept = every rule in result { packing.is_kept(rule, places) }
+      if @contact == 0 {
+        are_kept == @has_apart(places)
+      } else {
+        not are_kept or @has_apart(places)
+      }
     }
   }
 
-  rules
+  apart = @pairs(sizes).map(((one, other)) => packing.apart(Int(one), Int(other)))
+  if @contact == 0 { return apart }
+
+  packing.touching(Int(Spot.captions), Int(Spot.interpreter), @contact) + apart
+}
+
+// The spots that have to be apart. The largest come first, since they're the likeliest not to fit.
+fn Puzzle.pairs(self, sizes: [Extent]) -> List<(Spot, Spot)> {
+  claim every pair in result { @grants.keeps_apart(pair.0, pair.1) }
+  claim every one: Spot {
+    every other: Spot {
+      if @grants.keeps_apart(one, other) { result.has((one, other)) or result.has((other, one)) }
+    }
+  }
+
+  spots = Spot.all.sorted_by(spot => (not spot.is_sharing, -sizes[Int(spot)].area()))
+  var pairs = List<(Spot, Spot)>()
+  for done, later in spots {
+    invariant every pair in pairs { @grants.keeps_apart(pair.0, pair.1) }
+    invariant every one in spots[..done] {
+      every other in spots[..done] {
+        if @grants.keeps_apart(one, other) { pairs.has((one, other)) or pairs.has((other, one)) }
+      }
+    }
+
+    pairs.extend(
+      spots[..done]
+        .filter(earlier => @grants.keeps_apart(earlier, later))
+        .map(earlier => (earlier, later))
+    )
+  }
+
+  pairs
 }
 
 // Goes down her priorities, with slides shared.
 pub fn grant_by_priority(plan: Arrangement, wanted: Needs) -> Grants {
-  Puzzle { plan, wanted }.granting(grants.by_priority(wanted, true)).grants
+  claim result.deny_only_the_impossible(plan.screen(), wanted)
+  claim not result.has(:talking_speaker) and not result.has(:talking_gallery)
+
+  var asked = Puzzle(plan, wanted, Grants {})
+  for done, block in wanted.priorities {
+    invariant asked == Puzzle(plan, wanted, asked.grants.only(wanted.priorities[..done]))
+    invariant every rank in 0..done { asked.grants.is_best_for(rank, plan.screen(), wanted) }
+
+    asked.grant(grants.spot_of(block, true))
+  }
+
+  asked.grants
+}
+
+// It leaves out the captions' contact with the interpreter, which is only tested.
+pub spec fn Puzzle.is_placing(self, places: [Rect], sizes: [Extent]) -> Bool {
+  places.size == Spot.all.size
+    and sizes.size == Spot.all.size
+    and @has_apart(places)
+    and every spot: Spot {
+      (rect, size) = (places[Int(spot)], sizes[Int(spot)])
+      rect.extent() == size and rect.is_inside(@tethers[Int(spot)].bounds(size, @plan.screen()))
+    }
+}
+
+pub spec fn Puzzle.has_apart(self, places: [Rect]) -> Bool {
+  require places.size == Spot.all.size
+
+  every one: Spot {
+    every other: Spot {
+      if @grants.keeps_apart(one, other) { places[Int(one)].is_apart_from(places[Int(other)]) }
+    }
+  }
+}
+
+pub spec fn Puzzle.is_met_by(self, rival: Arrangement) -> Bool {
+  rival.screen() == @plan.screen()
+    and @grants.are_met(rival, @wanted, true)
+    and @grants.are_met(rival, @wanted, false)
+    and every spot: Spot {
+      match @tethers[Int(spot)] {
+        :free => true
+        :pinned(rect) => @grants.has(spot) and rival.drawn(spot.block, spot.is_sharing) == rect
+        :in_quarter_of(_) => false
+      }
+    }
+}
+
+// A block that has been granted a place is on the screen, at her minimum or more, and on its pin.
+pub spec fn Puzzle.allows(self, spot: Spot, rect: Rect) -> Bool {
+  if @grants.has(spot) {
+    rect.is_on(@plan.screen())
+      and rect.extent().holds(@wanted.least(spot.block))
+      and if @tethers[Int(spot)] is :pinned(pin) { rect == pin } else { true }
+  } else {
+    true
+  }
 }
