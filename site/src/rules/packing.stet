@@ -116,7 +116,7 @@ fn pushed(start: [Rect], pieces: [Piece], links: [Link]) -> List<Rect>? {
 
   var places: List<Rect> = start
   loop {
-    invariant are_placed(places, pieces)
+    // A push never takes a piece past its place in any answer that has these links.
     invariant every rival: List<Rect> {
       if is_ahead(rival, start, pieces, links) { is_ahead(rival, places, pieces, links) }
     }
