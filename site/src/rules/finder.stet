@@ -78,6 +78,7 @@ fn moved(from: Rect, asked: Puzzle) -> Draft {
     settled = around(draft.place(:interpreter), draft.place(:captions), asked)
       else panic("the draft is one way to fit the rest")
     draft = settled.unpinned(loose)
+    draft.shrink(:partner)
     if not draft.fill([:interpreter, :captions]) { return settled }
   }
 }

@@ -28,6 +28,14 @@ pub fn Draft.unpinned(self, loose: Puzzle) -> Draft {
   Draft { ..self, puzzle: loose.with_grants(@puzzle.grants) }
 }
 
+// Takes back what a block that isn't pinned has gained.
+pub fn Draft.shrink(edit self, spot: Spot) {
+  proved require @puzzle.grants.has(spot) and @puzzle.tethers[Int(spot)] is not :pinned(_)
+
+  rect = @place(spot)
+  @places[Int(spot)] = @puzzle.wanted.least(spot.block).at(rect.x, rect.y)
+}
+
 pub fn Draft.place(self, spot: Spot) -> Rect { @places[Int(spot)] }
 
 // A block that's left out stays as she drew it.
