@@ -1,5 +1,8 @@
+import json
 import test_tabs { BrowserTab, css, open_tab }
 import ../helpers { marked, place_of, raise_priority, verdict, warnings }
+import ../rules/needs { Needs }
+import ../rules/profile { Profile }
 import ../rules/situation { Situation }
 
 with test_tabs
@@ -145,6 +148,43 @@ test "slides that share a place bring offers, and a press or an offer is one ste
   expect tab.value("Slides: minimum width") == "480" and drawing(tab) == pressed
   tab.click("Undo")
   expect tab.value("Signer's height") == "420" and drawing(tab) == before
+}
+
+test "an offer finds the layout even if its need alone would make the screen work" {
+  tab = open_tab("/")
+  tab.type("Signer's height", "500")
+  raise_priority(tab, "Speaker", 1)
+  tab.click(find)
+  tab.type("Slides: minimum width", "260")
+  expect verdict(tab) == "Works for me"
+  with_need_alone = drawing(tab)
+  for button in ["Undo", find, "Slides: minimum width: 260 px"] { tab.click(button) }
+  expect message(tab).ends_with(all_own) and drawing(tab) != with_need_alone
+}
+
+fn saved(tab: BrowserTab) -> Profile {
+  json.try_decode<Profile>(tab.stored(:unsent, "sightline") else "") else panic("nothing is saved")
+}
+
+test "a press changes only this screen's blocks, and an offer only its own need besides" {
+  tab = open_tab("/")
+  before = Profile { needs: Needs { slides_width: 900, speaker_width: 400 }, name: "Ada" }
+  tab.store(:unsent, "sightline", json.encode(before))
+  tab.click(find)
+  after = saved(tab)
+  expect after == Profile { ..before, laptop: after.laptop }
+  expect after.laptop != before.laptop and after.laptop.screen() == before.laptop.screen()
+  tab.click("Speaker: minimum width: 280 px")
+  expect saved(tab) == Profile {
+    ..before,
+    needs: Needs { ..before.needs, speaker_width: 280 },
+    laptop: saved(tab).laptop,
+  }
+
+  // It's an ordinary drawing, which she can go on to edit.
+  signer = anchors(tab)[0]
+  tab.press_in("Interpreter block", "shift+up")
+  expect anchors(tab)[0][3] < signer[3]
 }
 
 const narrower: List<Text> = ["Slides: minimum width: 800 px", "Speaker: minimum width: 280 px"]
