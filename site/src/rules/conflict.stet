@@ -34,7 +34,9 @@ pub fn Remedy.label(self) -> Text { "{@setting.label}: {@setting.show(@value)}" 
 
 // For each setting that could mend it alone, the smallest change that does.
 pub fn remedies(screen: Extent, wanted: Needs) -> List<Remedy> {
-  Setting.all.filter_map(setting => remedy(setting, wanted, trial => is_possible(screen, trial)))
+  needs.minimum_settings.filter_map(
+    setting => remedy(setting, wanted, trial => is_possible(screen, trial))
+  )
 }
 
 // The highest value below hers that's enough, if there is one.

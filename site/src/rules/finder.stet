@@ -6,7 +6,7 @@ import ./geometry { Extent, Rect }
 import ./grants { Grants, Spot }
 import ./growth { Draft, Shape }
 import ./layout
-import ./needs { Needs, Setting }
+import ./needs { Needs }
 import ./puzzle { Puzzle }
 import ./situation { Situation }
 
@@ -46,7 +46,7 @@ pub fn find(plan: Arrangement, wanted: Needs) -> Found? {
 // Each slider that could alone give all three blocks their own places, at the highest value that
 // does.
 pub fn offers(plan: Arrangement, wanted: Needs) -> List<Remedy> {
-  Setting.all.filter_map(
+  needs.minimum_settings.filter_map(
     setting => conflict.remedy(setting, wanted, trial => Puzzle(plan, trial, grants.all_own).fits())
   )
 }

@@ -12,7 +12,7 @@ data Trial { before: Arrangement, wanted: Needs, found: Found }
 // A press for needs, a screen and a drawing made at random, unless those are impossible.
 fn press_at_random(seed: Int) -> Trial? {
   var dice = random.new(seed), wanted = Needs {}
-  for setting in Setting.all {
+  for setting in needs.minimum_settings {
     if dice.below(2) == 0 {
       wanted.set(setting, setting.least + dice.below(setting.most - setting.least + 1))
     }
@@ -147,6 +147,14 @@ fn check_no_growth(trial: Trial, is_sharing: Bool) {
         or (block == :interpreter and not is_in_quarter(larger, home, plan.screen()))
     }
   }
+}
+
+test "a press draws the same blocks and makes the same offers, whatever her margin" (seed: u16) {
+  set_time_limit(120s)
+  Trial { before, wanted, found } = press_at_random(seed) else return
+  calmer = Needs { ..wanted, quiet_margin: 2 + 2 * (seed % 20) }
+  expect find(before, calmer) == found
+  expect offers(found.plan, calmer) == offers(found.plan, wanted)
 }
 
 test "a press keeps every rule where they pull against each other" {

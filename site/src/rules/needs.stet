@@ -19,6 +19,7 @@ pub table Setting | label: Str                    | unit: Str | least: Int | mos
   signer_height   | "Signer's height"             | "px"      | 120        | 520       | 10
   side_room       | "Room beside each shoulder"   | "cm"      | 10         | 45        | 1
   head_room       | "Room above the head"         | "cm"      | 0          | 30        | 1
+  quiet_margin    | "Quiet margin"                | "px"      | 0          | 40        | 2
   text_size       | "Text size"                   | "px"      | 14         | 56        | 1
   lines           | "Lines"                       | ""        | 1          | 5         | 1
   line_length     | "Characters in a line"        | ""        | 20         | 64        | 1
@@ -26,6 +27,9 @@ pub table Setting | label: Str                    | unit: Str | least: Int | mos
   speaker_width   | "Speaker: minimum width"      | "px"      | 120        | 640       | 10
   face_width      | "Gallery: minimum face width" | "px"      | 80         | 320       | 10
 }
+
+// The margin is only a comfort. No block's minimum depends on it, so giving it up mends nothing.
+pub const minimum_settings: List<Setting> = Setting.all.filter(setting => setting != :quiet_margin)
 
 pub fn Setting.allows(self, value: Int) -> Bool { @least <= value <= @most }
 
@@ -39,6 +43,7 @@ pub data Needs {
   signer_height: Int = 240,
   side_room: Int = 28,
   head_room: Int = 10,
+  quiet_margin: Int = 0,
   text_size: Int = 26,
   lines: Int = 2,
   line_length: Int = 32,
@@ -50,6 +55,7 @@ pub data Needs {
   where Setting.signer_height.allows(signer_height)
     and Setting.side_room.allows(side_room)
     and Setting.head_room.allows(head_room)
+    and Setting.quiet_margin.allows(quiet_margin)
     and Setting.text_size.allows(text_size)
     and Setting.lines.allows(lines)
     and Setting.line_length.allows(line_length)
@@ -64,6 +70,7 @@ pub fn Needs.get(self, setting: Setting) -> Int {
     :signer_height => @signer_height
     :side_room => @side_room
     :head_room => @head_room
+    :quiet_margin => @quiet_margin
     :text_size => @text_size
     :lines => @lines
     :line_length => @line_length
@@ -83,6 +90,7 @@ pub fn Needs.set(edit self, setting: Setting, value: Int) {
     :signer_height => @signer_height = value
     :side_room => @side_room = value
     :head_room => @head_room = value
+    :quiet_margin => @quiet_margin = value
     :text_size => @text_size = value
     :lines => @lines = value
     :line_length => @line_length = value

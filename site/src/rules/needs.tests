@@ -18,5 +18,8 @@ test "slides are 16 by 9, and faces 4 by 3" {
 test "saved needs that are out of range aren't read" {
   expect json.try_decode<Needs>(`{"lines": 3}`) == Needs { lines: 3 }
   expect json.try_decode<Needs>(`{"lines": 0}`) is none
+  expect json.try_decode<Needs>(`{"quiet_margin": 40}`) == Needs { quiet_margin: 40 }
+  expect json.try_decode<Needs>(`{"quiet_margin": 42}`) is none
+  expect json.try_decode<Needs>(`{"quiet_margin": -2}`) is none
   expect json.try_decode<Needs>(`{"priorities": ["slides", "slides", "gallery"]}`) is none
 }

@@ -3,7 +3,7 @@ import random
 import test_tabs { BrowserTab, css, open_blank_tab, open_tab, wait }
 import ../helpers { shows_edge }
 import ../rules/layout
-import ../rules/needs { Setting }
+import ../rules/needs
 import ../rules/profile { Device, Profile }
 import ../rules/script { Script }
 import ../rules/surprises { Surprise }
@@ -55,7 +55,7 @@ test "at actual size, the interpreters and captions have their sizes, and never 
   var dice = random.new(1), possible = 0
   for _ in 0..40 {
     var hers = Profile {}
-    for setting in Setting.all {
+    for setting in needs.minimum_settings {
       hers.needs.set(setting, setting.least + dice.below(setting.most - setting.least + 1))
     }
 

@@ -12,6 +12,7 @@ pub view NeedsPanel() {
     <Slider setting={:signer_height}/>
     <Slider setting={:side_room}/>
     <Slider setting={:head_room}/>
+    <Slider setting={:quiet_margin}/>
   </section>
   <section class="panel">
     <ProtectedHeading block={:captions}/>
