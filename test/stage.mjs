@@ -1,13 +1,15 @@
 #!/usr/bin/env node
-// Checks that a tile that's sliding or fading in never changes a pixel of an interpreter or the
-// captions. Stet's page tests see every transition as finished, so this drives the built site in
-// Chromium and holds the transitions partway. It then paints the other tiles black and white in
-// turn, which changes the picture of a protected tile only if one is over it or shows through.
+// Checks that a tile that's sliding or fading in never changes a pixel of an interpreter, their
+// quiet margin or the captions. Stet's page tests see every transition as finished, so this drives
+// the built site in Chromium and holds the transitions partway. It then paints the other tiles
+// black and white in turn, which changes the picture of a protected tile only if one is over it or
+// shows through.
 // It also reads the captions' font size as it's drawn, which a page test can't.
 import assert from "node:assert/strict";
 import { click, inChromium, withSite } from "./support/chromium.mjs";
 
-const protectedTiles = [".signer.active", ".signer.partner", ".captions"];
+const signers = [".signer.active", ".signer.partner"];
+const margins = signers.map((signer) => `.quiet-margin:has(+ ${signer})`);
 
 // The protected tiles lie between the gallery and the speaker, so each new speaker crosses them.
 const rect = (x, y, width, height) => ({ x, y, width, height });
@@ -24,6 +26,9 @@ const laptop = {
   talking: people,
   sharing: people,
 };
+
+// A smaller signer leaves room in the same blocks for a margin all round.
+const withMargin = { needs: { signer_height: 180, quiet_margin: 30 }, laptop };
 
 // The whole script, and then new speakers in the middle of a handover.
 const buttons = [
@@ -65,8 +70,9 @@ function measure(selector) {
   if (!tile) return null;
 
   const box = tile.getBoundingClientRect();
-  const [x, y] = [Math.ceil(box.left) + 5, Math.ceil(box.top) + 5];
-  const [right, bottom] = [Math.floor(box.right) - 5, Math.floor(box.bottom) - 5];
+  const cut = tile.matches(".tile") ? 5 : 0;
+  const [x, y] = [Math.ceil(box.left) + cut, Math.ceil(box.top) + cut];
+  const [right, bottom] = [Math.floor(box.right) - cut, Math.floor(box.bottom) - cut];
   const isCrossed = [...document.querySelectorAll(".person, .slides, .counter")]
     .map((other) => other.getBoundingClientRect())
     .some((it) => it.left < right && x < it.right && it.top < bottom && y < it.bottom);
@@ -75,7 +81,7 @@ function measure(selector) {
 }
 
 // Takes one step, and returns the protected tiles that something slid across.
-async function checkStep(page, label) {
+async function checkStep(page, label, protectedTiles) {
   await page.run(click, label);
   const crossed = [];
   for (const part of [0.05, 0.25, 0.5, 1]) {
@@ -101,14 +107,14 @@ async function checkStep(page, label) {
   return crossed;
 }
 
-async function checkRehearsal(page, forcedColors) {
+async function checkRehearsal(page, forcedColors, profile, protectedTiles) {
   await page.command("Emulation.setEmulatedMedia", {
     features: [
       { name: "prefers-reduced-motion", value: "no-preference" },
       { name: "forced-colors", value: forcedColors },
     ],
   });
-  await page.load({ laptop });
+  await page.load(profile);
 
   // Time stands still for transitions, so they're only ever where `holdAt` has put them.
   await page.command("Animation.enable");
@@ -117,7 +123,7 @@ async function checkRehearsal(page, forcedColors) {
   await page.run(holdAt, 1);
   const crossed = new Set();
   for (const label of buttons) {
-    for (const tile of await checkStep(page, label)) crossed.add(tile);
+    for (const tile of await checkStep(page, label, protectedTiles)) crossed.add(tile);
 
     // The block is only high enough for two lines at her usual size.
     const sizes = new Set(await page.run(captionSizes, laptop.width));
@@ -130,5 +136,8 @@ async function checkRehearsal(page, forcedColors) {
 
 // A high-contrast theme forces its own colors on a page, and drops gradients.
 for (const forcedColors of ["none", "active"]) {
-  await withSite((site) => inChromium(site, (page) => checkRehearsal(page, forcedColors)));
+  for (const [profile, tiles] of [[{ laptop }, [...signers, ".captions"]], [withMargin, margins]]) {
+    const check = (page) => checkRehearsal(page, forcedColors, profile, tiles);
+    await withSite((site) => inChromium(site, check));
+  }
 }

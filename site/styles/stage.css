@@ -66,6 +66,9 @@
   border-radius: calc(10 * var(--px));
 }
 
+/* It's painted, and has square corners, so that a tile which slides under it can't show. */
+.quiet-margin { background: var(--night); }
+
 /* An interpreter's tile gives up nothing to the gap. */
 .signer {
   clip-path: none;

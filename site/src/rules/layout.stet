@@ -3,12 +3,18 @@ import ./anchors { Anchors }
 import ./arrangement { Arrangement }
 import ./blocks { Block }
 import ./geometry { Extent, Rect }
+import ./margin
 import ./meeting { Interpreter, Meeting }
 import ./needs { Needs }
 import ./seating { Seating }
 import ./space
 
-pub data Signer { interpreter: Interpreter, rect: Rect }
+// `rect` is the whole block. What `picture` leaves of it is the quiet margin.
+pub data Signer { interpreter: Interpreter, rect: Rect, picture: Rect }
+
+fn Signer.new(interpreter: Interpreter, rect: Rect, wanted: Needs) -> Signer {
+  Signer { interpreter, rect, picture: margin.picture_in(rect, wanted) }
+}
 
 // The blocks that share what the anchors leave. One is none if there's no room for it.
 pub data Shared { slides: Rect? = none, speaker: Rect? = none, gallery: Rect? = none }
@@ -39,18 +45,18 @@ pub fn Layout.place_of(self, block: Block) -> Rect? {
   }
 }
 
-// For a preview, in which the interpreter and the captions are as small as she allows.
+// For a preview, in which the interpreter's picture and the captions are as small as she allows.
 pub fn Layout.at_minimums(self, wanted: Needs) -> Layout {
-  claim shrinks_in_place(@signer.rect, result.signer.rect, wanted.least(:interpreter))
+  claim shrinks_in_place(@signer.picture, result.signer.picture, wanted.least(:interpreter))
   claim shrinks_in_place(@captions, result.captions, wanted.least(:captions))
   claim result == Layout {
     ..self,
-    signer: Signer { ..@signer, rect: result.signer.rect },
+    signer: Signer { ..@signer, picture: result.signer.picture },
     captions: result.captions,
   }
 
   var shown = self
-  shown.signer.rect = wanted.least(:interpreter).centered_in(@signer.rect)
+  shown.signer.picture = wanted.least(:interpreter).centered_in(@signer.picture)
   shown.captions = wanted.least(:captions).centered_in(@captions)
   shown
 }
@@ -73,6 +79,7 @@ pub fn lay_out(plan: Arrangement, wanted: Needs, now: Meeting) -> Layout? {
 
   claim if result is some(layout) { is_large_enough(layout, screen, wanted) }
   claim if result is some(layout) { is_uncovered(layout) }
+  claim if result is some(layout) { has_margins(layout, wanted) }
   claim if result is some(layout) { shows_interpreters(layout, now) }
   claim if result is some(layout) { accounts_for_everyone(layout.seating, now) }
   claim if result is some(layout) { shows_all_who_fit(layout, wanted, now) }
@@ -92,13 +99,13 @@ pub fn lay_out(plan: Arrangement, wanted: Needs, now: Meeting) -> Layout? {
   var taken: List<Rect> = [fixed.interpreter, fixed.captions]
   var partner: Signer? = none
   if now.handover != :solo {
-    partner = Signer { interpreter: now.signer.partner(), rect: fixed.partner }
+    partner = Signer(now.signer.partner(), fixed.partner, wanted)
     taken.push(fixed.partner)
   }
 
   shared = share_out(plan, wanted, now.is_sharing, taken)
   Layout {
-    signer: Signer { interpreter: now.signer, rect: fixed.interpreter },
+    signer: Signer(now.signer, fixed.interpreter, wanted),
     partner,
     captions: fixed.captions,
     shared,
@@ -200,10 +207,22 @@ spec fn misses(tile: Rect?, rect: Rect) -> Bool {
 }
 
 spec fn is_large_enough(layout: Layout, screen: Extent, wanted: Needs) -> Bool {
-  is_shown_at(layout.signer.rect, screen, wanted.least(:interpreter))
+  is_shown_whole(layout.signer, screen, wanted)
     and is_shown_at(layout.captions, screen, wanted.least(:captions))
+    and if layout.partner is some(partner) { is_shown_whole(partner, screen, wanted) } else { true }
+}
+
+// It's the picture that has to meet her minimum, and not just the block round it.
+spec fn is_shown_whole(signer: Signer, screen: Extent, wanted: Needs) -> Bool {
+  is_shown_at(signer.rect, screen, wanted.least(:interpreter))
+    and is_shown_at(signer.picture, screen, wanted.least(:interpreter))
+    and signer.picture.is_inside(signer.rect)
+}
+
+spec fn has_margins(layout: Layout, wanted: Needs) -> Bool {
+  margin.is_kept(layout.signer.rect, layout.signer.picture, wanted)
     and if layout.partner is some(partner) {
-      is_shown_at(partner.rect, screen, wanted.least(:interpreter))
+      margin.is_kept(partner.rect, partner.picture, wanted)
     } else {
       true
     }
@@ -213,6 +232,7 @@ spec fn is_shown_at(rect: Rect, screen: Extent, least: Extent) -> Bool {
   rect.is_on(screen) and rect.width >= least.width and rect.height >= least.height
 }
 
+// This is about the interpreters' whole blocks, so nothing is in their margins either.
 spec fn is_uncovered(layout: Layout) -> Bool {
   is_clear(layout, layout.signer.rect)
     and is_clear(layout, layout.captions)

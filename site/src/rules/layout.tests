@@ -28,7 +28,8 @@ test "blocks are where she drew them, and slides only while they're shared" {
 
 test "the gallery makes way for a handover" {
   layout = layout_after([:advance_handover])
-  expect layout.partner == Signer { interpreter: :theo, rect: Rect(0, 0, 400, 300) }
+  block = Rect(0, 0, 400, 300)
+  expect layout.partner == Signer { interpreter: :theo, rect: block, picture: block }
   expect layout.shared.gallery == Rect(400, 0, 800, 300)
 }
 

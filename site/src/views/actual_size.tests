@@ -53,8 +53,8 @@ test "at actual size, the interpreters and captions have their sizes, and never 
 
   // The cases share a tab, since Chromium takes seconds to open each one.
   var dice = random.new(1), possible = 0
-  for _ in 0..40 {
-    var hers = Profile {}
+  for round in 0..40 {
+    var hers = Profile { needs: needs.Needs { quiet_margin: 2 * (round % 21) } }
     for setting in needs.minimum_settings {
       hers.needs.set(setting, setting.least + dice.below(setting.most - setting.least + 1))
     }
@@ -72,8 +72,8 @@ test "at actual size, the interpreters and captions have their sizes, and never 
 
     partner = shown.partner else panic("it's a handover")
     tiles = [
-      (".signer.active", shown.signer.rect, hers.needs.least(:interpreter)),
-      (".signer.partner", partner.rect, hers.needs.least(:interpreter)),
+      (".signer.active", shown.signer.picture, hers.needs.least(:interpreter)),
+      (".signer.partner", partner.picture, hers.needs.least(:interpreter)),
       (".captions svg", shown.captions, hers.needs.least(:captions)),
     ]
     for (selector, rect, least) in tiles {

@@ -61,8 +61,9 @@ pub view Placed(rect: Rect, children: view(), ...div) {
 view InterpreterTile(signer: Signer, is_active: Bool, wanted: Needs, clock: F64 = 0.0) {
   live arms = if is_active { poses.signing(clock, wanted) } else { (poses.resting, poses.resting) }
 
+  if signer.picture != signer.rect { <Placed rect={signer.rect} class="quiet-margin"></Placed> }
   <Placed
-    rect={signer.rect}
+    rect={signer.picture}
     class={if is_active { "tile signer active" } else { "tile signer partner" }}
   >
     <SigningOutline wanted={wanted}/>
