@@ -13,7 +13,7 @@ pub data Diagram { key title: Text, areas: List<Area>, description: Text, remark
 
 pub fn of(shown: Layout, when: Situation, screen: Extent, wanted: Needs) -> Diagram {
   areas = Block.all.filter_map(block => {
-    rect = try shown.place_of(block)
+    rect = try shown.picture_of(block)
     some(Area { block, rect, font_size: font_size(block, rect, screen) })
   })
 

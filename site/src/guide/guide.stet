@@ -59,14 +59,19 @@ fn what_she_needs(wanted: Needs) -> Section {
   })
 
   lines = wanted.lines.with_noun("line", "lines")
-  Section {
-    heading: "What I need",
-    points: [
-      "The interpreter, never covered, at {wanted.least(:interpreter).label()} px or more.",
-      "Captions, never covered, with {lines} of {wanted.line_length} characters at {wanted.text_size} px or more.",
-      "After those, {order.join(", then ")}.",
-    ],
+  var points: List<Text> = [
+    "The interpreter, never covered, at {wanted.least(:interpreter).label()} px or more.",
+    "Captions, never covered, with {lines} of {wanted.line_length} characters at {wanted.text_size} px or more.",
+    "After those, {order.join(", then ")}.",
+  ]
+  if wanted.quiet_margin > 0 {
+    points.push(
+      "For comfort, a plain dark {wanted.quiet_margin} px margin round each interpreter, with nothing in it. "
+        + "Narrow it sooner than go below my minimum. The sizes here are of the picture inside it."
+    )
   }
+
+  Section { heading: "What I need", points }
 }
 
 fn before_the_meeting(wanted: Needs) -> Section {

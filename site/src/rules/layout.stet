@@ -45,6 +45,15 @@ pub fn Layout.place_of(self, block: Block) -> Rect? {
   }
 }
 
+// What's seen of a block, which for an interpreter leaves out the quiet margin.
+pub fn Layout.picture_of(self, block: Block) -> Rect? {
+  match block {
+    :interpreter => @signer.picture
+    :partner => @partner?.picture
+    else => @place_of(block)
+  }
+}
+
 // For a preview, in which the interpreter's picture and the captions are as small as she allows.
 pub fn Layout.at_minimums(self, wanted: Needs) -> Layout {
   claim shrinks_in_place(@signer.picture, result.signer.picture, wanted.least(:interpreter))

@@ -33,8 +33,8 @@ pub fn readings(scenes: [Scene], plan: Arrangement, wanted: Needs) -> List<Readi
 }
 
 fn measure(step: Int, scene: Scene, shown: Layout, wanted: Needs) -> Reading {
-  var interpreters = shown.signer.rect.extent().label()
-  if shown.partner is some(partner) { interpreters.add(" and {partner.rect.extent().label()}") }
+  var interpreters = shown.signer.picture.extent().label()
+  if shown.partner is some(partner) { interpreters.add(" and {partner.picture.extent().label()}") }
 
   Reading {
     step,

@@ -106,3 +106,49 @@ test "Show minimums shows the picture at her minimum, and takes no margin from t
   tab.click("Show minimums")
   expect place_of(tab, ".signer.active") == [75, 375, 300, 270]
 }
+
+test "Right now and the table give the sizes that the pictures measure at actual size" {
+  tab = open_with_margin(12)
+  for button in ["Rehearse", "Step 9", "Actual size"] { tab.click(button) }
+  expect tab.texts(css(".signer .name")) == ["Maya · watching", "Theo · signing"]
+  expect tab.bounding_boxes(css(".quiet-margin, .signer")).map(box => (box.width, box.height))
+    == [(450.0, 300.0), (426.0, 276.0), (450.0, 420.0), (426.0, 396.0)]
+  expect tab.is_visible("Theo is signing at 426 × 396") and tab.is_visible("Maya has 426 × 276.")
+  expect tab.is_visible("5 shown, and 6 in the overflow count.")
+  row = tab.texts(css("tr:has(.current) > *"))
+  expect row[1] == "426 × 396 and 426 × 276" and row[5..] == ["5", "6"]
+}
+
+// The guide on the page, in the download and in the copied text.
+fn guides(tab: BrowserTab) -> List<Text> {
+  for button in ["Share", "Download the guide", "Copy as text"] { tab.click(button) }
+  [
+    tab.texts(css(".guide")).join(""),
+    tab.downloads()[0].text(),
+    tab.copied() else panic("nothing was copied"),
+  ]
+}
+
+test "at first there's no margin, and the guide mentions none" {
+  tab = open_tab("/")
+  tab.click("Rehearse")
+  expect tab.is_visible("Maya is signing at 450 × 420") and tab.count(css(".quiet-margin")) == 0
+
+  // The download's styles have margins of their own.
+  expect not guides(tab)
+    .any(text => text.replace("margin:", "").replace("margin-", "").contains("margin"))
+}
+
+test "every export tells of the margin, and its diagrams give the pictures' sizes" {
+  tab = open_with_margin(12)
+  written = guides(tab)
+  point = "For comfort, a plain dark 12 px margin round each interpreter, with nothing in it. "
+    + "Narrow it sooner than go below my minimum. The sizes here are of the picture inside it."
+  expect written.all(text => text.contains(point))
+
+  sizes: List<Text> = ["426 × 396", "426 × 276", "656 × 606", "656 × 426", "456 × 396", "316 × 396"]
+  handover = ".guide figure:nth-child(3) :is(.block-interpreter, .block-partner)"
+  expect tab.texts(css("{handover} text:last-child")) == sizes
+  expect written.all(text => sizes.all(size => text.contains(size)))
+  expect written[1].contains(`<rect x="12" y="312" width="426" height="396"`)
+}

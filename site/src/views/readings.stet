@@ -18,7 +18,7 @@ pub view RightNow(shown: Layout) {
   <section class="panel promises">
     <h2>"Right now"</h2>
     <ul>
-      <Promise title="{shown.signer.interpreter.label} is signing at {shown.signer.rect.extent().label()}">
+      <Promise title="{shown.signer.interpreter.label} is signing at {shown.signer.picture.extent().label()}">
         "Uncovered. Your minimum is {@wanted.least(:interpreter).label()}."
       </Promise>
       <Promise title="Captions are {captions.text_size(shown.captions.extent(), @wanted)} px">
@@ -27,7 +27,7 @@ pub view RightNow(shown: Layout) {
       if shown.partner is some(partner) {
         <Promise title="Both interpreters are in view">
           <Steady longest={room_for_partner}>
-            "{partner.interpreter.label} has {partner.rect.extent().label()}."
+            "{partner.interpreter.label} has {partner.picture.extent().label()}."
           </Steady>
         </Promise>
       } else {
