@@ -18,6 +18,10 @@ pub fn picture_in(block: Rect, wanted: Needs) -> Rect {
   Rect(block.x + beside, block.y + above, block.width - 2 * beside, block.height - 2 * above)
 }
 
+pub fn is_narrowed(block: Rect, picture: Rect, wanted: Needs) -> Bool {
+  min(picture.x - block.x, picture.y - block.y) < wanted.quiet_margin
+}
+
 pub spec fn is_kept(block: Rect, picture: Rect, wanted: Needs) -> Bool {
   (least, wish) = (wanted.least(:interpreter), wanted.quiet_margin)
   are_widest(

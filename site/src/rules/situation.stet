@@ -3,6 +3,7 @@
 import ./arrangement { Arrangement }
 import ./blocks { Block }
 import ./layout { Layout }
+import ./margin
 import ./meeting { Meeting }
 import ./needs { Needs }
 
@@ -58,6 +59,17 @@ pub fn Situation.adjustments(self, plan: Arrangement, wanted: Needs, shown: Layo
     }
 
     "{block.label}: {how}."
+  })
+}
+
+// A sentence for each interpreter whose block has no room for all of the margin that she'd like.
+pub fn narrowed_margins(shown: Layout, wanted: Needs) -> List<Text> {
+  [Block.interpreter, Block.partner].filter_map(block => {
+    if not margin.is_narrowed(try shown.place_of(block), try shown.picture_of(block), wanted) {
+      return none
+    }
+
+    "{block.label}: margin narrowed to keep your minimum."
   })
 }
 

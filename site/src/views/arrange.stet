@@ -126,11 +126,12 @@ view Starters() {
 
 view Adjustments(shown: Layout, has_limits: Bool) {
   live notes = editor.showing.adjustments(editor.plan, workspace.wanted, shown)
+  live margins = situation.narrowed_margins(shown, workspace.wanted)
 
   <ul class="adjustments" aria-live="polite">
     if @notes.is_empty() and not has_limits {
       <li class="fine"><Icon name={icons.circle_check}/>"Everything fits as you drew it."</li>
     }
-    for note in @notes { <li><Icon name={icons.info}/>{note}</li> }
+    for note in @notes + @margins { <li><Icon name={icons.info}/>{note}</li> }
   </ul>
 }

@@ -101,6 +101,26 @@ test "the margin narrows before a picture goes below her minimum" {
   expect tab.value(slider) == "40"
 }
 
+test "Arrange notes each margin that's narrowed, though the blocks still fit as she drew them" {
+  // The second interpreter's block has 30 px of height to spare.
+  tab = open_with_margin(14)
+  tab.click("Handover")
+  trimmed = "Gallery: trimmed to 830 × 300 to make room."
+  expect tab.texts(css(".adjustments li")) == [trimmed]
+  tab.type(slider, "16")
+  expect tab.texts(css(".adjustments li"))
+    == [trimmed, "Second interpreter: margin narrowed to keep your minimum."]
+
+  // The interpreter's has 30 px of width to spare, at a minimum of 420.
+  tab.click("Presentation")
+  fits = "Everything fits as you drew it."
+  expect tab.texts(css(".adjustments li")) == [fits]
+  tab.type("Signer's height", "280")
+  tab.type("Room beside each shoulder", "38")
+  expect tab.texts(css(".adjustments li"))
+    == [fits, "Interpreter: margin narrowed to keep your minimum."]
+}
+
 test "Show minimums shows the picture at her minimum, and takes no margin from that" {
   tab = open_with_margin(12)
   tab.click("Show minimums")
