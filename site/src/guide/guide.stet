@@ -137,6 +137,19 @@ pub fn setup(device: Device, hers: Profile) -> Setup {
       or always_suits_her(hers.plan(device), hers.needs, when)
   }
 
+  // A possible screen is judged by one meeting in each situation, with the gallery full.
+  claim if result.verdict == :works {
+    every when in Situation.all {
+      sample_falls_short(hers.plan(device), hers.needs, when, false)
+    }
+  }
+
+  claim if result.verdict == :limited {
+    any when: Situation {
+      sample_falls_short(hers.plan(device), hers.needs, when, true)
+    }
+  }
+
   claim (result.verdict == :limited) == not result.limited.is_empty()
   claim result.diagrams.size == if result.verdict == :impossible { 0 } else { Situation.all.size }
 
@@ -160,6 +173,12 @@ pub fn setup(device: Device, hers: Profile) -> Setup {
     invariant done == 0 or placed is not none
     invariant if grants.has_own_places(plan, wanted) { shortfalls.is_empty() }
     invariant if shortfalls.is_empty() {
+      every earlier in Situation.all[..done] { sample_falls_short(plan, wanted, earlier, false) }
+    } else {
+      sample_falls_short(plan, wanted, shortfalls[0].1, true)
+    }
+
+    invariant if shortfalls.is_empty() {
       every earlier in Situation.all[..done] { always_suits_her(plan, wanted, earlier) }
     } else {
       lets_her_down(plan, wanted, shortfalls[0].1)
@@ -169,6 +188,7 @@ pub fn setup(device: Device, hers: Profile) -> Setup {
       else return Setup { ..found, verdict: :impossible, advice: conflict.reason(screen, wanted) }
     found.diagrams.push(diagram.of(shown, when, screen, wanted))
     kinds = shortfall.with_full_gallery(shown, when.is_sharing, wanted)
+    prove sample_falls_short(plan, wanted, when, not kinds.is_empty())
     prove if grants.has_own_places(plan, wanted) { kinds.is_empty() } by {
       grants.own_places_are_kept(plan, wanted, when.sample(0))
       prove grants.is_as_drawn(:slides, shown, plan, when.sample(0))
@@ -190,6 +210,25 @@ pub fn setup(device: Device, hers: Profile) -> Setup {
   Setup { ..found, verdict: :limited, limited, advice: describe_limits(shortfalls) }
 }
 
+pub proof fn margin_changes_no_verdict(device: Device, hers: Profile, other: Profile) {
+  require other.plan(device) == hers.plan(device)
+  require other.needs == Needs { ..hers.needs, quiet_margin: other.needs.quiet_margin }
+  claim if setup(device, hers) returns first and setup(device, other) returns second {
+    first.verdict == second.verdict
+  }
+
+  spec plan = hers.plan(device)
+  prove hers.needs.minimums() == other.needs.minimums()
+  prove every when: Situation {
+    every answer: Bool {
+      not (sample_falls_short(plan, hers.needs, when, answer)
+        and sample_falls_short(plan, other.needs, when, not answer))
+    }
+  } by {
+    layout.margin_moves_nothing(plan, hers.needs, other.needs, when.sample(0))
+  }
+}
+
 fn describe_limits(shortfalls: [(Shortfall, Situation)]) -> Text {
   var advice = "I can always see the interpreter and captions."
   for kind in Shortfall.all {
@@ -205,6 +244,18 @@ fn describe_limits(shortfalls: [(Shortfall, Situation)]) -> Text {
 fn listed(items: [Text]) -> Text {
   last = items.size - 1
   if last < 1 { items.join("") } else { "{items[..last].join(", ")} and {items[last]}" }
+}
+
+// The situation's sample is laid out, and `answer` is whether it has a shortfall.
+spec fn sample_falls_short(
+  plan: Arrangement,
+  wanted: Needs,
+  when: Situation,
+  answer: Bool,
+) -> Bool {
+  layout.lay_out(plan, wanted, when.sample(0)) returns _
+    and layout.lay_out(plan, wanted, when.sample(0)) is some(shown)
+    and answer != shortfall.with_full_gallery(shown, when.is_sharing, wanted).is_empty()
 }
 
 spec fn always_suits_her(plan: Arrangement, wanted: Needs, when: Situation) -> Bool {

@@ -122,6 +122,16 @@ pub fn lay_out(plan: Arrangement, wanted: Needs, now: Meeting) -> Layout? {
   }
 }
 
+// The margin makes no layout impossible, moves and resizes no block, and changes nobody's seat.
+pub proof fn margin_moves_nothing(plan: Arrangement, wanted: Needs, other: Needs, now: Meeting) {
+  require other == Needs { ..wanted, quiet_margin: other.quiet_margin }
+  claim if lay_out(plan, wanted, now) returns first and lay_out(plan, other, now) returns second {
+    (first is none) == (second is none)
+      and first?.seating == second?.seating
+      and every block: Block { first?.place_of(block) == second?.place_of(block) }
+  }
+}
+
 // Each block, in order of priority, takes the free place that's nearest to where she drew it.
 fn share_out(plan: Arrangement, wanted: Needs, is_sharing: Bool, anchored: [Rect]) -> Shared {
   claim avoids(result, anchored) and is_shared_fairly(result, plan.screen(), wanted)
