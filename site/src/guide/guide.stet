@@ -172,16 +172,15 @@ pub fn setup(device: Device, hers: Profile) -> Setup {
     // Once one situation has been laid out, the screen is known to be possible.
     invariant done == 0 or placed is not none
     invariant if grants.has_own_places(plan, wanted) { shortfalls.is_empty() }
+    invariant every limit in shortfalls { lets_her_down(plan, wanted, limit.1) }
     invariant if shortfalls.is_empty() {
       every earlier in Situation.all[..done] { sample_falls_short(plan, wanted, earlier, false) }
     } else {
       sample_falls_short(plan, wanted, shortfalls[0].1, true)
     }
 
-    invariant if shortfalls.is_empty() {
-      every earlier in Situation.all[..done] { always_suits_her(plan, wanted, earlier) }
-    } else {
-      lets_her_down(plan, wanted, shortfalls[0].1)
+    invariant every earlier in Situation.all[..done] {
+      shortfalls.any(limit => limit.1 == earlier) or always_suits_her(plan, wanted, earlier)
     }
 
     shown = layout.lay_out(plan, wanted, when.sample(0))

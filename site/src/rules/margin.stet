@@ -24,18 +24,10 @@ pub fn is_narrowed(block: Rect, picture: Rect, wanted: Needs) -> Bool {
 
 pub spec fn is_kept(block: Rect, picture: Rect, wanted: Needs) -> Bool {
   (least, wish) = (wanted.least(:interpreter), wanted.quiet_margin)
-  are_widest(
-    picture.x - block.x,
-    block.right() - picture.right(),
-    picture.width - least.width,
-    wish,
-  )
-    and are_widest(
-      picture.y - block.y,
-      block.bottom() - picture.bottom(),
-      picture.height - least.height,
-      wish,
-    )
+  (left, right) = (picture.x - block.x, block.right() - picture.right())
+  (top, bottom) = (picture.y - block.y, block.bottom() - picture.bottom())
+  are_widest(left, right, picture.width - least.width, wish)
+    and are_widest(top, bottom, picture.height - least.height, wish)
 }
 
 // Two opposite strips are equal. They're as wide as she'd like, unless the picture hasn't another
