@@ -16,7 +16,7 @@ function drawing(width, height) {
 
 const most = {
   signer_height: 520, side_room: 45, head_room: 30, text_size: 56, lines: 5, line_length: 64,
-  slides_width: 1280, speaker_width: 640, face_width: 320,
+  slides_width: 1280, speaker_width: 640, face_width: 320, quiet_margin: 40,
 };
 const least = {
   signer_height: 120, side_room: 10, head_room: 0, text_size: 14, lines: 1, line_length: 20,
