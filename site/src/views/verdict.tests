@@ -20,9 +20,14 @@ test "the verdict and the marks follow each change, and move neither the stage n
   tab.type("Slides: minimum width", "900")
   expect marked(tab) == ["Presentation", "Handover with slides"] and places(tab, steady) == before
   tab.click("Undo")
+  expect marked(tab) == ["Handover with slides"] and places(tab, steady) == before
+
+  // She has to scroll to this slider, and in a wide window the stage follows her down the page.
+  tab.focus("Speaker: minimum width")
+  scrolled = places(tab, steady)
   tab.type("Speaker: minimum width", "130")
   expect verdict(tab) == "Works for me" and marked(tab).is_empty()
-  expect places(tab, steady) == before
+  expect places(tab, steady) == scrolled
 }
 
 test "at 1280 × 720, the verdict, the button and both warnings can be seen without scrolling" {
