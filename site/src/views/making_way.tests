@@ -1,0 +1,64 @@
+// Where blocks go when her drawing doesn't fit, and what Arrange says of them.
+import test_tabs { BrowserTab, css, open_tab }
+import ../helpers { place_of }
+import ../rules/situation { Situation }
+
+with test_tabs
+
+fn open_on(device: Str) -> BrowserTab {
+  tab = open_tab("/")
+  tab.click(device)
+  tab
+}
+
+fn type_for(tab: BrowserTab, block: Str, field: Str, pixels: Int) {
+  tab.focus("{block} block")
+  tab.type(field, "{pixels}")
+  tab.press("enter")
+}
+
+fn notes(tab: BrowserTab) -> List<Text> { tab.texts(css(".adjustments li")) }
+
+test "the interpreter keeps all that she drew when the other two only fit side by side" {
+  tab = open_on("Tablet")
+  tab.click("Middle")
+  tab.type("Characters in a line", "20")
+  tab.type("Lines", "5")
+  tab.type("Text size", "32")
+  tab.type("Signer's height", "320")
+  tab.click("Handover")
+  expect place_of(tab, ".signer.active") == [0, 540, 820, 420]
+  expect not notes(tab).any(note => note.starts_with("Interpreter"))
+  for (selector, least_width, least_height) in [
+    (".signer.partner", 400, 360), (".captions", 404, 228),
+  ] {
+    [_, y, width, height] = place_of(tab, selector) else panic("a place has four numbers")
+    expect width >= least_width and height >= least_height and y + height <= 540
+  }
+
+  tab.click("Rehearse")
+  sizes = tab.texts(css("tbody tr > :nth-child(2)"))
+  expect sizes.size > 1 and sizes.all(size => size.starts_with("820 × 420"))
+  tab.click("Share")
+  for button in ["Laptop", "Monitor"] { tab.click(button) }
+  expect tab.texts(css(".guide .block-interpreter text:last-child"))
+    == List.filled(4, Text("820 × 420"))
+}
+
+test "an interpreter as wide as the tablet is left whole in every situation" {
+  tab = open_on("Tablet")
+  type_for(tab, "Interpreter", "Width", 820)
+  type_for(tab, "Interpreter", "Height", 700)
+  for when in Situation.all {
+    tab.click(when.label)
+    expect place_of(tab, ".signer.active") == [0, 400, 820, 700]
+  }
+}
+
+test "an interpreter who has to be trimmed keeps the largest area that there is" {
+  tab = open_on("Laptop")
+  type_for(tab, "Interpreter", "Height", 600)
+  type_for(tab, "Interpreter", "Width", 1280)
+  expect notes(tab)[0]
+    == "Interpreter: trimmed to 980 × 600 to leave room for captions and a handover."
+}
