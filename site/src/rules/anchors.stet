@@ -64,6 +64,16 @@ pub fn place(drawn: Anchors, screen: Extent, least: Minimums) -> Anchors? {
     every other: Anchors { not other.is_sound(screen, least) }
   }
 
+  // The interpreter has all that she drew, grown to her minimum, if the others can fit around that.
+  // Failing that, no layout would move the interpreter less, or as little and leave them larger.
+  spec whole = drawn.interpreter.kept_on(screen, least.interpreter)
+  claim every other: Anchors {
+    if other.is_sound(screen, least) and result is some(anchors) {
+      (other.interpreter != whole or anchors.interpreter == whole)
+        and is_no_worse(anchors.interpreter, other.interpreter, whole)
+    }
+  }
+
   if drawn.is_sound(screen, least) { return drawn }
 
   packed = try pack(screen, least)
@@ -75,6 +85,12 @@ pub fn place(drawn: Anchors, screen: Extent, least: Minimums) -> Anchors? {
   // The others can't fit around any part of her place that was tried, so the interpreter moves.
   best = with_least_move(drawn, screen, least, packed)
   around(best.interpreter, drawn, screen, least) else best
+}
+
+spec fn is_no_worse(rect: Rect, rival: Rect, home: Rect) -> Bool {
+  rect.overhang(home) < rival.overhang(home)
+    or (rect.overhang(home) == rival.overhang(home)
+      and rect.width * rect.height >= rival.width * rival.height)
 }
 
 // Pushes the captions and the second interpreter out of the way, in every way that they can be, and

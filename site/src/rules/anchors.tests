@@ -76,14 +76,43 @@ test "no sound arrangement keeps the interpreter closer to the place that she dr
     if not rival.is_sound(small, hers) { continue }
 
     for _ in 0..5 {
-      wishes = List.filled_by(3, _ => any_rect(edit dice, any_size(edit dice, small), small))
-      wish = Anchors { interpreter: wishes[0], captions: wishes[1], partner: wishes[2] }
+      wish = any_drawing(edit dice, small)
       placed = place(wish, small, hers) else panic("the rival fits")
 
       // Her place grows to her minimum, if she drew it smaller.
       home = wish.interpreter.kept_on(small, hers.interpreter)
       expect sticks_out(placed.interpreter, home) <= sticks_out(rival.interpreter, home)
     }
+  }
+}
+
+// Three blocks that fit a small screen, and minimums that they meet.
+fn any_sound(edit dice: random.Rng) -> (Anchors, Extent, Minimums) {
+  loop {
+    small = Extent { width: 4 + dice.below(16), height: 4 + dice.below(16) }
+    found = any_drawing(edit dice, small)
+    hers = Minimums { interpreter: found.partner.extent(), captions: found.captions.extent() }
+    if found.is_sound(small, hers) { return (found, small, hers) }
+  }
+}
+
+fn any_drawing(edit dice: random.Rng, small: Extent) -> Anchors {
+  rects = List.filled_by(3, _ => any_rect(edit dice, any_size(edit dice, small), small))
+  Anchors { interpreter: rects[0], captions: rects[1], partner: rects[2] }
+}
+
+test "the interpreter loses nothing that some other layout would have kept" (seed: u16) {
+  var dice = random.new(seed)
+  for _ in 0..10 {
+    (rival, small, hers) = any_sound(edit dice)
+    wish = any_drawing(edit dice, small)
+    expect place(Anchors { ..wish, interpreter: rival.interpreter }, small, hers)?.interpreter
+      == rival.interpreter
+
+    home = wish.interpreter.kept_on(small, hers.interpreter)
+    placed = place(wish, small, hers)?.interpreter else panic("the rival fits")
+    expect (sticks_out(placed, home), -placed.extent().area())
+      <= (sticks_out(rival.interpreter, home), -rival.interpreter.extent().area())
   }
 }
 
