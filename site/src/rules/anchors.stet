@@ -70,81 +70,139 @@ pub fn place(drawn: Anchors, screen: Extent, least: Minimums) -> Anchors? {
   claim every other: Anchors {
     if other.is_sound(screen, least) and result is some(anchors) {
       (other.interpreter != whole or anchors.interpreter == whole)
-        and is_no_worse(anchors.interpreter, other.interpreter, whole)
+        and space.is_as_close(anchors.interpreter, other.interpreter, whole)
     }
   }
 
   if drawn.is_sound(screen, least) { return drawn }
 
   packed = try pack(screen, least)
-  for percent in [100, 90, 80, 70, 60, 50, 40, 30, 20, 10, 0] {
-    wish = shrunk(drawn.interpreter, least.interpreter, percent)
-    if around(wish, drawn, screen, least) is some(anchors) { return anchors }
-  }
 
-  // The others can't fit around any part of her place that was tried, so the interpreter moves.
-  best = with_least_move(drawn, screen, least, packed)
+  // Usually the others can simply make way, which spares the search.
+  home = drawn.interpreter.kept_on(screen, least.interpreter)
+  if around(home, drawn, screen, least) is some(anchors) { return anchors }
+
+  best = with_least_move(home, drawn, screen, least, packed)
+  proof space.only_itself_is_as_close(best.interpreter, home)
   around(best.interpreter, drawn, screen, least) else best
 }
 
-spec fn is_no_worse(rect: Rect, rival: Rect, home: Rect) -> Bool {
-  rect.overhang(home) < rival.overhang(home)
-    or (rect.overhang(home) == rival.overhang(home)
-      and rect.width * rect.height >= rival.width * rival.height)
-}
-
 // Pushes the captions and the second interpreter out of the way, in every way that they can be, and
-// gives the interpreter whichever gap is closest to the place that she drew.
-fn with_least_move(drawn: Anchors, screen: Extent, least: Minimums, packed: Anchors) -> Anchors {
+// gives the interpreter whichever gap is closest to `home`.
+fn with_least_move(
+  home: Rect,
+  drawn: Anchors,
+  screen: Extent,
+  least: Minimums,
+  packed: Anchors,
+) -> Anchors {
   require packed.is_sound(screen, least)
+    and home.is_on(screen)
+    and home.extent().holds(least.interpreter)
   claim result.is_sound(screen, least)
+  claim every rival: Anchors {
+    if rival.is_sound(screen, least) {
+      space.is_as_close(result.interpreter, rival.interpreter, home)
+    }
+  }
 
-  home = drawn.interpreter.kept_on(screen, least.interpreter)
+  caption_spots = spots(least.captions, least.interpreter, screen)
+  partner_spots = spots(least.interpreter, least.captions, screen)
   var best = packed
-  for captions in spots(least.captions, least.interpreter, screen) {
-    for partner in spots(least.interpreter, least.captions, screen) {
-      for interpreter in space.closest_parts(home, least.interpreter, screen, [captions, partner]) {
-        trial = Anchors { interpreter, captions, partner }
-        if trial.is_sound(screen, least)
-            and upheaval(trial, home, drawn) < upheaval(best, home, drawn) {
-          best = trial
-        }
+  for captions_done, captions in caption_spots {
+    invariant every tried in caption_spots[..captions_done] {
+      every partner in partner_spots {
+        beats(best.interpreter, tried, partner, home, screen, least)
       }
     }
+
+    for partners_done, partner in partner_spots {
+      invariant every tried in caption_spots[..captions_done] {
+        every other in partner_spots { beats(best.interpreter, tried, other, home, screen, least) }
+      }
+
+      invariant every tried in partner_spots[..partners_done] {
+        beats(best.interpreter, captions, tried, home, screen, least)
+      }
+
+      trial = in_closest_gap(home, captions, partner, screen, least) else continue
+      if upheaval(trial, home, drawn) < upheaval(best, home, drawn) { best = trial }
+    }
+  }
+
+  // Any layout stays sound when its other two are pushed aside, so none has been missed.
+  prove every rival: Anchors {
+    if rival.is_sound(screen, least) {
+      space.is_as_close(best.interpreter, rival.interpreter, home)
+    }
+  } by {
+    spec captions = pushed(
+      rival.captions, rival.partner, rival.interpreter, least.captions, least.interpreter, screen,
+    )
+    spec partner = pushed(
+      rival.partner, rival.captions, rival.interpreter, least.interpreter, least.captions, screen,
+    )
+    prove caption_spots.has(captions) and partner_spots.has(partner)
+    prove Anchors { interpreter: rival.interpreter, captions, partner }.is_sound(screen, least)
+    prove beats(best.interpreter, captions, partner, home, screen, least)
   }
 
   best
 }
 
+fn in_closest_gap(
+  home: Rect,
+  captions: Rect,
+  partner: Rect,
+  screen: Extent,
+  least: Minimums,
+) -> Anchors? {
+  require home.is_on(screen) and home.extent().holds(least.interpreter)
+  claim if result is some(trial) { trial.is_sound(screen, least) }
+  claim every interpreter: Rect {
+    if (Anchors { interpreter, captions, partner }).is_sound(screen, least) {
+      result is some(trial) and space.is_as_close(trial.interpreter, interpreter, home)
+    }
+  }
+
+  interpreter = try space.closest_part(home, least.interpreter, screen, [captions, partner])
+  trial = Anchors { interpreter, captions, partner }
+  if trial.is_sound(screen, least) { trial } else { none }
+}
+
 // Along each axis, a block that's pushed aside ends up against an edge, or against the other one.
 fn spots(size: Extent, other: Extent, screen: Extent) -> List<Rect> {
+  claim every rect: Rect {
+    if rect.extent() == size
+        and is_stop(rect.x, size.width, other.width, screen.width)
+        and is_stop(rect.y, size.height, other.height, screen.height) {
+      result.has(rect)
+    }
+  }
+
   (right, bottom) = (screen.width - size.width, screen.height - size.height)
   [0, other.width, right - other.width, right].flat_map(
     x => [0, other.height, bottom - other.height, bottom].map(y => size.at(x, y))
   )
 }
 
-// The interpreter's place counts first, then the interpreter's size, and then the captions' place.
-fn upheaval(anchors: Anchors, home: Rect, drawn: Anchors) -> (Int, Int, Int) {
-  signer = anchors.interpreter
-  (signer.overhang(home), -signer.width * signer.height, anchors.captions.overhang(drawn.captions))
+// The interpreter's place counts first, then the interpreter's size, and then the others' places.
+fn upheaval(anchors: Anchors, home: Rect, drawn: Anchors) -> (Int, Int, Int, Int) {
+  (
+    anchors.interpreter.overhang(home),
+    -anchors.interpreter.extent().area(),
+    anchors.captions.overhang(drawn.captions),
+    anchors.partner.overhang(drawn.partner),
+  )
 }
 
-// Keeps this percentage of the size that `rect` has beyond `least`.
-fn shrunk(rect: Rect, least: Extent, percent: Int) -> Rect {
-  Rect {
-    ..rect,
-    width: least.width + (rect.width - least.width) * percent / 100,
-    height: least.height + (rect.height - least.height) * percent / 100,
+// Has the other two make way for the interpreter.
+fn around(interpreter: Rect, drawn: Anchors, screen: Extent, least: Minimums) -> Anchors? {
+  proved require interpreter.is_on(screen) and interpreter.extent().holds(least.interpreter)
+  claim if result is some(anchors) {
+    anchors.is_sound(screen, least) and anchors.interpreter == interpreter
   }
-}
 
-// Puts the interpreter at `wish`, and has the other two make way.
-fn around(wish: Rect, drawn: Anchors, screen: Extent, least: Minimums) -> Anchors? {
-  require screen.holds(least.interpreter)
-  claim if result is some(anchors) { anchors.is_sound(screen, least) }
-
-  interpreter = wish.kept_on(screen, least.interpreter)
   captions = try space.nearest_free(drawn.captions, least.captions, screen, [interpreter])
   spot = space.nearest_free(drawn.partner, least.interpreter, screen, [interpreter, captions])
   if spot is some(partner) { return Anchors { interpreter, captions, partner } }
@@ -176,4 +234,56 @@ pub fn pack(screen: Extent, least: Minimums) -> Anchors? {
     Anchors { interpreter, partner: signer.at(0, height), captions: text.at(0, 2 * height) },
   ]
   packings.first_where(packing => packing.is_sound(screen, least))
+}
+
+// With the other two in these places, the interpreter can't do better than `best`.
+spec fn beats(
+  best: Rect,
+  captions: Rect,
+  partner: Rect,
+  home: Rect,
+  screen: Extent,
+  least: Minimums,
+) -> Bool {
+  every interpreter: Rect {
+    if (Anchors { interpreter, captions, partner }).is_sound(screen, least) {
+      space.is_as_close(best, interpreter, home)
+    }
+  }
+}
+
+spec fn is_stop(start: Int, length: Int, other: Int, whole: Int) -> Bool {
+  start == 0 or start == other or start == whole - length - other or start == whole - length
+}
+
+// The spot that `block` can be shrunk and pushed to, staying on its side of the other two.
+spec fn pushed(
+  block: Rect,
+  other: Rect,
+  signer: Rect,
+  size: Extent,
+  other_size: Extent,
+  screen: Extent,
+) -> Rect {
+  require size.width > 0 and size.height > 0 and other_size.width > 0 and other_size.height > 0
+  require screen.holds(size) and screen.holds(other_size)
+
+  (right, bottom) = (screen.width - size.width, screen.height - size.height)
+  x = if block.right() <= signer.x {
+    if other.right() <= block.x { other_size.width } else { 0 }
+  } else if block.right() <= other.x {
+    if signer.right() <= block.x { right - other_size.width } else { 0 }
+  } else {
+    right
+  }
+
+  y = if block.bottom() <= signer.y {
+    if other.bottom() <= block.y { other_size.height } else { 0 }
+  } else if block.bottom() <= other.y {
+    if signer.bottom() <= block.y { bottom - other_size.height } else { 0 }
+  } else {
+    bottom
+  }
+
+  size.at(x, y)
 }

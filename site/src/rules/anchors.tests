@@ -24,8 +24,11 @@ test "an interpreter who's drawn too small grows to the minimum" {
 }
 
 test "an interpreter who fills the screen shrinks only until there's room for the others" {
-  expect place(Anchors { ..drawn, interpreter: Rect(0, 0, 100, 60) }, screen, least)
-    == Anchors { ..drawn, interpreter: Rect(0, 0, 65, 45), partner: Rect(65, 0, 30, 40) }
+  expect place(Anchors { ..drawn, interpreter: Rect(0, 0, 100, 60) }, screen, least) == Anchors {
+    interpreter: Rect(0, 0, 70, 50),
+    captions: Rect(0, 50, 100, 10),
+    partner: Rect(70, 0, 30, 40),
+  }
 }
 
 test "captions give up spare room for a handover" {

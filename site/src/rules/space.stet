@@ -33,15 +33,47 @@ pub fn nearest_free(wish: Rect, least: Extent, screen: Extent, taken: [Rect]) ->
   best
 }
 
-// In each gap that holds `least`, the part of `wish` that's there, grown to `least` if it's
-// smaller.
-pub fn closest_parts(wish: Rect, least: Extent, screen: Extent, taken: [Rect]) -> List<Rect> {
-  free_rooms(screen, taken).filter(room => room.extent().holds(least)).map(room => {
-    width = max(min(wish.right(), room.right()) - max(wish.x, room.x), least.width)
-    height = max(min(wish.bottom(), room.bottom()) - max(wish.y, room.y), least.height)
-    x = wish.x.clamp(room.x, room.right() - width)
-    Rect(x, wish.y.clamp(room.y, room.bottom() - height), width, height)
-  })
+// The free place that sticks out of `wish` the least, and then is the largest.
+pub fn closest_part(wish: Rect, least: Extent, screen: Extent, taken: [Rect]) -> Rect? {
+  require least.width > 0 and least.height > 0 and wish.extent().holds(least)
+  claim if result is some(part) { is_free(part, screen, taken) and part.extent().holds(least) }
+  claim every rival: Rect {
+    if is_free(rival, screen, taken) and rival.extent().holds(least) {
+      result is some(part) and is_as_close(part, rival, wish)
+    }
+  }
+
+  free_rooms(screen, taken)
+    .filter(room => room.extent().holds(least))
+    .map(room => part_in(room, wish, least))
+    .min_by(part => (part.overhang(wish), -part.extent().area()))
+}
+
+// The part of `wish` that's in the room, grown to `least` if it's smaller.
+fn part_in(room: Rect, wish: Rect, least: Extent) -> Rect {
+  require least.width > 0 and least.height > 0
+  require wish.extent().holds(least) and room.extent().holds(least)
+  claim result.is_inside(room) and result.extent().holds(least)
+  claim every rival: Rect {
+    if rival.is_inside(room) and rival.extent().holds(least) { is_as_close(result, rival, wish) }
+  }
+
+  width = max(min(wish.right(), room.right()) - max(wish.x, room.x), least.width)
+  height = max(min(wish.bottom(), room.bottom()) - max(wish.y, room.y), least.height)
+  x = wish.x.clamp(room.x, room.right() - width)
+  Rect(x, wish.y.clamp(room.y, room.bottom() - height), width, height)
+}
+
+// `rect` has moved less far from `wish` than `rival` has, or else as far and is no smaller.
+pub spec fn is_as_close(rect: Rect, rival: Rect, wish: Rect) -> Bool {
+  rect.overhang(wish) < rival.overhang(wish)
+    or (rect.overhang(wish) == rival.overhang(wish)
+      and rect.width * rect.height >= rival.width * rival.height)
+}
+
+pub proof fn only_itself_is_as_close(rect: Rect, wish: Rect) {
+  require rect.width > 0 and rect.height > 0
+  claim if is_as_close(rect, wish, wish) { rect == wish }
 }
 
 // The rooms overlap each other, so that any free rectangle lies wholly within one of them.

@@ -107,7 +107,7 @@ test "an interpreter who would crowd out a handover is trimmed, and she's told w
   }
 
   expect tab.is_visible(
-    "Interpreter: trimmed to 888 × 468 to leave room for captions and a handover."
+    "Interpreter: trimmed to 980 × 600 to leave room for captions and a handover."
   )
 }
 

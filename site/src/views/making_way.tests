@@ -54,11 +54,3 @@ test "an interpreter as wide as the tablet is left whole in every situation" {
     expect place_of(tab, ".signer.active") == [0, 400, 820, 700]
   }
 }
-
-test "an interpreter who has to be trimmed keeps the largest area that there is" {
-  tab = open_on("Laptop")
-  type_for(tab, "Interpreter", "Height", 600)
-  type_for(tab, "Interpreter", "Width", 1280)
-  expect notes(tab)[0]
-    == "Interpreter: trimmed to 980 × 600 to leave room for captions and a handover."
-}
