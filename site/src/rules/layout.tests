@@ -1,5 +1,7 @@
 import ./arrangement { People }
 import ./needs { Setting }
+import ./profile { Device, Profile }
+import ./situation { Situation }
 
 // The second interpreter is drawn where the speaker sits while slides are shared.
 const plan = Arrangement {
@@ -82,4 +84,31 @@ test "however she draws and whatever happens, every tile is on the screen and of
   for at, tile in tiles {
     expect tile.is_on(drawn.screen()) and tiles[..at].all(other => other.is_apart_from(tile))
   }
+}
+
+test "on a fresh page, just these blocks make way" {
+  hers = Profile {}
+  var displaced = List<(Device, Situation, Block, Rect?)>()
+  for device in [Device.laptop, Device.monitor, Device.tablet] {
+    for when in Situation.all {
+      shown = lay_out(hers.plan(device), hers.needs, when.sample(0)) else panic("it's possible")
+      for block in Block.all.filter(block => when.has(block)) {
+        place = shown.place_of(block)
+        if place != hers.plan(device).drawn(block, when.is_sharing) {
+          displaced.push((device, when, block, place))
+        }
+      }
+    }
+  }
+
+  expect displaced == [
+    (:laptop, :handover, :gallery, Rect(450, 0, 830, 300)),
+    (:laptop, :busiest, :speaker, none),
+    (:monitor, :handover, :gallery, Rect(680, 0, 1240, 450)),
+    (:monitor, :busiest, :speaker, Rect(680, 0, 680, 170)),
+    (:monitor, :busiest, :gallery, Rect(1360, 0, 560, 170)),
+    (:tablet, :handover, :speaker, Rect(480, 120, 340, 420)),
+    (:tablet, :handover, :gallery, Rect(0, 0, 480, 540)),
+    (:tablet, :busiest, :speaker, none),
+  ]
 }

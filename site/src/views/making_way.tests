@@ -1,6 +1,6 @@
 // Where blocks go when her drawing doesn't fit, and what Arrange says of them.
 import test_tabs { BrowserTab, css, open_tab }
-import ../helpers { place_of }
+import ../helpers { place_of, verdict }
 import ../rules/situation { Situation }
 
 with test_tabs
@@ -53,4 +53,38 @@ test "an interpreter as wide as the tablet is left whole in every situation" {
     tab.click(when.label)
     expect place_of(tab, ".signer.active") == [0, 400, 820, 700]
   }
+}
+
+test "captions that are pushed onto the interpreter go back whole" {
+  tab = open_on("Tablet")
+  type_for(tab, "Captions", "From top", each(860, 830, 920, 950))
+  expect place_of(tab, ".captions") == [0, 960, 820, 140]
+  expect notes(tab) == ["Captions: moved to make room."]
+  tab.click("Rehearse")
+  expect tab.is_visible("Captions are 41 px")
+}
+
+test "a speaker who's nearly all under the interpreter goes back whole" {
+  tab = open_on("Monitor")
+  type_for(tab, "Speaker", "From top", 440)
+  expect place_of(tab, ".speaking") == [0, 0, 680, 450]
+}
+
+test "when the interpreter crosses the laptop, the others take all the room that they can" {
+  tab = open_on("Laptop")
+  type_for(tab, "Interpreter", "From left", 830)
+  expect place_of(tab, ".captions") == [450, 190, 830, 110]
+  expect place_of(tab, ".slides") == [0, 300, 830, 420]
+  tab.click("Handover with slides")
+  expect place_of(tab, ".speaking") == [450, 0, 450, 190] and verdict(tab) == "Works for me"
+}
+
+test "the captions give the second interpreter no more than her minimum for them" {
+  // The two have the top 400 px, and an interpreter needs 270.
+  tab = open_on("Tablet")
+  type_for(tab, "Interpreter", "Width", 820)
+  type_for(tab, "Interpreter", "Height", 700)
+  tab.click("Handover")
+  expect place_of(tab, ".captions") == [0, 270, 820, 130]
+  expect place_of(tab, ".signer.partner") == [480, 0, 340, 270]
 }
