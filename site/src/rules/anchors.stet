@@ -3,7 +3,7 @@
 // looking at it, which is what keeps them steady.
 import json { Json }
 import ./geometry { Extent, Rect }
-import ./space
+import ./space { disturbance }
 
 // This is far more than her sliders can ask for, and small enough that packing two can't overflow.
 const largest_signer = Extent { width: 100_000, height: 100_000 }
@@ -74,6 +74,8 @@ pub fn place(drawn: Anchors, screen: Extent, least: Minimums) -> Anchors? {
     }
   }
 
+  claim if result is some(anchors) { make_way_least(anchors, drawn, screen, least) }
+
   if drawn.is_sound(screen, least) { return drawn }
 
   packed = try pack(screen, least)
@@ -85,6 +87,26 @@ pub fn place(drawn: Anchors, screen: Extent, least: Minimums) -> Anchors? {
   best = with_least_move(home, drawn, screen, least, packed)
   proof space.only_itself_is_as_close(best.interpreter, home)
   around(best.interpreter, drawn, screen, least) else best
+}
+
+// The captions have the least disturbing place that leaves room for a second interpreter, who has
+// the least disturbing one that's left.
+pub spec fn make_way_least(
+  placed: Anchors,
+  drawn: Anchors,
+  screen: Extent,
+  least: Minimums,
+) -> Bool {
+  space.is_no_larger(placed.captions, drawn.captions, least.captions)
+    and space.is_no_larger(placed.partner, drawn.partner, least.interpreter)
+    and every rival: Anchors {
+      if rival.is_sound(screen, least) and rival.interpreter == placed.interpreter {
+        disturbance(drawn.captions, placed.captions) <= disturbance(drawn.captions, rival.captions)
+          and (rival.captions != placed.captions
+            or disturbance(drawn.partner, placed.partner)
+              <= disturbance(drawn.partner, rival.partner))
+      }
+    }
 }
 
 // Pushes the captions and the second interpreter out of the way, in every way that they can be, and

@@ -132,6 +132,28 @@ pub proof fn margin_moves_nothing(plan: Arrangement, wanted: Needs, other: Needs
   }
 }
 
+// A block that's smaller than she drew it can't grow on any side without running into another. The
+// captions also stay off the second interpreter's place between handovers.
+pub proof fn no_block_could_grow(
+  plan: Arrangement,
+  wanted: Needs,
+  now: Meeting,
+  block: Block,
+  larger: Rect,
+) {
+  require block != :interpreter and larger.is_on(plan.screen())
+  require space.is_no_larger(larger, plan.drawn(block, now.is_sharing), wanted.least(block))
+
+  spec placed = anchors.place(plan.anchors, plan.screen(), wanted.minimums())
+  claim if lay_out(plan, wanted, now) returns some(shown)
+      and shown.place_of(block) is some(rect)
+      and rect.is_inside(larger)
+      and (every other in Block.all { other == block or misses(shown.place_of(other), larger) })
+      and (block != :captions or misses(placed?.partner, larger)) {
+    larger == rect
+  }
+}
+
 // Each block, in order of priority, takes the free place that's nearest to where she drew it.
 fn share_out(plan: Arrangement, wanted: Needs, is_sharing: Bool, anchored: [Rect]) -> Shared {
   claim avoids(result, anchored) and is_shared_fairly(result, plan.screen(), wanted)
@@ -160,7 +182,8 @@ fn share_out(plan: Arrangement, wanted: Needs, is_sharing: Bool, anchored: [Rect
 }
 
 // A block gives way only to the anchors and to the blocks that she put before it. If those leave
-// it where she drew it, it's there, and if they leave it any room at all, it's shown.
+// it where she drew it, it's there, and if they leave it any room at all, it's shown in the least
+// disturbing place that there is.
 spec fn follows_priorities(
   shared: Shared,
   plan: Arrangement,
@@ -189,7 +212,10 @@ spec fn had_its_pick(
     if is_shown_at(rect, plan.screen(), wanted.least(block))
         and (every anchor in anchored { rect.is_apart_from(anchor) })
         and (every other in ahead { misses(shared.place_of(other), rect) }) {
-      tile is not none and (rect != wish or tile == wish)
+      tile is some(place)
+        and (rect != wish or place == wish)
+        and space.is_no_larger(place, wish, wanted.least(block))
+        and space.disturbance(wish, place) <= space.disturbance(wish, rect)
     }
   }
 }

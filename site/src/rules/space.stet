@@ -5,14 +5,15 @@ pub fn is_free(rect: Rect, screen: Extent, taken: [Rect]) -> Bool {
   rect.is_on(screen) and taken.all(other => rect.is_apart_from(other))
 }
 
-// The free place that's most like `wish` and no smaller than `least`, if there is one.
+// The free place that disturbs `wish` least and is no smaller than `least`, if there is one.
 pub fn nearest_free(wish: Rect, least: Extent, screen: Extent, taken: [Rect]) -> Rect? {
   require least.width > 0 and least.height > 0
   claim if result is some(rect) { is_free(rect, screen, taken) and rect.extent().holds(least) }
   claim if is_free(wish, screen, taken) and wish.extent().holds(least) { result == wish }
-  claim if result is none {
-    every rect: Rect {
-      not (is_free(rect, screen, taken) and rect.extent().holds(least))
+  claim if result is some(rect) { is_no_larger(rect, wish, least) }
+  claim every rival: Rect {
+    if is_free(rival, screen, taken) and rival.extent().holds(least) {
+      result is some(rect) and disturbance(wish, rect) <= disturbance(wish, rival)
     }
   }
 
@@ -147,7 +148,12 @@ fn squeeze_span(start: Int, length: Int, least: Int, low: Int, high: Int) -> (In
 }
 
 // Losing size counts for more than moving does. A block that's only trimmed hasn't moved.
-fn disturbance(wish: Rect, rect: Rect) -> Int {
+pub fn disturbance(wish: Rect, rect: Rect) -> Int {
   lost = max(wish.width - rect.width, 0) + max(wish.height - rect.height, 0)
   rect.overhang(wish) + 3 * lost
+}
+
+// It's no wider or taller than `wish`, except to reach `least`.
+pub spec fn is_no_larger(rect: Rect, wish: Rect, least: Extent) -> Bool {
+  rect.width <= max(wish.width, least.width) and rect.height <= max(wish.height, least.height)
 }

@@ -51,3 +51,39 @@ test "a place is found whenever trying every position finds one" (
 
   expect (nearest_free(Rect(3, 3, 5, 5), wanted, small, taken) is not none) == has_room
 }
+
+// README.md's count along one axis: how far the span sticks out of the wish, and three for each
+// pixel that it has lost.
+fn cost(start: Int, length: Int, wish_start: Int, wish_length: Int) -> Int {
+  max(wish_start - start, 0)
+    + max(start + length - wish_start - wish_length, 0)
+    + 3 * max(wish_length - length, 0)
+}
+
+test "trying every place and size finds none that's less disturbing" (
+  blocks: List<(Step, Step, Step, Step)>,
+  drawn: (Step, Step, Step, Step),
+  width: Step,
+  height: Step,
+) {
+  small = Extent { width: 10, height: 10 }
+  taken =
+    blocks[..min(blocks.size, 3)].map(((x, y, across, down)) => Rect(x - 1, y - 1, across, down))
+  wish = Rect(drawn.0 - 1, drawn.1 - 1, drawn.2, drawn.3)
+  placed = nearest_free(wish, Extent { width, height }, small, taken) else return
+  expect placed.width <= max(wish.width, width) and placed.height <= max(wish.height, height)
+
+  paid = cost(placed.x, placed.width, wish.x, wish.width)
+    + cost(placed.y, placed.height, wish.y, wish.height)
+  for x in 0..10 {
+    for y in 0..10 {
+      for across in width..=10 - x {
+        for down in height..=10 - y {
+          if is_free(Rect(x, y, across, down), small, taken) {
+            expect paid <= cost(x, across, wish.x, wish.width) + cost(y, down, wish.y, wish.height)
+          }
+        }
+      }
+    }
+  }
+}
