@@ -100,6 +100,7 @@ test "a gallery is judged when it's full, even if that takes thousands of people
   hers.laptop = hers.laptop.resized(4000, 4000)
   hers.laptop.anchors.interpreter = Rect(0, 2280, 2000, 1720)
   hers.laptop.anchors.captions = Rect(2000, 2280, 2000, 1720)
+  hers.laptop.slides = Rect(1406, 611, 2594, 1669)
   hers.laptop.talking.gallery = Rect(0, 0, 4000, 2280)
   expect write(hers).setups[0].advice.ends_with("captions. The speaker is too small in Discussion.")
 }

@@ -86,7 +86,7 @@ pub fn place(drawn: Anchors, screen: Extent, least: Minimums) -> Anchors? {
 
   best = with_least_move(home, drawn, screen, least, packed)
   proof space.only_itself_is_as_close(best.interpreter, home)
-  around(best.interpreter, drawn, screen, least) else best
+  around(best.interpreter, drawn, screen, least)
 }
 
 // The captions have the least disturbing place that leaves room for a second interpreter, who has
@@ -222,17 +222,104 @@ fn upheaval(anchors: Anchors, home: Rect, drawn: Anchors) -> (Int, Int, Int, Int
 fn around(interpreter: Rect, drawn: Anchors, screen: Extent, least: Minimums) -> Anchors? {
   proved require interpreter.is_on(screen) and interpreter.extent().holds(least.interpreter)
   claim if result is some(anchors) {
-    anchors.is_sound(screen, least) and anchors.interpreter == interpreter
+    anchors.is_sound(screen, least)
+      and anchors.interpreter == interpreter
+      and make_way_least(anchors, drawn, screen, least)
   }
 
-  captions = try space.nearest_free(drawn.captions, least.captions, screen, [interpreter])
-  spot = space.nearest_free(drawn.partner, least.interpreter, screen, [interpreter, captions])
-  if spot is some(partner) { return Anchors { interpreter, captions, partner } }
+  claim if result is none {
+    every rival: Anchors {
+      not (rival.is_sound(screen, least) and rival.interpreter == interpreter)
+    }
+  }
 
-  // The captions left no room for a handover, so this time they choose last.
-  partner = try space.nearest_free(drawn.partner, least.interpreter, screen, [interpreter])
-  trimmed = try space.nearest_free(drawn.captions, least.captions, screen, [interpreter, partner])
-  Anchors { interpreter, captions: trimmed, partner }
+  if captions_first(interpreter, none, drawn, screen, least) is some(anchors) { return anchors }
+
+  // The captions left no room for a handover, so they're kept off each corner that could have one.
+  corners = space.corners(least.interpreter, screen, [interpreter])
+  var best: Anchors? = none
+  for done, corner in corners {
+    invariant every tried in corners[..done] {
+      every rival: Rect {
+        if space.is_free(rival, screen, [interpreter, tried])
+            and rival.extent().holds(least.captions) {
+          best is some(anchors)
+            and disturbance(drawn.captions, anchors.captions) <= disturbance(drawn.captions, rival)
+        }
+      }
+    }
+
+    invariant if best is some(anchors) { is_settled(anchors, interpreter, drawn, screen, least) }
+
+    trial = captions_first(interpreter, corner, drawn, screen, least) else continue
+    if best is some(rival) and disturbances(rival, drawn) <= disturbances(trial, drawn) { continue }
+    best = trial
+  }
+
+  prove every rival: Anchors {
+    if rival.is_sound(screen, least) and rival.interpreter == interpreter {
+      best is some(anchors)
+        and disturbance(drawn.captions, anchors.captions)
+          <= disturbance(drawn.captions, rival.captions)
+    }
+  } by {
+    prove space.is_free(rival.partner, screen, [interpreter])
+    prove any corner in corners { corner.is_apart_from(rival.captions) }
+    prove any corner in corners { space.is_free(rival.captions, screen, [interpreter, corner]) }
+  }
+
+  best
+}
+
+// The captions choose first, from all but any place that's `held` for the second interpreter.
+fn captions_first(
+  interpreter: Rect,
+  held: Rect?,
+  drawn: Anchors,
+  screen: Extent,
+  least: Minimums,
+) -> Anchors? {
+  proved require interpreter.is_on(screen) and interpreter.extent().holds(least.interpreter)
+  claim if result is some(anchors) { is_settled(anchors, interpreter, drawn, screen, least) }
+  claim every rival: Anchors {
+    if rival.is_sound(screen, least)
+        and rival.interpreter == interpreter
+        and (held is none or rival.partner == held) {
+      if result is some(anchors) {
+        disturbance(drawn.captions, anchors.captions) <= disturbance(drawn.captions, rival.captions)
+      } else {
+        held is none
+      }
+    }
+  }
+
+  avoided: List<Rect> = if held is some(corner) { [interpreter, corner] } else { [interpreter] }
+  captions = try space.nearest_free(drawn.captions, least.captions, screen, avoided)
+  partner =
+    try space.nearest_free(drawn.partner, least.interpreter, screen, [interpreter, captions])
+  Anchors { interpreter, captions, partner }
+}
+
+fn disturbances(placed: Anchors, drawn: Anchors) -> (Int, Int) {
+  (disturbance(drawn.captions, placed.captions), disturbance(drawn.partner, placed.partner))
+}
+
+spec fn is_settled(
+  placed: Anchors,
+  interpreter: Rect,
+  drawn: Anchors,
+  screen: Extent,
+  least: Minimums,
+) -> Bool {
+  placed.is_sound(screen, least)
+    and placed.interpreter == interpreter
+    and space.is_no_larger(placed.captions, drawn.captions, least.captions)
+    and space.is_no_larger(placed.partner, drawn.partner, least.interpreter)
+    and every partner: Rect {
+      if (Anchors { ..placed, partner }).is_sound(screen, least) {
+        disturbance(drawn.partner, placed.partner) <= disturbance(drawn.partner, partner)
+      }
+    }
 }
 
 // Packs the anchors into a corner at their minimum sizes. A straight cut can always part one of

@@ -31,9 +31,10 @@ test "an interpreter who fills the screen shrinks only until there's room for th
   }
 }
 
-test "captions give up spare room for a handover" {
+test "captions give up just the room that a handover needs" {
   greedy = Anchors { ..drawn, captions: Rect(40, 0, 60, 60) }
-  expect place(greedy, screen, least) == Anchors { ..drawn, captions: Rect(40, 40, 60, 20) }
+  expect place(greedy, screen, least)
+    == Anchors { ..drawn, captions: Rect(40, 30, 60, 30), partner: Rect(40, 0, 40, 30) }
 }
 
 test "each tightest screen fits, and one a pixel smaller doesn't" {

@@ -152,6 +152,44 @@ pub proof fn no_block_could_grow(
       and (block != :captions or misses(placed?.partner, larger)) {
     larger == rect
   }
+
+  if lay_out(plan, wanted, now) returns some(shown)
+      and shown.place_of(block) is some(rect)
+      and rect.is_inside(larger)
+      and (every other in Block.all { other == block or misses(shown.place_of(other), larger) })
+      and (block != :captions or misses(placed?.partner, larger))
+      and placed is some(fixed) {
+    spec wish = plan.drawn(block, now.is_sharing)
+    prove every other: Block { other == block or misses(shown.place_of(other), larger) }
+    prove misses(shown.place_of(:interpreter), larger)
+    prove block == :captions or misses(shown.place_of(:captions), larger)
+    prove block == :partner or misses(shown.place_of(:partner), larger)
+    prove rect.extent().holds(wanted.least(block))
+    if block == :captions {
+      prove Anchors { ..fixed, captions: larger }.is_sound(plan.screen(), wanted.minimums())
+      prove space.disturbance(wish, rect) <= space.disturbance(wish, larger)
+    } else if block == :partner {
+      prove Anchors { ..fixed, partner: larger }.is_sound(plan.screen(), wanted.minimums())
+      prove space.disturbance(wish, rect) <= space.disturbance(wish, larger)
+    } else if wanted.priorities.find(block) is some(rank) {
+      prove had_its_pick(
+        shown.shared,
+        block,
+        wanted.priorities[..rank],
+        plan,
+        wanted,
+        now.is_sharing,
+        anchors_of(shown),
+      )
+      prove every anchor in anchors_of(shown) { larger.is_apart_from(anchor) }
+      prove every other in wanted.priorities[..rank] {
+        misses(shown.shared.place_of(other), larger)
+      }
+
+      prove is_shown_at(larger, plan.screen(), wanted.least(block))
+      prove space.disturbance(wish, rect) <= space.disturbance(wish, larger)
+    }
+  }
 }
 
 // Each block, in order of priority, takes the free place that's nearest to where she drew it.

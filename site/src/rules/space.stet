@@ -19,19 +19,9 @@ pub fn nearest_free(wish: Rect, least: Extent, screen: Extent, taken: [Rect]) ->
 
   if is_free(wish, screen, taken) and wish.extent().holds(least) { return wish }
 
-  var best: Rect? = none
-  rooms = free_rooms(screen, taken)
-  for done, room in rooms {
-    invariant best is not none or every tried in rooms[..done] { not tried.extent().holds(least) }
-
-    if not room.extent().holds(least) { continue }
-
-    place = squeeze(wish, least, room)
-    if best is some(rival) and disturbance(wish, rival) <= disturbance(wish, place) { continue }
-    best = place
-  }
-
-  best
+  rooms_for(least, screen, taken)
+    .map(room => squeeze(wish, least, room))
+    .min_by(place => disturbance(wish, place))
 }
 
 // The free place that sticks out of `wish` the least, and then is the largest.
@@ -44,8 +34,7 @@ pub fn closest_part(wish: Rect, least: Extent, screen: Extent, taken: [Rect]) ->
     }
   }
 
-  free_rooms(screen, taken)
-    .filter(room => room.extent().holds(least))
+  rooms_for(least, screen, taken)
     .map(room => part_in(room, wish, least))
     .min_by(part => (part.overhang(wish), -part.extent().area()))
 }
@@ -75,6 +64,28 @@ pub spec fn is_as_close(rect: Rect, rival: Rect, wish: Rect) -> Bool {
 pub proof fn only_itself_is_as_close(rect: Rect, wish: Rect) {
   require rect.width > 0 and rect.height > 0
   claim if is_as_close(rect, wish, wish) { rect == wish }
+}
+
+// Places of this size in the top left and bottom right corners of each gap. Whatever side of
+// something a free place is on, it can be pushed further that way into one of these.
+pub fn corners(size: Extent, screen: Extent, taken: [Rect]) -> List<Rect> {
+  require size.width > 0 and size.height > 0
+  claim every corner in result { is_free(corner, screen, taken) and corner.extent() == size }
+  claim every rect: Rect {
+    every other: Rect {
+      if is_free(rect, screen, taken) and rect.extent().holds(size) and rect.is_apart_from(other) {
+        any corner in result { corner.is_apart_from(other) }
+      }
+    }
+  }
+
+  rooms = rooms_for(size, screen, taken)
+  rooms.map(room => size.at(room.x, room.y))
+    + rooms.map(room => size.at(room.right() - size.width, room.bottom() - size.height))
+}
+
+fn rooms_for(least: Extent, screen: Extent, taken: [Rect]) -> List<Rect> {
+  free_rooms(screen, taken).filter(room => room.extent().holds(least))
 }
 
 // The rooms overlap each other, so that any free rectangle lies wholly within one of them.
@@ -130,21 +141,22 @@ fn rooms_around(obstacle: Rect, room: Rect) -> List<Rect> {
   sides.filter(side => side.width > 0 and side.height > 0)
 }
 
+// Keeping a pixel costs at most one of moving, so a block keeps all that the room has space for.
 fn squeeze(wish: Rect, least: Extent, room: Rect) -> Rect {
+  require least.width > 0 and least.height > 0 and room.extent().holds(least)
   claim result.is_inside(room)
-  claim if room.extent().holds(least) { result.extent().holds(least) }
+    and result.extent().holds(least)
+    and is_no_larger(result, wish, least)
+  claim every rival: Rect {
+    if rival.is_inside(room) and rival.extent().holds(least) {
+      disturbance(wish, result) <= disturbance(wish, rival)
+    }
+  }
 
-  (x, width) = squeeze_span(wish.x, wish.width, least.width, room.x, room.right())
-  (y, height) = squeeze_span(wish.y, wish.height, least.height, room.y, room.bottom())
-  Rect(x, y, width, height)
-}
-
-// Along one axis, a span that reaches into the room is trimmed to it. One that lies outside has to
-// move anyway, so it keeps what it can of its length. Returns the new start and length.
-fn squeeze_span(start: Int, length: Int, least: Int, low: Int, high: Int) -> (Int, Int) {
-  overlap = min(start + length, high) - max(start, low)
-  kept = min(max(if overlap > 0 { overlap } else { length }, least), high - low)
-  (start.clamp(low, high - kept), kept)
+  width = min(max(wish.width, least.width), room.width)
+  height = min(max(wish.height, least.height), room.height)
+  x = wish.x.clamp(room.x, room.right() - width)
+  Rect(x, wish.y.clamp(room.y, room.bottom() - height), width, height)
 }
 
 // Losing size counts for more than moving does. A block that's only trimmed hasn't moved.

@@ -2,12 +2,16 @@ const screen = Extent { width: 100, height: 60 }
 const least = Extent { width: 30, height: 20 }
 const left_column = [Rect(0, 0, 40, 60)]
 
-test "a block that's partly in the way is trimmed" {
-  expect nearest_free(Rect(20, 10, 60, 30), least, screen, left_column) == Rect(40, 10, 40, 30)
+test "a block that's partly in the way moves aside, and is only trimmed to fit the gap" {
+  expect nearest_free(Rect(20, 10, 60, 30), least, screen, left_column) == Rect(40, 10, 60, 30)
+  expect nearest_free(Rect(0, 10, 50, 30), least, screen, left_column) == Rect(40, 10, 50, 30)
+  expect nearest_free(Rect(20, 10, 80, 30), least, screen, left_column) == Rect(40, 10, 60, 30)
 }
 
 test "a block is never trimmed below its minimum" {
-  expect nearest_free(Rect(0, 10, 50, 30), least, screen, left_column) == Rect(40, 10, 30, 30)
+  // Losing a pixel would disturb it far less, but it has none to spare.
+  expect nearest_free(Rect(0, 10, 30, 30), least, screen, [Rect(29, 0, 21, 60)])
+    == Rect(50, 10, 30, 30)
 }
 
 test "a block that's wholly in the way moves, and keeps its size" {

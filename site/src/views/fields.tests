@@ -52,7 +52,7 @@ test "a number that's still being typed is kept when a finger drags another bloc
   tab.finger_down(css(".handles"), 100.0, 100.0)
   tab.finger_move(css(".handles"), 100.0, 130.0)
   tab.finger_up()
-  expect place_of(tab, ".speaking") != [0, 0, 450, 300]
+  expect tab.texts(css("#selected-block")) == ["Speaker"] and tab.value("From top") != "0"
   expect place_of(tab, ".signer.active") == [0, 300, 400, 420]
 }
 

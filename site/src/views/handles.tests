@@ -33,11 +33,11 @@ test "a corner stops at her minimum" {
   expect place_of(tab, ".signer.active") == [0, 450, 300, 270]
 }
 
-test "slides that are held over the interpreter are trimmed, and cover nothing" {
+test "slides that are held over the interpreter stay whole beside them, and cover nothing" {
   tab = open_tab("/")
   hold(tab, (800.0, 400.0), (600.0, 400.0))
   expect place_of(tab, ".wish") == [250, 110, 830, 500]
-  expect place_of(tab, ".slides") == [450, 110, 630, 500]
+  expect place_of(tab, ".slides") == [450, 110, 830, 500]
   expect place_of(tab, ".signer.active") == [0, 300, 450, 420]
 }
 
@@ -56,9 +56,10 @@ test "a touch that's canceled changes nothing" {
   tab.visit("/")
   tab.finger_down(css(layer), 100.0, 100.0)
   tab.finger_move(css(layer), 160.0, 100.0)
-  expect place_of(tab, ".speaking") != [0, 0, 450, 300]
+  expect place_of(tab, ".wish") != [0, 0, 450, 300]
   tab.cancel_touch()
   expect place_of(tab, ".speaking") == [0, 0, 450, 300]
+  expect tab.count(css(".wish")) == 0 and tab.is_disabled("Undo")
 }
 
 test "at actual size, a block and its minimum are as large as their figures say" {
