@@ -77,3 +77,14 @@ test "the preview, the download and the copied text give the same limits" {
   expect tab.downloads()[0].text().contains("Works, with limits</span></h3>\n<p>{advice}</p>")
   expect tab.copied()?.contains("Monitor, 1920 × 1080: Works, with limits\n{advice}\n") == true
 }
+
+test "the preview, the download and the copied text give the width and height that she needs" {
+  tab = open_tab("/")
+  tab.type("Speaker: minimum width", "160")
+  tab.type("Gallery: minimum face width", "140")
+  for button in ["Share", "Download the guide", "Copy as text"] { tab.click(button) }
+  sizes = "After those, slides (at least 480 × 270 px), then the speaker (at least 160 × 120 px), then other faces (at least 140 × 105 px)."
+  expect tab.texts(css(".guide li"))[2] == sizes
+  expect tab.downloads()[0].text().contains("<li>{sizes}</li>")
+  expect tab.copied()?.contains("\n- {sizes}\n") == true
+}
