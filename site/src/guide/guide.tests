@@ -1,3 +1,4 @@
+import ../rules/blocks { Block }
 import ../rules/geometry { Rect }
 import ../rules/needs { Priorities, Setting }
 import ../rules/starters { Starter }
@@ -19,6 +20,45 @@ test "the guide gives her own figures, and her own order" {
     "After those, other faces (at least 120 px wide), then slides (at least 480 px wide), then the speaker (at least 200 px wide).",
   ]
   expect written.sections[1].points[1].contains("38 cm beside each shoulder and 20 cm above")
+}
+
+// The first size that `words` give after `name`, as a host would read it.
+fn size_after(name: Str, words: Str) -> Extent? {
+  (before, after) = (try words.cut_text(name).1).cut_text(" px").0.cut_text(" × ")
+  Extent { width: try (try before.cut_last(' ').1).to_int(), height: try (try after).to_int() }
+}
+
+test "each size that the guide asks for is enough for her, and a pixel less either way isn't" (
+  sliders: List<(Setting, u8)>,
+  priorities: Priorities,
+) {
+  var wanted = Needs { priorities }
+  for (setting, amount) in sliders {
+    wanted.set(setting, setting.least + (setting.most - setting.least) * amount / 255)
+  }
+
+  words = what_she_needs(wanted).points.join(" ")
+  roomy = Starter.left.arrange(Extent { width: 4000, height: 4000 }, wanted)
+  for (block, name) in [
+    (Block.interpreter, "The interpreter"),
+    (Block.slides, "slides"),
+    (Block.speaker, "the speaker"),
+    (Block.gallery, "other faces"),
+  ] {
+    asked = size_after(name, words) else panic("a width and a height are needed for {name}")
+    for (narrower, lower) in [(0, 0), (1, 0), (0, 1)] {
+      given = Rect {
+        ..roomy.drawn(block, true),
+        width: asked.width - narrower,
+        height: asked.height - lower,
+      }
+
+      var plan = copy roomy
+      plan.draw(block, true, given)
+      shown = layout.lay_out(plan, wanted, Situation.presentation.sample(0))
+      expect (shown?.place_of(block) == given) == (narrower + lower == 0)
+    }
+  }
 }
 
 test "each screen that she includes gets a verdict" {
