@@ -50,11 +50,11 @@ pub fn write(hers: Profile) -> Guide {
 
 fn what_she_needs(wanted: Needs) -> Section {
   order = wanted.priorities.map(block => {
-    width = wanted.least(block).width
+    size = wanted.least(block).label()
     match block {
-      :slides => "slides (at least {width} px wide)"
-      :speaker => "the speaker (at least {width} px wide)"
-      else => "other faces (at least {width} px wide)"
+      :slides => "slides (at least {size} px)"
+      :speaker => "the speaker (at least {size} px)"
+      else => "other faces (at least {size} px)"
     }
   })
 

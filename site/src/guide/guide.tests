@@ -17,7 +17,7 @@ test "the guide gives her own figures, and her own order" {
   expect written.sections[0].points == [
     "The interpreter, never covered, at 360 × 300 px or more.",
     "Captions, never covered, with 1 line of 32 characters at 30 px or more.",
-    "After those, other faces (at least 120 px wide), then slides (at least 480 px wide), then the speaker (at least 200 px wide).",
+    "After those, other faces (at least 120 × 90 px), then slides (at least 480 × 270 px), then the speaker (at least 200 × 150 px).",
   ]
   expect written.sections[1].points[1].contains("38 cm beside each shoulder and 20 cm above")
 }
