@@ -75,6 +75,8 @@ test "when the interpreter crosses the laptop, the others take all the room that
   type_for(tab, "Interpreter", "From left", 830)
   expect place_of(tab, ".captions") == [450, 190, 830, 110]
   expect place_of(tab, ".slides") == [0, 300, 830, 420]
+  expect notes(tab)
+    == ["Captions: moved to make room.", "Slides: moved, and trimmed to 830 × 420 to make room."]
   tab.click("Handover with slides")
   expect place_of(tab, ".speaking") == [450, 0, 450, 190] and verdict(tab) == "Works for me"
 }
@@ -87,4 +89,32 @@ test "the captions give the second interpreter no more than her minimum for them
   tab.click("Handover")
   expect place_of(tab, ".captions") == [0, 270, 820, 130]
   expect place_of(tab, ".signer.partner") == [480, 0, 340, 270]
+}
+
+test "a block that moves and is trimmed is said to do both" {
+  tab = open_on("Monitor")
+  tab.click("Handover with slides")
+  expect notes(tab) == [
+    "Speaker: moved, and trimmed to 680 × 170 to make room.",
+    "Gallery: trimmed to 560 × 170 to make room.",
+  ]
+}
+
+test "captions that grow and jump over the interpreter are said to do both" {
+  tab = open_on("Tablet")
+  tab.type("Lines", "5")
+  tab.type("Text size", "40")
+  expect place_of(tab, ".captions") == [0, 260, 820, 280]
+  expect notes(tab)[0] == "Captions: moved, and set to 820 × 280 to meet your minimum."
+}
+
+test "a block that only grows over its place, or shrinks within it, isn't said to move" {
+  tab = open_on("Laptop")
+  tab.type("Signer's height", "420")
+  tab.click("Handover")
+  expect notes(tab)[..3] == [
+    "Interpreter: set to 525 × 473 to meet your minimum.",
+    "Captions: trimmed to 755 × 110 to make room.",
+    "Second interpreter: moved, and set to 525 × 473 to meet your minimum.",
+  ]
 }
