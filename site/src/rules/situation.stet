@@ -2,6 +2,7 @@
 // and speakers just change who's in them.
 import ./arrangement { Arrangement }
 import ./blocks { Block }
+import ./geometry { Rect }
 import ./layout { Layout }
 import ./margin
 import ./meeting { Meeting }
@@ -50,16 +51,32 @@ pub fn Situation.adjustments(self, plan: Arrangement, wanted: Needs, shown: Layo
       "make room"
     }
 
-    how = if not drawn.extent().holds(least) {
-      "set to {rect.extent().label()} to meet your minimum"
-    } else if rect.is_inside(drawn) {
+    resized = if drawn.extent().holds(least) {
       "trimmed to {rect.extent().label()} to {purpose}"
     } else {
+      "set to {rect.extent().label()} to meet your minimum"
+    }
+
+    how = if rect.extent() == drawn.extent() {
       "moved to {purpose}"
+    } else if has_moved(rect, drawn) {
+      "moved, and {resized}"
+    } else {
+      resized
     }
 
     "{block.label}: {how}."
   })
+}
+
+// Across or down, it neither lies within what she drew nor covers it.
+fn has_moved(rect: Rect, drawn: Rect) -> Bool {
+  not (nests(rect.x, rect.right(), drawn.x, drawn.right())
+    and nests(rect.y, rect.bottom(), drawn.y, drawn.bottom()))
+}
+
+fn nests(start: Int, end: Int, other_start: Int, other_end: Int) -> Bool {
+  (start >= other_start and end <= other_end) or (start <= other_start and end >= other_end)
 }
 
 // A sentence for each interpreter whose block has no room for all of the margin that she'd like.
