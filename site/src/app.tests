@@ -1,5 +1,5 @@
 import test_tabs { css, open_tab }
-import ./helpers { place_of, raise_priority, warnings }
+import ./helpers { place_of, raise_priority, verdict, warnings }
 
 with test_tabs
 
@@ -108,6 +108,21 @@ test "starting afresh changes only the screen that's showing" {
   expect place_of(tab, ".signer.active") == [830, 300, 450, 420]
   tab.click("Monitor")
   expect place_of(tab, ".signer.active") == [0, 450, 680, 630]
+}
+
+test "Middle stays in the middle when the slides need too much room" {
+  tab = open_tab("/")
+  tab.type("Slides: minimum width", each("1000", "800", "1280"))
+  tab.click("Middle")
+  expect place_of(tab, ".signer.active") == [500, 0, 440, 610]
+  expect warnings(tab) == ["The slides aren't shown"]
+}
+
+test "Middle makes room for slides that leave the interpreter in the middle third" {
+  tab = open_tab("/")
+  tab.type("Slides: minimum width", "680")
+  tab.click("Middle")
+  expect place_of(tab, ".signer.active") == [680, 0, 300, 610] and verdict(tab) == "Works for me"
 }
 
 test "every part of the page fits a phone" {
