@@ -1,3 +1,4 @@
+import random
 import ./blocks { Block }
 import ./layout
 import ./meeting
@@ -42,4 +43,37 @@ test "an interpreter who outgrows a starter moves no further than a handover nee
   shown = layout.lay_out(plan, Needs { signer_height: 410 }, meeting.Meeting())
     else panic("it's possible")
   expect shown.signer.rect == Rect(513, 0, 513, 610) and shown.captions == plan.anchors.captions
+}
+
+// The interpreter as they're shown, after starting afresh with "Middle".
+fn in_middle(screen: Extent, wanted: Needs) -> Rect? {
+  layout.lay_out(Starter.middle.arrange(screen, wanted), wanted, meeting.Meeting())?.signer.rect
+}
+
+fn is_central(rect: Rect, screen: Extent) -> Bool {
+  (rect.x + rect.right() - screen.width).abs() * 3 <= screen.width
+}
+
+test "no minimum for the slides takes Middle's interpreter out of the middle third" (seed: u16) {
+  var dice = random.new(seed)
+  screen = Extent { width: 700 + dice.below(1500), height: 600 + dice.below(600) }
+  wanted = Needs { signer_height: 120 + dice.below(300), slides_width: 240 }
+  at_first = in_middle(screen, wanted) else return
+  for slides_width in 240..=1280 by 20 {
+    rect = in_middle(screen, Needs { ..wanted, slides_width }) else panic("it was possible")
+    expect is_central(rect, screen) or rect == at_first
+  }
+}
+
+test "on the laptop, Middle makes room for slides of up to 700 px, and none for wider ones" {
+  laptop = Extent { width: 1280, height: 720 }
+  for slides_width in 500..=1280 by 20 {
+    wanted = Needs { slides_width }
+    plan = Starter.middle.arrange(laptop, wanted)
+    if slides_width <= 700 {
+      expect plan.slides.width == slides_width and plan.slides.extent().holds(wanted.least(:slides))
+    } else {
+      expect plan == Starter.middle.arrange(laptop, Needs {})
+    }
+  }
 }
