@@ -3,7 +3,7 @@ import json { Json }
 import ./arrangement { Arrangement }
 import ./geometry { Extent }
 import ./needs { Needs }
-import ./starters { Starter }
+import ./starters
 
 pub table Device | label: Str | width: Int | height: Int {
   laptop         | "Laptop"   | 1280       | 720
@@ -29,7 +29,7 @@ pub data Profile {
 pub Profile is Json
 
 fn first_plan(device: Device) -> Arrangement {
-  Starter.left.arrange(Extent { width: device.width, height: device.height }, Needs {})
+  starters.at_left(Extent { width: device.width, height: device.height }, Needs {})
 }
 
 pub fn Profile.plan(self, device: Device) -> edit Arrangement {

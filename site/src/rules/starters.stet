@@ -12,12 +12,19 @@ pub table Starter | label: Str {
 
 // In each of these the captions touch the interpreter, so that her eyes have little way to go.
 pub fn Starter.arrange(self, screen: Extent, wanted: Needs) -> Arrangement {
-  is_wide = not screen.is_tall()
   match self {
-    :left => if is_wide { in_corner(screen, wanted) } else { stacked(screen, wanted, true) }
-    :middle => if is_wide { in_columns(screen, wanted) } else { stacked(screen, wanted, false) }
-    :right => Starter.left.arrange(screen, wanted).mirrored()
+    :left => at_left(screen, wanted)
+    :middle => if screen.is_tall() {
+      stacked(screen, wanted, false)
+    } else {
+      centered(screen, wanted)
+    }
+    :right => at_left(screen, wanted).mirrored()
   }
+}
+
+pub fn at_left(screen: Extent, wanted: Needs) -> Arrangement {
+  if screen.is_tall() { stacked(screen, wanted, true) } else { in_corner(screen, wanted) }
 }
 
 fn in_corner(screen: Extent, wanted: Needs) -> Arrangement {
@@ -38,12 +45,23 @@ fn in_corner(screen: Extent, wanted: Needs) -> Arrangement {
   }
 }
 
-fn in_columns(screen: Extent, wanted: Needs) -> Arrangement {
+// The slides get room for their minimum, unless the interpreter would then be shown outside the
+// middle third of the window.
+fn centered(screen: Extent, wanted: Needs) -> Arrangement {
+  roomy = in_columns(screen, wanted, wanted.least(:slides))
+  shown = anchors.place(roomy.anchors, screen, wanted.minimums()) else roomy.anchors
+  twice_middle = shown.interpreter.x + shown.interpreter.right()
+  if 2 * screen.width <= 3 * twice_middle <= 4 * screen.width { return roomy }
+
+  in_columns(screen, wanted, Extent { width: 0, height: 0 })
+}
+
+fn in_columns(screen: Extent, wanted: Needs, for_slides: Extent) -> Arrangement {
   least = wanted.minimums()
   (top, captions) = screen.at(0, 0).cut_bottom(portion(screen.height, 15, least.captions.height))
-  (left, rest) = top.cut_left(portion(screen.width, 39, wanted.slides_width))
+  (left, rest) = top.cut_left(portion(screen.width, 39, for_slides.width))
   (interpreter, gallery) = rest.cut_left(larger_half(rest.width, 56, least.interpreter.width))
-  (speaker, slides) = left.cut_bottom(portion(screen.height, 45, wanted.least(:slides).height))
+  (speaker, slides) = left.cut_bottom(portion(screen.height, 45, for_slides.height))
   (_, partner) = gallery.cut_bottom(portion(screen.height, 45, least.interpreter.height))
 
   Arrangement {
