@@ -85,7 +85,6 @@ pub fn place(drawn: Anchors, screen: Extent, least: Minimums) -> Anchors? {
   if around(home, drawn, screen, least) is some(anchors) { return anchors }
 
   best = with_least_move(home, drawn, screen, least, packed)
-  proof space.only_itself_is_as_close(best.interpreter, home)
   around(best.interpreter, drawn, screen, least)
 }
 
@@ -233,7 +232,9 @@ fn around(interpreter: Rect, drawn: Anchors, screen: Extent, least: Minimums) ->
     }
   }
 
-  if captions_first(interpreter, none, drawn, screen, least) is some(anchors) { return anchors }
+  if captions_first(interpreter, [interpreter], drawn, screen, least) is some(anchors) {
+    return anchors
+  }
 
   // The captions left no room for a handover, so they're kept off each corner that could have one.
   corners = space.corners(least.interpreter, screen, [interpreter])
@@ -251,11 +252,12 @@ fn around(interpreter: Rect, drawn: Anchors, screen: Extent, least: Minimums) ->
 
     invariant if best is some(anchors) { is_settled(anchors, interpreter, drawn, screen, least) }
 
-    trial = captions_first(interpreter, corner, drawn, screen, least) else continue
+    trial = captions_first(interpreter, [interpreter, corner], drawn, screen, least) else continue
     if best is some(rival) and disturbances(rival, drawn) <= disturbances(trial, drawn) { continue }
     best = trial
   }
 
+  // In any layout, the second interpreter could be pushed away from the captions into some corner.
   prove every rival: Anchors {
     if rival.is_sound(screen, least) and rival.interpreter == interpreter {
       best is some(anchors)
@@ -264,36 +266,20 @@ fn around(interpreter: Rect, drawn: Anchors, screen: Extent, least: Minimums) ->
     }
   } by {
     prove space.is_free(rival.partner, screen, [interpreter])
-    prove any corner in corners { corner.is_apart_from(rival.captions) }
-    prove any corner in corners { space.is_free(rival.captions, screen, [interpreter, corner]) }
   }
 
   best
 }
 
-// The captions choose first, from all but any place that's `held` for the second interpreter.
+// The captions take their pick of the places that are off `avoided`, and then the second
+// interpreter does.
 fn captions_first(
   interpreter: Rect,
-  held: Rect?,
+  avoided: [Rect],
   drawn: Anchors,
   screen: Extent,
   least: Minimums,
 ) -> Anchors? {
-  proved require interpreter.is_on(screen) and interpreter.extent().holds(least.interpreter)
-  claim if result is some(anchors) { is_settled(anchors, interpreter, drawn, screen, least) }
-  claim every rival: Anchors {
-    if rival.is_sound(screen, least)
-        and rival.interpreter == interpreter
-        and (held is none or rival.partner == held) {
-      if result is some(anchors) {
-        disturbance(drawn.captions, anchors.captions) <= disturbance(drawn.captions, rival.captions)
-      } else {
-        held is none
-      }
-    }
-  }
-
-  avoided: List<Rect> = if held is some(corner) { [interpreter, corner] } else { [interpreter] }
   captions = try space.nearest_free(drawn.captions, least.captions, screen, avoided)
   partner =
     try space.nearest_free(drawn.partner, least.interpreter, screen, [interpreter, captions])
@@ -302,24 +288,6 @@ fn captions_first(
 
 fn disturbances(placed: Anchors, drawn: Anchors) -> (Int, Int) {
   (disturbance(drawn.captions, placed.captions), disturbance(drawn.partner, placed.partner))
-}
-
-spec fn is_settled(
-  placed: Anchors,
-  interpreter: Rect,
-  drawn: Anchors,
-  screen: Extent,
-  least: Minimums,
-) -> Bool {
-  placed.is_sound(screen, least)
-    and placed.interpreter == interpreter
-    and space.is_no_larger(placed.captions, drawn.captions, least.captions)
-    and space.is_no_larger(placed.partner, drawn.partner, least.interpreter)
-    and every partner: Rect {
-      if (Anchors { ..placed, partner }).is_sound(screen, least) {
-        disturbance(drawn.partner, placed.partner) <= disturbance(drawn.partner, partner)
-      }
-    }
 }
 
 // Packs the anchors into a corner at their minimum sizes. A straight cut can always part one of
@@ -395,4 +363,23 @@ spec fn pushed(
   }
 
   size.at(x, y)
+}
+
+// All that `around` promises, but for the captions' having the best place.
+spec fn is_settled(
+  placed: Anchors,
+  interpreter: Rect,
+  drawn: Anchors,
+  screen: Extent,
+  least: Minimums,
+) -> Bool {
+  placed.is_sound(screen, least)
+    and placed.interpreter == interpreter
+    and space.is_no_larger(placed.captions, drawn.captions, least.captions)
+    and space.is_no_larger(placed.partner, drawn.partner, least.interpreter)
+    and every partner: Rect {
+      if (Anchors { ..placed, partner }).is_sound(screen, least) {
+        disturbance(drawn.partner, placed.partner) <= disturbance(drawn.partner, partner)
+      }
+    }
 }

@@ -141,37 +141,32 @@ pub proof fn no_block_could_grow(
   block: Block,
   larger: Rect,
 ) {
-  require block != :interpreter and larger.is_on(plan.screen())
+  require block != :interpreter
   require space.is_no_larger(larger, plan.drawn(block, now.is_sharing), wanted.least(block))
-
-  spec placed = anchors.place(plan.anchors, plan.screen(), wanted.minimums())
   claim if lay_out(plan, wanted, now) returns some(shown)
-      and shown.place_of(block) is some(rect)
-      and rect.is_inside(larger)
-      and (every other in Block.all { other == block or misses(shown.place_of(other), larger) })
-      and (block != :captions or misses(placed?.partner, larger)) {
-    larger == rect
+      and has_room_for(larger, block, shown, plan, wanted) {
+    shown.place_of(block) == larger
   }
 
+  // The larger place would have been open to it when it chose, and is less disturbing.
   if lay_out(plan, wanted, now) returns some(shown)
+      and has_room_for(larger, block, shown, plan, wanted)
       and shown.place_of(block) is some(rect)
-      and rect.is_inside(larger)
-      and (every other in Block.all { other == block or misses(shown.place_of(other), larger) })
-      and (block != :captions or misses(placed?.partner, larger))
-      and placed is some(fixed) {
-    spec wish = plan.drawn(block, now.is_sharing)
-    prove every other: Block { other == block or misses(shown.place_of(other), larger) }
-    prove misses(shown.place_of(:interpreter), larger)
+      and anchors.place(plan.anchors, plan.screen(), wanted.minimums()) is some(fixed) {
     prove block == :captions or misses(shown.place_of(:captions), larger)
     prove block == :partner or misses(shown.place_of(:partner), larger)
-    prove rect.extent().holds(wanted.least(block))
+    prove misses(shown.place_of(:interpreter), larger)
     if block == :captions {
       prove Anchors { ..fixed, captions: larger }.is_sound(plan.screen(), wanted.minimums())
-      prove space.disturbance(wish, rect) <= space.disturbance(wish, larger)
     } else if block == :partner {
       prove Anchors { ..fixed, partner: larger }.is_sound(plan.screen(), wanted.minimums())
-      prove space.disturbance(wish, rect) <= space.disturbance(wish, larger)
     } else if wanted.priorities.find(block) is some(rank) {
+      prove every anchor in anchors_of(shown) { larger.is_apart_from(anchor) }
+      prove every other in wanted.priorities[..rank] {
+        misses(shown.shared.place_of(other), larger)
+      }
+
+      prove is_shown_at(larger, plan.screen(), wanted.least(block))
       prove had_its_pick(
         shown.shared,
         block,
@@ -181,18 +176,31 @@ pub proof fn no_block_could_grow(
         now.is_sharing,
         anchors_of(shown),
       )
-      prove every anchor in anchors_of(shown) { larger.is_apart_from(anchor) }
-      prove every other in wanted.priorities[..rank] {
-        misses(shown.shared.place_of(other), larger)
-      }
-
-      prove is_shown_at(larger, plan.screen(), wanted.least(block))
-      prove space.disturbance(wish, rect) <= space.disturbance(wish, larger)
     }
+
+    spec wish = plan.drawn(block, now.is_sharing)
+    prove rect.extent().holds(wanted.least(block))
+    prove space.disturbance(wish, rect) <= space.disturbance(wish, larger)
   }
 }
 
-// Each block, in order of priority, takes the free place that's nearest to where she drew it.
+// `larger` takes in the block's place, and is on no other's.
+spec fn has_room_for(
+  larger: Rect,
+  block: Block,
+  shown: Layout,
+  plan: Arrangement,
+  wanted: Needs,
+) -> Bool {
+  partner = anchors.place(plan.anchors, plan.screen(), wanted.minimums())?.partner
+  shown.place_of(block) is some(rect)
+    and rect.is_inside(larger)
+    and larger.is_on(plan.screen())
+    and (every other: Block { other == block or misses(shown.place_of(other), larger) })
+    and (block != :captions or misses(partner, larger))
+}
+
+// Each block, in order of priority, takes the free place that disturbs it least.
 fn share_out(plan: Arrangement, wanted: Needs, is_sharing: Bool, anchored: [Rect]) -> Shared {
   claim avoids(result, anchored) and is_shared_fairly(result, plan.screen(), wanted)
   claim follows_priorities(result, plan, wanted, is_sharing, anchored)

@@ -61,11 +61,6 @@ pub spec fn is_as_close(rect: Rect, rival: Rect, wish: Rect) -> Bool {
       and rect.width * rect.height >= rival.width * rival.height)
 }
 
-pub proof fn only_itself_is_as_close(rect: Rect, wish: Rect) {
-  require rect.width > 0 and rect.height > 0
-  claim if is_as_close(rect, wish, wish) { rect == wish }
-}
-
 // Places of this size in the top left and bottom right corners of each gap. Whatever side of
 // something a free place is on, it can be pushed further that way into one of these.
 pub fn corners(size: Extent, screen: Extent, taken: [Rect]) -> List<Rect> {
