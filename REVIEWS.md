@@ -1,5 +1,7 @@
 # Reviews
 
+Bugs 1 to 4 have since been fixed, and the guide now gives heights as well as widths. The owner has decided that the other choices below stand as they are.
+
 ## 2027-01-08, at 8909638
 
 Two bugs, both seen in the released site in Chromium. Neither takes the interpreter or captions below her minimums, or covers them. Each case starts from a fresh page. A place is given as from left, from top, width × height.
