@@ -145,8 +145,18 @@ fn check_no_growth(trial: Trial, is_sharing: Bool) {
     for larger in a_pixel_larger(rect) {
       expect not space.is_free(larger, plan.screen(), others)
         or (block == :interpreter and not is_in_quarter(larger, home, plan.screen()))
+        or (block == :partner and costs_a_place_in_handover(larger, plan, wanted))
     }
   }
+}
+
+// The speaker or the gallery has a place in Handover, and wouldn't with this second interpreter.
+fn costs_a_place_in_handover(partner: Rect, plan: Arrangement, wanted: Needs) -> Bool {
+  grown = Arrangement { ..plan, anchors: Anchors { ..plan.anchors, partner } }
+  (before, after) = (shown_in(:handover, plan, wanted), shown_in(:handover, grown, wanted))
+  [Block.speaker, Block.gallery].any(
+    block => before.place_of(block) is not none and after.place_of(block) is none
+  )
 }
 
 test "a press draws the same blocks and makes the same offers, whatever her margin" (seed: u16) {
@@ -161,6 +171,10 @@ test "a press keeps every rule where they pull against each other" {
   // The captions can't touch, the quarter stops the interpreter's growth, and the speaker takes the
   // gallery's room when there are no slides.
   check_press(each(971, 237, 580))
+}
+
+test "the second interpreter leaves the room that's held for the speaker or gallery in Handover" {
+  check_press(each(406, 710, 944, 1555, 1611, 1758))
 }
 
 fn on_laptop(wanted: Needs) -> Found { find(Profile {}.laptop, wanted) else panic("it's possible") }
