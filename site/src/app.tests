@@ -1,5 +1,6 @@
 import test_tabs { css, open_tab }
 import ./helpers { place_of, raise_priority, verdict, warnings }
+import ./rules/geometry { Rect }
 
 with test_tabs
 
@@ -28,18 +29,18 @@ test "asking for more room for hands raises the minimum, and the interpreter gro
   tab.type("Signer's height", "300")
   tab.type("Room beside each shoulder", "42")
   expect tab.texts(css(".minimum")) == ["At least 480 × 338", "At least 520 × 88"]
-  expect place_of(tab, ".signer.active") == [0, 300, 480, 420]
-  expect place_of(tab, ".captions") == [480, 610, 800, 110]
+  expect place_of(tab, ".signer.active") == Rect(0, 300, 480, 420)
+  expect place_of(tab, ".captions") == Rect(480, 610, 800, 110)
   expect tab.attribute(css(".signer.active .figure"), "viewBox") == "-64 -10 128 90"
 }
 
 test "priorities decide who gives way when two blocks want the same room" {
   tab = open_tab("/")
   tab.type("Gallery: minimum face width", "200")
-  expect place_of(tab, ".slides") == [450, 110, 830, 500]
+  expect place_of(tab, ".slides") == Rect(450, 110, 830, 500)
   expect tab.texts(css(".head-count strong")) == ["+10 more"]
   raise_priority(tab, "Gallery", 2)
-  expect place_of(tab, ".slides") == [450, 150, 830, 460]
+  expect place_of(tab, ".slides") == Rect(450, 150, 830, 460)
   expect tab.texts(css(".head-count strong")) == ["+7 more"]
 }
 
@@ -48,7 +49,7 @@ test "a displaced speaker moves across the monitor sooner than shrink to the min
   for button in ["Monitor", "Middle"] { tab.click(button) }
   tab.type("Signer's height", "440")
   tab.click("Handover with slides")
-  expect place_of(tab, ".speaking") == [1410, 0, 510, 420]
+  expect place_of(tab, ".speaking") == Rect(1410, 0, 510, 420)
 }
 
 test "an impossible layout is reported and not drawn, and a remedy mends it" {
@@ -60,7 +61,7 @@ test "an impossible layout is reported and not drawn, and a remedy mends it" {
   expect tab.texts(css(".impossible button")) == ["Text size: 19 px", "Characters in a line: 23"]
   tab.click("Characters in a line: 23")
   expect tab.count(css(".impossible")) == 0 and tab.value("Characters in a line") == "23"
-  expect place_of(tab, ".captions") == [0, 680, 390, 100]
+  expect place_of(tab, ".captions") == Rect(0, 680, 390, 100)
 }
 
 test "a window that's one pixel too low is reported in all three parts, and the next isn't" {
@@ -105,16 +106,16 @@ test "each situation says what had to give way" {
 test "starting afresh changes only the screen that's showing" {
   tab = open_tab("/")
   tab.click("Right")
-  expect place_of(tab, ".signer.active") == [830, 300, 450, 420]
+  expect place_of(tab, ".signer.active") == Rect(830, 300, 450, 420)
   tab.click("Monitor")
-  expect place_of(tab, ".signer.active") == [0, 450, 680, 630]
+  expect place_of(tab, ".signer.active") == Rect(0, 450, 680, 630)
 }
 
 test "Middle stays in the middle when the slides need too much room" {
   tab = open_tab("/")
   tab.type("Slides: minimum width", each("1000", "800", "1280"))
   tab.click("Middle")
-  expect place_of(tab, ".signer.active") == [500, 0, 440, 610]
+  expect place_of(tab, ".signer.active") == Rect(500, 0, 440, 610)
   expect warnings(tab) == ["The slides aren't shown"]
 }
 
@@ -122,7 +123,8 @@ test "Middle makes room for slides that leave the interpreter in the middle thir
   tab = open_tab("/")
   tab.type("Slides: minimum width", "680")
   tab.click("Middle")
-  expect place_of(tab, ".signer.active") == [680, 0, 300, 610] and verdict(tab) == "Works for me"
+  expect place_of(tab, ".signer.active") == Rect(680, 0, 300, 610)
+    and verdict(tab) == "Works for me"
 }
 
 test "every part of the page fits a phone" {

@@ -1,16 +1,25 @@
 import test_tabs { BrowserTab, css }
+import ./rules/geometry { Rect }
 
-// The x, y, width and height that an element of the stage is drawn at.
-pub fn place_of(tab: BrowserTab, selector: Str) -> List<Int> {
+// Where an element of the stage is drawn, in the pixels of the meeting's window.
+pub fn place_of(tab: BrowserTab, selector: Str) -> Rect {
   style = tab.attribute(css(selector), "style") else panic("it isn't placed")
-  ["--x:", "--y:", "--w:", "--h:"].map(name => {
-    rest = style.cut_text(name).1 else panic("it has no such property")
-    rest.cut(';').0.trim().to_int() else panic("that isn't a number")
-  })
+  Rect(pixels(style, "--x"), pixels(style, "--y"), pixels(style, "--w"), pixels(style, "--h"))
 }
 
-// Where the matches are on the page, however far that's scrolled.
-pub fn places(tab: BrowserTab, selector: Str) -> List<(F64, F64)> {
+fn pixels(style: Str, property: Str) -> Int {
+  rest = style.cut_text("{property}:").1 else panic("it has no such property")
+  rest.cut(';').0.trim().to_int() else panic("that isn't a number")
+}
+
+pub fn share_an_edge(a: Rect, b: Rect) -> Bool {
+  across = min(a.right(), b.right()) - max(a.x, b.x)
+  down = min(a.bottom(), b.bottom()) - max(a.y, b.y)
+  min(across, down) == 0 and max(across, down) > 0
+}
+
+// Where the matches are on the page, in the browser's pixels, however far that's scrolled.
+pub fn positions_on_page(tab: BrowserTab, selector: Str) -> List<(F64, F64)> {
   top = tab.bounding_box(css(".masthead")).y
   tab.bounding_boxes(css(selector)).map(box => (box.x, box.y - top))
 }

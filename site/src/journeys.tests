@@ -1,6 +1,7 @@
 // Whole jobs, each from a fresh page. They fix the exact answers where the rules allow several.
 import test_tabs { BrowserTab, css, open_tab }
 import ./helpers { marked, place_of, verdict, warnings }
+import ./rules/geometry { Rect }
 
 with test_tabs
 
@@ -21,9 +22,9 @@ test "she finds a layout for the laptop, rehearses it and shares it" {
   expect warnings(tab) == ["The speaker is too small"]
   for button in ["Presentation", find] { tab.click(button) }
   expect verdict(tab) == "Works for me"
-  expect place_of(tab, ".signer.active") == [0, 300, 450, 420]
-  expect place_of(tab, ".slides") == [450, 213, 830, 397]
-  expect place_of(tab, ".speaking") == [901, 0, 379, 213]
+  expect place_of(tab, ".signer.active") == Rect(0, 300, 450, 420)
+  expect place_of(tab, ".slides") == Rect(450, 213, 830, 397)
+  expect place_of(tab, ".speaking") == Rect(901, 0, 379, 213)
   tab.click("Rehearse")
   expect tab.is_visible(
     "Shared slides always have room. The speaker always meets your minimum. Everyone is always shown."
@@ -43,19 +44,19 @@ test "the second interpreter stops short of the speaker's place in a handover" {
   ])
 
   for button in [find, "Handover"] { tab.click(button) }
-  expect place_of(tab, ".signer.active") == [0, 193, 431, 527]
-  expect place_of(tab, ".signer.partner") == [431, 193, 429, 527]
-  expect place_of(tab, ".speaking") == [860, 193, 420, 527]
+  expect place_of(tab, ".signer.active") == Rect(0, 193, 431, 527)
+  expect place_of(tab, ".signer.partner") == Rect(431, 193, 429, 527)
+  expect place_of(tab, ".speaking") == Rect(860, 193, 420, 527)
   expect warnings(tab).is_empty()
 }
 
 test "a press can take most of the interpreter's size" {
   tab = open_with([("Slides: minimum width", 1280)])
   tab.click("Monitor")
-  expect place_of(tab, ".signer.active") == [0, 450, 680, 630]
+  expect place_of(tab, ".signer.active") == Rect(0, 450, 680, 630)
   tab.click(find)
-  expect place_of(tab, ".signer.active") == [0, 571, 367, 346]
-  expect place_of(tab, ".slides") == [367, 0, 1553, 896] and verdict(tab) == "Works for me"
+  expect place_of(tab, ".signer.active") == Rect(0, 571, 367, 346)
+  expect place_of(tab, ".slides") == Rect(367, 0, 1553, 896) and verdict(tab) == "Works for me"
 }
 
 test "a press can put a limit on a situation that had none" {
@@ -78,9 +79,9 @@ test "an interpreter who could have any corner takes the one that suits the othe
   }
 
   tab.click("Handover")
-  expect place_of(tab, ".signer.active") == [300, 0, 980, 632]
-  expect place_of(tab, ".captions") == [450, 632, 830, 88]
-  expect place_of(tab, ".signer.partner") == [0, 0, 300, 300]
+  expect place_of(tab, ".signer.active") == Rect(300, 0, 980, 632)
+  expect place_of(tab, ".captions") == Rect(450, 632, 830, 88)
+  expect place_of(tab, ".signer.partner") == Rect(0, 0, 300, 300)
 }
 
 fn copied_guide(tab: BrowserTab) -> Text {

@@ -1,4 +1,5 @@
 import random
+import ../helpers { share_an_edge }
 import ./blocks { Block }
 import ./layout { Layout }
 import ./needs { Setting }
@@ -43,12 +44,6 @@ fn grant_of(block: Block, found: Found) -> grants.Grant {
 fn is_in_quarter(rect: Rect, from: Rect, screen: Extent) -> Bool {
   (rect.x + rect.right() - screen.width) * (from.x + from.right() - screen.width) >= 0
     and (rect.y + rect.bottom() - screen.height) * (from.y + from.bottom() - screen.height) >= 0
-}
-
-fn touch(a: Rect, b: Rect) -> Bool {
-  across = min(a.right(), b.right()) - max(a.x, b.x)
-  down = min(a.bottom(), b.bottom()) - max(a.y, b.y)
-  min(across, down) == 0 and max(across, down) > 0
 }
 
 fn a_pixel_larger(rect: Rect) -> List<Rect> {
@@ -99,7 +94,7 @@ fn check_anchors(trial: Trial) {
   if not found.has_moved { return }
 
   expect is_in_quarter(now.interpreter, was.signer.rect, before.screen())
-  expect touch(now.interpreter, now.captions)
+  expect share_an_edge(now.interpreter, now.captions)
     == Puzzle(before, wanted, found.grants).with_contact(1).fits()
 }
 

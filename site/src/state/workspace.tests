@@ -1,5 +1,6 @@
 import test_tabs { BrowserTab, css, open_blank_tab, open_tab }
 import ../helpers { place_of }
+import ../rules/geometry { Rect }
 
 with test_tabs
 
@@ -9,7 +10,7 @@ test "her needs and arrangements outlast a reload" {
   tab.type("Room above the head", "20")
   tab.reload()
   expect tab.value("Room above the head") == "20"
-  expect place_of(tab, ".signer.active") == [830, 300, 450, 420]
+  expect place_of(tab, ".signer.active") == Rect(830, 300, 450, 420)
 }
 
 test "Undo goes back to the screen that changed, and a click that changed nothing isn't a step" {
@@ -18,9 +19,9 @@ test "Undo goes back to the screen that changed, and a click that changed nothin
   tab.click("Right")
   tab.click("Monitor")
   tab.press("ctrl+z")
-  expect place_of(tab, ".signer.active") == [0, 300, 450, 420] and tab.is_disabled("Undo")
+  expect place_of(tab, ".signer.active") == Rect(0, 300, 450, 420) and tab.is_disabled("Undo")
   tab.click("Redo")
-  expect place_of(tab, ".signer.active") == [830, 300, 450, 420] and tab.is_disabled("Redo")
+  expect place_of(tab, ".signer.active") == Rect(830, 300, 450, 420) and tab.is_disabled("Redo")
 }
 
 test "one pull of a slider is one step" {

@@ -3,7 +3,7 @@ import random
 import test_tabs { BrowserTab, css, open_tab }
 import ../helpers { marked, place_of, raise_priority, verdict, warnings }
 import ../rules/blocks { Block }
-import ../rules/geometry { Rect }
+import ../rules/geometry { Extent, Rect }
 import ../rules/needs { Setting }
 import ../rules/profile { Device, Profile }
 
@@ -53,7 +53,8 @@ test "the speaker is judged with the gallery full, and not as they're drawn" {
 
   expect warnings(tab).is_empty()
   tab.click("Handover")
-  expect place_of(tab, ".speaking")[2..] == [207, 203] and warnings(tab) == [too_small]
+  expect place_of(tab, ".speaking").extent() == Extent { width: 207, height: 203 }
+  expect warnings(tab) == [too_small]
   expect tab.texts(css(".shortfall .hint"))
     == ["They're 138 px wide and 101 high with the gallery full. Your minimum is 200 × 150."]
 }

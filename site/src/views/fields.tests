@@ -1,5 +1,6 @@
 import test_tabs { css, open_blank_tab, open_tab }
 import ../helpers { place_of }
+import ../rules/geometry { Rect }
 import ../rules/situation { Situation }
 
 with test_tabs
@@ -10,11 +11,11 @@ test "arrow keys move a block, and with Shift they resize it" {
   tab.press("shift+up")
   tab.press("shift+up")
   tab.press("down")
-  expect place_of(tab, ".speaking") == [0, 10, 440, 280]
+  expect place_of(tab, ".speaking") == Rect(0, 10, 440, 280)
   expect ["From left", "From top", "Width", "Height"].map(field => tab.value(field))
     == ["0", "10", "440", "280"]
   tab.click("Discussion")
-  expect place_of(tab, ".speaking") == [450, 300, 830, 310]
+  expect place_of(tab, ".speaking") == Rect(450, 300, 830, 310)
 }
 
 test "a typed size that's too small becomes the minimum, however often it's typed" {
@@ -22,7 +23,7 @@ test "a typed size that's too small becomes the minimum, however often it's type
   for typed in ["12", "-99999999"] {
     tab.type("Width", typed)
     tab.press("tab")
-    expect tab.value("Width") == "300" and place_of(tab, ".signer.active") == [0, 300, 300, 420]
+    expect tab.value("Width") == "300" and place_of(tab, ".signer.active") == Rect(0, 300, 300, 420)
   }
 }
 
@@ -30,7 +31,7 @@ test "a field that's left without a number changes nothing" {
   tab = open_tab("/")
   tab.type("Height", each("", "tall"))
   tab.press("tab")
-  expect place_of(tab, ".signer.active") == [0, 300, 450, 420]
+  expect place_of(tab, ".signer.active") == Rect(0, 300, 450, 420)
 }
 
 test "a number that's still being typed doesn't go to the block that's clicked next" {
@@ -40,8 +41,8 @@ test "a number that's still being typed doesn't go to the block that's clicked n
   tab.pointer_down()
   tab.pointer_up()
   expect tab.texts(css("#selected-block")) == ["Speaker"]
-  expect place_of(tab, ".speaking") == [0, 0, 450, 300]
-  expect place_of(tab, ".signer.active") == [0, 300, 400, 420]
+  expect place_of(tab, ".speaking") == Rect(0, 0, 450, 300)
+  expect place_of(tab, ".signer.active") == Rect(0, 300, 400, 420)
 }
 
 test "a number that's still being typed is kept when a finger drags another block" {
@@ -53,7 +54,7 @@ test "a number that's still being typed is kept when a finger drags another bloc
   tab.finger_move(css(".handles"), 100.0, 130.0)
   tab.finger_up()
   expect tab.texts(css("#selected-block")) == ["Speaker"] and tab.value("From top") != "0"
-  expect place_of(tab, ".signer.active") == [0, 300, 400, 420]
+  expect place_of(tab, ".signer.active") == Rect(0, 300, 400, 420)
 }
 
 test "however she next takes hold of a block, what she typed goes to the one it was meant for" {
@@ -81,7 +82,7 @@ test "however she next takes hold of a block, what she typed goes to the one it 
 
         expect tab.texts(css("#selected-block")) == [block]
         tab.focus("Discussion")
-        expect place_of(tab, ".signer.active")[2] == 400
+        expect place_of(tab, ".signer.active").width == 400
         tab.focus("Speaker block")
         expect tab.value("Width") == "450"
       }
@@ -93,7 +94,7 @@ test "the arrangement scales with its window, until her minimums no longer fit" 
   tab = open_tab("/")
   tab.type("Window width", "2560")
   tab.press("enter")
-  expect place_of(tab, ".captions") == [900, 610, 1660, 110]
+  expect place_of(tab, ".captions") == Rect(900, 610, 1660, 110)
   tab.type("Window width", "5")
   tab.press("enter")
   expect tab.has_text(css(".impossible"), "the screen is only 300 × 720 px")
@@ -118,7 +119,7 @@ test "trying a larger window and going back leaves her blocks as they were" {
     tab.press("enter")
   }
 
-  expect place_of(tab, ".signer.active") == [0, 300, 450, 420]
+  expect place_of(tab, ".signer.active") == Rect(0, 300, 450, 420)
 }
 
 test "the keyboard can get from the interpreter's block to the interpreter's fields" {
@@ -137,12 +138,12 @@ test "with keys alone, any block that can be dragged can be given an exact size"
     for _ in 0..at { tab.press("tab") }
 
     // One pixel less is off the grid, so the arrow keys couldn't get there.
-    width = place_of(tab, handle)[2] - 1
+    width = place_of(tab, handle).width - 1
     for key in ["enter", "tab", "tab"] { tab.press(key) }
     expect tab.is_focused("Width")
 
     tab.type("Width", "{width}")
     tab.press("enter")
-    expect place_of(tab, handle)[2] == width
+    expect place_of(tab, handle).width == width
   }
 }

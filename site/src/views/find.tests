@@ -1,6 +1,7 @@
 import json
 import test_tabs { BrowserTab, css, open_tab }
-import ../helpers { marked, place_of, raise_priority, verdict, warnings }
+import ../helpers { marked, place_of, raise_priority, share_an_edge, verdict, warnings }
+import ../rules/geometry { Rect }
 import ../rules/needs { Needs }
 import ../rules/profile { Profile }
 import ../rules/situation { Situation }
@@ -26,13 +27,13 @@ fn limits_in_guide(tab: BrowserTab) -> Text {
 
 fn message(tab: BrowserTab) -> Text { tab.texts(css(".finding[role=status] p")).join(" ") }
 
-fn anchors(tab: BrowserTab) -> List<List<Int>> {
+fn anchors(tab: BrowserTab) -> List<Rect> {
   [place_of(tab, ".signer.active"), place_of(tab, ".captions")]
 }
 
 // Every tile's place in every situation. It leaves Presentation on show.
-fn drawing(tab: BrowserTab) -> List<List<Int>> {
-  var found = List<List<Int>>()
+fn drawing(tab: BrowserTab) -> List<Rect> {
+  var found = List<Rect>()
   for when in Situation.all {
     tab.click(when.label)
     for at in 1..=tab.count(css(".stage > .tile")) {
@@ -55,13 +56,14 @@ test "a press makes the usual laptop work, around the same interpreter and capti
   for when in Situation.all {
     tab.click(when.label)
     expect tab.texts(css(".adjustments li")) == ["Everything fits as you drew it."]
-    expect anchors(tab) == [[0, 300, 450, 420], [450, 610, 830, 110]]
+    expect anchors(tab) == [Rect(0, 300, 450, 420), Rect(450, 610, 830, 110)]
   }
 
   expect message(tab) == "{stayed} {all_own}"
   tab.click("Presentation")
   (slides, gallery) = (place_of(tab, ".slides"), place_of(tab, ".handle.block-gallery"))
-  expect slides[2] >= 640 and slides[3] >= 360 and (gallery[2] / 120) * (gallery[3] / 90) >= 4
+  expect slides.width >= 640 and slides.height >= 360
+  expect (gallery.width / 120) * (gallery.height / 90) >= 4
 
   tab.click("Share")
   expect tab.texts(css(".verdict"))[0] == "Works for me"
@@ -83,7 +85,7 @@ test "a press only redraws the screen on show, if that has limits, and the drawi
   tab.click("Phone")
   expect not tab.is_visible(find)
   for button in ["Tablet", find] { tab.click(button) }
-  expect verdict(tab) == "Works for me" and anchors(tab)[0] == [0, 540, 480, 420]
+  expect verdict(tab) == "Works for me" and anchors(tab)[0] == Rect(0, 540, 480, 420)
   tab.click("Laptop")
   expect marked(tab) == ["Handover with slides"]
   tab.reload()
@@ -99,7 +101,7 @@ test "it finds a layout where no rows and columns fit" {
   expect warnings(tab).has("The slides aren't shown")
   tab.click(find)
   expect verdict(tab) == "Works for me"
-  expect anchors(tab) == [[0, 300, 450, 420], [450, 593, 830, 127]]
+  expect anchors(tab) == [Rect(0, 300, 450, 420), Rect(450, 593, 830, 127)]
 }
 
 test "the interpreter and captions move for wide slides, and keep together" {
@@ -108,15 +110,11 @@ test "the interpreter and captions move for wide slides, and keep together" {
   tab.click(find)
   expect verdict(tab) == "Works for me" and message(tab) == "{moved} {all_own}"
   [signer, captions] = anchors(tab) else panic("there are two")
-  expect signer[2] > 300 and signer[3] > 270
-  expect 2 * signer[0] + signer[2] <= 1280 and 2 * signer[1] + signer[3] >= 720
-  shared = [0, 1].map(
-    axis => min(signer[axis] + signer[axis + 2], captions[axis] + captions[axis + 2])
-      - max(signer[axis], captions[axis])
-  )
-  expect shared.min() == 0 and shared.any(pixels => pixels > 0)
+  expect signer.width > 300 and signer.height > 270
+  expect 2 * signer.x + signer.width <= 1280 and 2 * signer.y + signer.height >= 720
+  expect share_an_edge(signer, captions)
   slides = place_of(tab, ".slides")
-  expect slides[2] >= 900 and slides[3] >= 507
+  expect slides.width >= 900 and slides.height >= 507
 }
 
 test "slides that share a place bring offers, and a press or an offer is one step of Undo" {
@@ -124,7 +122,7 @@ test "slides that share a place bring offers, and a press or an offer is one ste
   tab.type("Signer's height", "420")
   before = drawing(tab)
   tab.click(find)
-  expect anchors(tab) == [[0, 247, 525, 473], [525, 610, 755, 110]]
+  expect anchors(tab) == [Rect(0, 247, 525, 473), Rect(525, 610, 755, 110)]
   pressed = drawing(tab)
   expect limits_in_guide(tab) == "The slides aren't shown in Handover with slides."
   for _ in 0..2 {
@@ -184,7 +182,7 @@ test "a press changes only this screen's blocks, and an offer only its own need 
   // It's an ordinary drawing, which she can go on to edit.
   signer = anchors(tab)[0]
   tab.press_in("Interpreter block", "shift+up")
-  expect anchors(tab)[0][3] < signer[3]
+  expect anchors(tab)[0].height < signer.height
 }
 
 const narrower: List<Text> = ["Slides: minimum width: 800 px", "Speaker: minimum width: 280 px"]
@@ -213,7 +211,7 @@ test "with the speaker first, it's the slides that are left out" {
   raise_priority(tab, "Speaker", 1)
   tab.click(find)
   expect message(tab) == "{stayed} The slides are left out. {offering}" and offers(tab) == narrower
-  expect anchors(tab) == [[0, 300, 450, 420], [450, 610, 830, 110]]
+  expect anchors(tab) == [Rect(0, 300, 450, 420), Rect(450, 610, 830, 110)]
   expect limits_in_guide(tab)
     == "The slides aren't shown in Presentation and in Handover with slides."
 }
@@ -230,7 +228,8 @@ test "on the phone, no single change would do, and the page doesn't scroll sidew
   for when in Situation.all {
     tab.click(when.label)
     speaker = place_of(tab, ".speaking")
-    expect speaker[2] >= 200 and speaker[3] >= 150 and not tab.overflows_horizontally(css("html"))
+    expect speaker.width >= 200 and speaker.height >= 150
+    expect not tab.overflows_horizontally(css("html"))
   }
 }
 

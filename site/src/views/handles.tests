@@ -1,5 +1,6 @@
 import test_tabs { BrowserTab, css, open_blank_tab, open_tab, wait }
 import ../helpers { place_of, shows_edge }
+import ../rules/geometry { Rect }
 
 with test_tabs
 
@@ -22,23 +23,23 @@ test "the interpreter can be dragged onto the speaker, who makes way" {
   hold(tab, (200.0, 500.0), (200.0, 200.0))
   tab.pointer_up()
   point(tab, 600.0, 400.0)
-  expect place_of(tab, ".signer.active") == [0, 0, 450, 420]
-  expect place_of(tab, ".speaking") == [0, 420, 450, 300]
+  expect place_of(tab, ".signer.active") == Rect(0, 0, 450, 420)
+  expect place_of(tab, ".speaking") == Rect(0, 420, 450, 300)
 }
 
 test "a corner stops at her minimum" {
   tab = open_tab("/")
   hold(tab, (450.0, 300.0), (20.0, 700.0))
   tab.pointer_up()
-  expect place_of(tab, ".signer.active") == [0, 450, 300, 270]
+  expect place_of(tab, ".signer.active") == Rect(0, 450, 300, 270)
 }
 
 test "slides that are held over the interpreter stay whole beside them, and cover nothing" {
   tab = open_tab("/")
   hold(tab, (800.0, 400.0), (600.0, 400.0))
-  expect place_of(tab, ".wish") == [250, 110, 830, 500]
-  expect place_of(tab, ".slides") == [450, 110, 830, 500]
-  expect place_of(tab, ".signer.active") == [0, 300, 450, 420]
+  expect place_of(tab, ".wish") == Rect(250, 110, 830, 500)
+  expect place_of(tab, ".slides") == Rect(450, 110, 830, 500)
+  expect place_of(tab, ".signer.active") == Rect(0, 300, 450, 420)
 }
 
 test "Escape abandons a drag" {
@@ -47,7 +48,7 @@ test "Escape abandons a drag" {
   tab.press("escape")
   point(tab, 300.0, 250.0)
   tab.pointer_up()
-  expect place_of(tab, ".signer.active") == [0, 300, 450, 420]
+  expect place_of(tab, ".signer.active") == Rect(0, 300, 450, 420)
 }
 
 test "a touch that's canceled changes nothing" {
@@ -56,9 +57,9 @@ test "a touch that's canceled changes nothing" {
   tab.visit("/")
   tab.finger_down(css(layer), 100.0, 100.0)
   tab.finger_move(css(layer), 160.0, 100.0)
-  expect place_of(tab, ".wish") != [0, 0, 450, 300]
+  expect place_of(tab, ".wish") != Rect(0, 0, 450, 300)
   tab.cancel_touch()
-  expect place_of(tab, ".speaking") == [0, 0, 450, 300]
+  expect place_of(tab, ".speaking") == Rect(0, 0, 450, 300)
   expect tab.count(css(".wish")) == 0 and tab.is_disabled("Undo")
 }
 
@@ -127,5 +128,5 @@ test "only the finger that took hold last moves anything" {
   tab.finger_move(css(layer), 200.0, 100.0)
   tab.finger_up()
   tab.finger_up(finger: 2)
-  expect place_of(tab, ".speaking") == [0, 0, 450, 300] and tab.is_disabled("Undo")
+  expect place_of(tab, ".speaking") == Rect(0, 0, 450, 300) and tab.is_disabled("Undo")
 }

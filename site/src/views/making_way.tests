@@ -1,6 +1,7 @@
 // Where blocks go when her drawing doesn't fit, and what Arrange says of them.
 import test_tabs { BrowserTab, css, open_tab }
 import ../helpers { place_of, verdict }
+import ../rules/geometry { Rect }
 import ../rules/situation { Situation }
 
 with test_tabs
@@ -27,13 +28,13 @@ test "the interpreter keeps all that she drew when the other two only fit side b
   tab.type("Text size", "32")
   tab.type("Signer's height", "320")
   tab.click("Handover")
-  expect place_of(tab, ".signer.active") == [0, 540, 820, 420]
+  expect place_of(tab, ".signer.active") == Rect(0, 540, 820, 420)
   expect not notes(tab).any(note => note.starts_with("Interpreter"))
   for (selector, least_width, least_height) in [
     (".signer.partner", 400, 360), (".captions", 404, 228),
   ] {
-    [_, y, width, height] = place_of(tab, selector) else panic("a place has four numbers")
-    expect width >= least_width and height >= least_height and y + height <= 540
+    place = place_of(tab, selector)
+    expect place.width >= least_width and place.height >= least_height and place.bottom() <= 540
   }
 
   tab.click("Rehearse")
@@ -51,14 +52,14 @@ test "an interpreter as wide as the tablet is left whole in every situation" {
   type_for(tab, "Interpreter", "Height", 700)
   for when in Situation.all {
     tab.click(when.label)
-    expect place_of(tab, ".signer.active") == [0, 400, 820, 700]
+    expect place_of(tab, ".signer.active") == Rect(0, 400, 820, 700)
   }
 }
 
 test "captions that are pushed onto the interpreter go back whole" {
   tab = open_on("Tablet")
   type_for(tab, "Captions", "From top", each(860, 830, 920, 950))
-  expect place_of(tab, ".captions") == [0, 960, 820, 140]
+  expect place_of(tab, ".captions") == Rect(0, 960, 820, 140)
   expect notes(tab) == ["Captions: moved to make room."]
   tab.click("Rehearse")
   expect tab.is_visible("Captions are 41 px")
@@ -67,18 +68,18 @@ test "captions that are pushed onto the interpreter go back whole" {
 test "a speaker who's nearly all under the interpreter goes back whole" {
   tab = open_on("Monitor")
   type_for(tab, "Speaker", "From top", 440)
-  expect place_of(tab, ".speaking") == [0, 0, 680, 450]
+  expect place_of(tab, ".speaking") == Rect(0, 0, 680, 450)
 }
 
 test "when the interpreter crosses the laptop, the others take all the room that they can" {
   tab = open_on("Laptop")
   type_for(tab, "Interpreter", "From left", 830)
-  expect place_of(tab, ".captions") == [450, 190, 830, 110]
-  expect place_of(tab, ".slides") == [0, 300, 830, 420]
+  expect place_of(tab, ".captions") == Rect(450, 190, 830, 110)
+  expect place_of(tab, ".slides") == Rect(0, 300, 830, 420)
   expect notes(tab)
     == ["Captions: moved to make room.", "Slides: moved, and trimmed to 830 × 420 to make room."]
   tab.click("Handover with slides")
-  expect place_of(tab, ".speaking") == [450, 0, 450, 190] and verdict(tab) == "Works for me"
+  expect place_of(tab, ".speaking") == Rect(450, 0, 450, 190) and verdict(tab) == "Works for me"
 }
 
 test "the captions give the second interpreter no more than her minimum for them" {
@@ -87,8 +88,8 @@ test "the captions give the second interpreter no more than her minimum for them
   type_for(tab, "Interpreter", "Width", 820)
   type_for(tab, "Interpreter", "Height", 700)
   tab.click("Handover")
-  expect place_of(tab, ".captions") == [0, 270, 820, 130]
-  expect place_of(tab, ".signer.partner") == [480, 0, 340, 270]
+  expect place_of(tab, ".captions") == Rect(0, 270, 820, 130)
+  expect place_of(tab, ".signer.partner") == Rect(480, 0, 340, 270)
 }
 
 test "a block that moves and is trimmed is said to do both" {
@@ -104,7 +105,7 @@ test "captions that grow and jump over the interpreter are said to do both" {
   tab = open_on("Tablet")
   tab.type("Lines", "5")
   tab.type("Text size", "40")
-  expect place_of(tab, ".captions") == [0, 260, 820, 280]
+  expect place_of(tab, ".captions") == Rect(0, 260, 820, 280)
   expect notes(tab)[0] == "Captions: moved, and set to 820 × 280 to meet your minimum."
 }
 

@@ -1,6 +1,7 @@
 // The quiet margin, from its slider to the guide.
 import test_tabs { BrowserTab, css, open_tab }
 import ../helpers { marked, place_of, verdict }
+import ../rules/geometry { Rect }
 
 with test_tabs
 
@@ -25,7 +26,7 @@ test "the margin is saved and undone like the other sliders" {
   tab.reload()
   expect tab.value(slider) == "12"
   tab.type(slider, "4")
-  expect place_of(tab, ".signer.active") == [4, 304, 442, 412]
+  expect place_of(tab, ".signer.active") == Rect(4, 304, 442, 412)
   tab.click("Undo")
   expect tab.value(slider) == "12" and tab.is_disabled("Undo")
   tab.click("Redo")
@@ -67,37 +68,37 @@ fn block_numbers(tab: BrowserTab) -> List<Text> {
 
 test "the picture is drawn within the margin, and the blocks and the verdict stay" {
   tab = open_with_margin(12)
-  expect place_of(tab, ".signer.active") == [12, 312, 426, 396]
-  expect place_of(tab, ".quiet-margin") == [0, 300, 450, 420]
+  expect place_of(tab, ".signer.active") == Rect(12, 312, 426, 396)
+  expect place_of(tab, ".quiet-margin") == Rect(0, 300, 450, 420)
   expect block_numbers(tab) == ["0", "300", "450", "420"]
-  expect place_of(tab, ".handle.block-interpreter") == [0, 300, 450, 420]
-  expect place_of(tab, ".captions") == [450, 610, 830, 110]
-  expect place_of(tab, ".slides") == [450, 110, 830, 500]
+  expect place_of(tab, ".handle.block-interpreter") == Rect(0, 300, 450, 420)
+  expect place_of(tab, ".captions") == Rect(450, 610, 830, 110)
+  expect place_of(tab, ".slides") == Rect(450, 110, 830, 500)
   expect verdict(tab) == "Works, with limits" and marked(tab) == ["Handover with slides"]
   tab.click("Right")
-  expect place_of(tab, ".signer.active") == [842, 312, 426, 396]
+  expect place_of(tab, ".signer.active") == Rect(842, 312, 426, 396)
 }
 
 test "both interpreters have the margin, and it's one setting for every screen" {
   tab = open_with_margin(40)
   for button in ["Monitor", "Handover"] { tab.click(button) }
-  expect place_of(tab, ".signer.active") == [40, 490, 600, 550]
-  expect place_of(tab, ".signer.partner") == [40, 40, 600, 370]
+  expect place_of(tab, ".signer.active") == Rect(40, 490, 600, 550)
+  expect place_of(tab, ".signer.partner") == Rect(40, 40, 600, 370)
   expect verdict(tab) == "Works for me"
   for button in ["Rehearse", "Crowded all-hands"] { tab.click(button) }
   for step in 1..=tab.count(css(".timeline button")) {
     tab.click("Step {step}")
-    expect place_of(tab, ".signer.active") == [40, 490, 600, 550]
+    expect place_of(tab, ".signer.active") == Rect(40, 490, 600, 550)
   }
 }
 
 test "the margin narrows before a picture goes below her minimum" {
   tab = open_with_margin(40)
   tab.click("Handover")
-  expect place_of(tab, ".signer.partner") == [40, 15, 370, 270]
+  expect place_of(tab, ".signer.partner") == Rect(40, 15, 370, 270)
   tab.type("Signer's height", "340")
   expect tab.texts(css(".minimum"))[0] == "At least 425 × 383"
-  expect place_of(tab, ".signer.active") == [12, 318, 426, 384]
+  expect place_of(tab, ".signer.active") == Rect(12, 318, 426, 384)
   expect tab.value(slider) == "40"
 }
 
@@ -124,7 +125,7 @@ test "Arrange notes each margin that's narrowed, though the blocks still fit as 
 test "Show minimums shows the picture at her minimum, and takes no margin from that" {
   tab = open_with_margin(12)
   tab.click("Show minimums")
-  expect place_of(tab, ".signer.active") == [75, 375, 300, 270]
+  expect place_of(tab, ".signer.active") == Rect(75, 375, 300, 270)
 }
 
 test "Right now and the table give the sizes that the pictures measure at actual size" {

@@ -1,6 +1,7 @@
 import random
 import test_tabs { BrowserTab, css, open_tab, wait }
-import ../helpers { place_of, places, raise_priority, warnings }
+import ../helpers { place_of, positions_on_page, raise_priority, warnings }
+import ../rules/geometry { Rect }
 import ../rules/needs { Setting }
 import ../rules/profile { Device }
 import ../rules/surprises { Surprise }
@@ -60,7 +61,7 @@ test "both interpreters show through a handover, and whoever is signing has the 
   ]
   for names in expected {
     expect tab.texts(css(".signer .name")) == names
-    expect place_of(tab, ".signer.active") == [0, 300, 450, 420]
+    expect place_of(tab, ".signer.active") == Rect(0, 300, 450, 420)
     tab.click("Next step")
   }
 }
@@ -256,10 +257,10 @@ test "a warning doesn't push away the slider that caused it" {
   tab.resize(width, height)
   tab.click("Step 6")
   controls = ".slider input, .surprises button"
-  before = places(tab, controls)
+  before = positions_on_page(tab, controls)
   expect before.size == 9 and tab.texts(css(".warnings > *")) == ["No warnings at the moment."]
   tab.type("Speaker: minimum width", "500")
-  expect warnings(tab).size == 1 and places(tab, controls) == before
+  expect warnings(tab).size == 1 and positions_on_page(tab, controls) == before
 }
 
 test "whichever warnings come and go, no control moves, in a window of any width" {
@@ -271,15 +272,15 @@ test "whichever warnings come and go, no control moves, in a window of any width
   var dice = random.new(1), seen = Set<Text>()
   for device in ["Laptop", "Phone"] {
     tab.click(device)
-    before = places(tab, controls)
+    before = positions_on_page(tab, controls)
     for _ in 0..8 {
       slide_at_random(tab, edit dice)
-      expect places(tab, controls) == before
+      expect positions_on_page(tab, controls) == before
       tab.click("Step {5 + dice.below(6)}")
-      expect places(tab, controls) == before
+      expect positions_on_page(tab, controls) == before
       _ = seen.add(warnings(tab).join(", "))
       tab.click(css(".surprises > :nth-child({dice.below(Surprise.all.size) + 1})"))
-      expect places(tab, controls) == before
+      expect positions_on_page(tab, controls) == before
       _ = seen.add(warnings(tab).join(", "))
     }
   }
@@ -345,8 +346,10 @@ fn lacking_on_stage(tab: BrowserTab) -> List<Text> {
     lacking.push("The speaker isn't shown")
   } else {
     least = tab.value("Speaker: minimum width").to_int() else panic("that isn't a number")
-    [_, _, width, height] = place_of(tab, ".speaking") else panic("a place has four numbers")
-    if width < least or 4 * height < 3 * least { lacking.push("The speaker is too small") }
+    tile = place_of(tab, ".speaking")
+    if tile.width < least or 4 * tile.height < 3 * least {
+      lacking.push("The speaker is too small")
+    }
   }
 
   lacking

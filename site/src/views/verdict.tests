@@ -1,5 +1,5 @@
 import test_tabs { css, open_tab }
-import ../helpers { marked, places, verdict }
+import ../helpers { marked, positions_on_page, verdict }
 
 with test_tabs
 
@@ -16,18 +16,19 @@ test "the verdict and the marks follow each change, and move neither the stage n
   tab = open_tab("/")
   tab.resize(each(1280, 1000, 390), 720)
   steady = ".stage, .situations button"
-  before = places(tab, steady)
+  before = positions_on_page(tab, steady)
   tab.type("Slides: minimum width", "900")
-  expect marked(tab) == ["Presentation", "Handover with slides"] and places(tab, steady) == before
+  expect marked(tab) == ["Presentation", "Handover with slides"]
+    and positions_on_page(tab, steady) == before
   tab.click("Undo")
-  expect marked(tab) == ["Handover with slides"] and places(tab, steady) == before
+  expect marked(tab) == ["Handover with slides"] and positions_on_page(tab, steady) == before
 
   // She has to scroll to this slider, and in a wide window the stage follows her down the page.
   tab.focus("Speaker: minimum width")
-  scrolled = places(tab, steady)
+  scrolled = positions_on_page(tab, steady)
   tab.type("Speaker: minimum width", "130")
   expect verdict(tab) == "Works for me" and marked(tab).is_empty()
-  expect places(tab, steady) == scrolled
+  expect positions_on_page(tab, steady) == scrolled
 }
 
 test "at 1280 × 720, the verdict, the button and both warnings can be seen without scrolling" {
