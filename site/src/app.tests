@@ -1,5 +1,5 @@
 import test_tabs { css, open_tab }
-import ./helpers { place_of, raise_priority, verdict, warnings }
+import ./helpers { notes, place_of, raise_priority, verdict, warnings }
 import ./rules/geometry { Rect }
 
 with test_tabs
@@ -86,16 +86,15 @@ test "a window that's one pixel too low is reported in all three parts, and the 
 
 test "each situation says what had to give way" {
   tab = open_tab("/")
-  expect tab.texts(css(".adjustments li")) == ["Everything fits as you drew it."]
+  expect notes(tab) == ["Everything fits as you drew it."]
   tab.click("Handover")
   expect tab.texts(css(".signer .name")) == ["Theo · watching", "Maya · signing"]
-  expect tab.texts(css(".adjustments li")) == ["Gallery: trimmed to 830 × 300 to make room."]
+  expect notes(tab) == ["Gallery: trimmed to 830 × 300 to make room."]
   tab.click("Handover with slides")
-  expect tab.texts(css(".adjustments li"))
-    == ["Speaker: no room, so they come first in the gallery."]
+  expect notes(tab) == ["Speaker: no room, so they come first in the gallery."]
   tab.type("Slides: minimum width", "900")
   tab.type("Lines", "3")
-  expect tab.texts(css(".adjustments li")) == [
+  expect notes(tab) == [
     "Captions: set to 830 × 122 to meet your minimum.",
     "Speaker: moved to make room.",
     "Gallery: moved to make room.",

@@ -1,5 +1,13 @@
-import test_tabs { BrowserTab, css }
+import test_tabs { BrowserTab, css, open_blank_tab }
 import ./rules/geometry { Rect }
+import ./rules/situation { Situation }
+
+pub fn open_touch_screen() -> BrowserTab {
+  tab = open_blank_tab()
+  tab.add_touch_screen()
+  tab.visit("/")
+  tab
+}
 
 // Where an element of the stage is drawn, in the pixels of the meeting's window.
 pub fn place_of(tab: BrowserTab, selector: Str) -> Rect {
@@ -49,3 +57,20 @@ pub fn marked(tab: BrowserTab) -> List<Text> {
 }
 
 pub fn warnings(tab: BrowserTab) -> List<Text> { tab.texts(css(".shortfall b")) }
+
+// What Arrange says of the blocks and margins that had to give way.
+pub fn notes(tab: BrowserTab) -> List<Text> { tab.texts(css(".adjustments li")) }
+
+// The guide's advice on a screen that has limits, without the sentence that it always opens with.
+pub fn limits_in(advice: Str) -> Text {
+  advice.strip_prefix("I can always see the interpreter and captions. ")
+    else panic("the advice begins otherwise")
+}
+
+// The limits that the guide's advice names for one situation, such as "The speaker is too small".
+pub fn limits_named(advice: Str, when: Situation) -> List<Text> {
+  sentences = advice.replace(" and in ", ", in ").split('.').list()
+  sentences
+    .filter(sentence => "{sentence},".contains(" in {when.label},"))
+    .map(sentence => Text(sentence.cut_text(" in ").0.trim()))
+}

@@ -1,3 +1,5 @@
+import ../generated
+import ../helpers { limits_in, limits_named }
 import ../rules/blocks { Block }
 import ../rules/geometry { Rect }
 import ../rules/needs { Priorities, Setting }
@@ -33,9 +35,7 @@ test "each size that the guide asks for is enough for her, and a pixel less eith
   priorities: Priorities,
 ) {
   var wanted = Needs { priorities }
-  for (setting, amount) in sliders {
-    wanted.set(setting, setting.least + (setting.most - setting.least) * amount / 255)
-  }
+  for (setting, amount) in sliders { wanted.set(setting, generated.scaled(setting, amount)) }
 
   words = what_she_needs(wanted).points.join(" ")
   roomy = Starter.left.arrange(Extent { width: 4000, height: 4000 }, wanted)
@@ -94,12 +94,8 @@ test "a screen on which the speaker is below her minimum only works with limits"
 
 // Each screen's limits, or else its verdict.
 fn findings(wanted: Needs) -> List<Text> {
-  write(Profile { needs: wanted }).setups.map(it => {
-    if it.verdict != :limited { return it.verdict.label }
-
-    it.advice.strip_prefix("I can always see the interpreter and captions. ")
-      else panic("the advice begins otherwise")
-  })
+  write(Profile { needs: wanted }).setups
+    .map(it => if it.verdict == :limited { limits_in(it.advice) } else { it.verdict.label })
 }
 
 const small_when_busiest = "The speaker is too small in Handover with slides."
@@ -167,10 +163,10 @@ test "the guide names just the limits that a crowded meeting runs into" (
     (Setting.speaker_width, widths.1),
     (Setting.face_width, widths.2),
   ] {
-    hers.needs.set(setting, setting.least + (setting.most - setting.least) * amount / 255)
+    hers.needs.set(setting, generated.scaled(setting, amount))
   }
 
-  sentences = setup(device, hers).advice.replace(" and in ", ", in ").split('.').list()
+  advice = setup(device, hers).advice
   for when in Situation.all {
     var crowd = when.sample(255)
     crowd.apply(:join(255))
@@ -180,15 +176,12 @@ test "the guide names just the limits that a crowded meeting runs into" (
     tile = shown.seating.faces.first()?.rect
     least = hers.needs.speaker_width
     is_small = tile is some(rect) and (rect.width < least or 4 * rect.height < 3 * least)
-    expect says(sentences, "slides aren't shown", when)
-      == (when.is_sharing and shown.shared.slides is none)
-    expect says(sentences, "speaker is too small", when) == is_small
-    expect says(sentences, "speaker isn't shown", when) == (tile is none)
+    var met = List<Text>()
+    if when.is_sharing and shown.shared.slides is none { met.push("The slides aren't shown") }
+    if is_small { met.push("The speaker is too small") }
+    if tile is none { met.push("The speaker isn't shown") }
+    expect limits_named(advice, when) == met
   }
-}
-
-fn says(sentences: [Str], limit: Str, when: Situation) -> Bool {
-  sentences.any(sentence => sentence.contains(limit) and "{sentence},".contains("in {when.label},"))
 }
 
 expect listed(["a"]) == "a" and listed(["a", "b"]) == "a and b"

@@ -1,4 +1,5 @@
 import random
+import ../generated
 import ../helpers { share_an_edge }
 import ./blocks { Block }
 import ./layout { Layout }
@@ -14,22 +15,13 @@ data Trial { before: Arrangement, wanted: Needs, found: Found }
 fn press_at_random(seed: Int) -> Trial? {
   var dice = random.new(seed), wanted = Needs {}
   for setting in needs.minimum_settings {
-    if dice.below(2) == 0 {
-      wanted.set(setting, setting.least + dice.below(setting.most - setting.least + 1))
-    }
+    if dice.below(2) == 0 { generated.set_at_random(edit wanted, setting, edit dice) }
   }
 
-  var order: List<Block> = wanted.priorities
-  dice.shuffle(edit order)
-  wanted.priorities = order
+  generated.shuffle_priorities(edit wanted, edit dice)
   screen = Extent { width: 600 + dice.below(1200), height: 400 + dice.below(900) }
   var before = Starter.all[dice.below(3)].arrange(screen, Needs {})
-  for _ in 0..dice.below(4) {
-    (x, y) = (dice.below(screen.width), dice.below(screen.height))
-    rect = Rect(x, y, 1 + dice.below(screen.width - x), 1 + dice.below(screen.height - y))
-    before.draw(Block.all[dice.below(Block.all.size)], dice.below(2) == 0, rect)
-  }
-
+  generated.draw_at_random(edit before, dice.below(4), edit dice)
   Trial { before, wanted, found: try find(before, wanted) }
 }
 

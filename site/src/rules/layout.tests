@@ -1,3 +1,4 @@
+import ../generated
 import ./arrangement { People }
 import ./needs { Setting }
 import ./profile { Device, Profile }
@@ -68,7 +69,7 @@ test "however she draws and whatever happens, every tile is on the screen and of
 
   // Each slider goes at most a third of the way up, which always fits this screen.
   for (setting, amount) in sliders {
-    wanted.set(setting, setting.least + (setting.most - setting.least) * amount / (3 * 255))
+    wanted.set(setting, generated.scaled(setting, amount, steps: 3 * 255))
   }
 
   now = meeting.after(events)

@@ -1,5 +1,6 @@
 import random
-import ./geometry { Extent, Rect }
+import ../generated
+import ./geometry { Extent }
 import ./starters { Starter }
 
 // Along one axis, a block has moved if it has both left some pixel and taken another.
@@ -12,12 +13,7 @@ test "whatever she draws, a note says just whether its block moved, and any new 
   screen = Extent { width: 1280, height: 720 }
   wanted = Needs { signer_height: 120 + dice.below(300), lines: 1 + dice.below(4) }
   var plan = Starter.all[dice.below(3)].arrange(screen, Needs {})
-  for _ in 0..dice.below(4) {
-    (x, y) = (dice.below(screen.width), dice.below(screen.height))
-    rect = Rect(x, y, 1 + dice.below(screen.width - x), 1 + dice.below(screen.height - y))
-    plan.draw(Block.all[dice.below(Block.all.size)], dice.below(2) == 0, rect)
-  }
-
+  generated.draw_at_random(edit plan, dice.below(4), edit dice)
   for when in Situation.all {
     shown = layout.lay_out(plan, wanted, when.sample(0)) else panic("these needs fit")
     notes = when.adjustments(plan, wanted, shown)

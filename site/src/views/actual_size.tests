@@ -1,7 +1,8 @@
 import json
 import random
-import test_tabs { BrowserTab, css, open_blank_tab, open_tab, wait }
-import ../helpers { shows_edge }
+import test_tabs { BrowserTab, css, open_tab, wait }
+import ../generated
+import ../helpers { open_touch_screen, shows_edge }
 import ../rules/layout
 import ../rules/needs
 import ../rules/profile { Device, Profile }
@@ -56,7 +57,7 @@ test "at actual size, the interpreters and captions have their sizes, and never 
   for round in 0..40 {
     var hers = Profile { needs: needs.Needs { quiet_margin: 2 * (round % 21) } }
     for setting in needs.minimum_settings {
-      hers.needs.set(setting, setting.least + dice.below(setting.most - setting.least + 1))
+      generated.set_at_random(edit hers.needs, setting, edit dice)
     }
 
     device = Device.all[dice.below(Device.all.size)]
@@ -157,9 +158,7 @@ test "no step or surprise scrolls the frame, wherever she has left it" {
 
 test "in a rehearsal, the keys, the wheel and a finger can each reach every edge" {
   set_time_limit(120s)
-  tab = open_blank_tab()
-  tab.add_touch_screen()
-  tab.visit("/")
+  tab = open_touch_screen()
   tab.resize(1280, 720)
   rehearse_on_the_right(tab)
   tab.press("tab")

@@ -1,9 +1,9 @@
 import json
 import random
 import test_tabs { BrowserTab, css, open_tab }
-import ../helpers { marked, place_of, raise_priority, verdict, warnings }
-import ../rules/blocks { Block }
-import ../rules/geometry { Extent, Rect }
+import ../generated
+import ../helpers { limits_named, marked, notes, place_of, raise_priority, verdict, warnings }
+import ../rules/geometry { Extent }
 import ../rules/needs { Setting }
 import ../rules/profile { Device, Profile }
 
@@ -27,8 +27,7 @@ test "with the usual needs, she's warned that the speaker is too small in a hand
   expect warnings_by_situation(tab) == ["Handover with slides: {too_small}"]
   expect tab.texts(css(".shortfall .hint"))
     == ["They're 138 px wide and 110 high with the gallery full. Your minimum is 200 × 150."]
-  expect tab.texts(css(".adjustments li"))
-    == ["Speaker: no room, so they come first in the gallery."]
+  expect notes(tab) == ["Speaker: no room, so they come first in the gallery."]
 }
 
 test "a warning comes with a change, and goes with its undoing" {
@@ -66,13 +65,12 @@ test "she's told once of slides or a speaker that aren't shown" {
     == ["Presentation: The slides aren't shown", "Handover with slides: The slides aren't shown"]
   tab.click("Presentation")
   expect tab.texts(css(".shortfall .hint")) == ["There's no room. Your minimum is 900 × 507."]
-  expect tab.texts(css(".adjustments li")).is_empty()
+  expect notes(tab).is_empty()
 
   tab.click("Undo")
   tab.type("Gallery: minimum face width", "200")
   expect warnings_by_situation(tab) == ["Handover with slides: The speaker isn't shown"]
-  expect tab.texts(css(".adjustments li"))
-    == ["Gallery: no room, so they're in the overflow count."]
+  expect notes(tab) == ["Gallery: no room, so they're in the overflow count."]
 }
 
 test "whatever she needs and draws, Arrange warns of just the limits that the guide names" {
@@ -84,21 +82,20 @@ test "whatever she needs and draws, Arrange warns of just the limits that the gu
     tab.store(:unsent, "sightline", json.encode(drawn_at_random(device, edit dice)))
     tab.click("Share")
     advice = tab.texts(css(".setup > p"))[Int(device)]
-    sentences = advice.replace(" and in ", ", in ").split('.').list()
     in_guide = tab.texts(css(".verdict"))[Int(device)]
     for button in ["Arrange", device.label] { tab.click(button) }
     expect verdict(tab) == in_guide
     for when in Situation.all {
       tab.click(when.label)
-      named = sentences.filter(sentence => "{sentence},".contains(" in {when.label},"))
-      expect warnings(tab) == named.map(sentence => Text(sentence.cut_text(" in ").0.trim()))
+      named = limits_named(advice, when)
+      expect warnings(tab) == named
       expect marked(tab).has(when.label) == not named.is_empty()
 
       // No note repeats a warning, or contradicts one.
-      notes = tab.texts(css(".adjustments li")).join(" ")
-      expect not notes.contains("Slides: no room")
-      expect not notes.contains("Speaker: no room, so they're in the overflow count")
-      expect named.is_empty() or not notes.contains("Everything fits")
+      noted = notes(tab).join(" ")
+      expect not noted.contains("Slides: no room")
+      expect not noted.contains("Speaker: no room, so they're in the overflow count")
+      expect named.is_empty() or not noted.contains("Everything fits")
       for warning in warnings(tab) { _ = seen.add(warning) }
     }
   }
@@ -111,18 +108,11 @@ fn drawn_at_random(device: Device, edit dice: random.Rng) -> Profile {
   var hers = Profile {}
   hers.needs.set(:line_length, 20 + dice.below(6))
   for setting in [Setting.slides_width, Setting.speaker_width, Setting.face_width] {
-    hers.needs.set(setting, setting.least + dice.below(setting.most - setting.least + 1))
+    generated.set_at_random(edit hers.needs, setting, edit dice)
   }
 
-  var order: List<Block> = hers.needs.priorities
-  dice.shuffle(edit order)
-  hers.needs.priorities = order
-  for _ in 0..3 {
-    (x, y) = (dice.below(device.width), dice.below(device.height))
-    rect = Rect(x, y, 1 + dice.below(device.width - x), 1 + dice.below(device.height - y))
-    hers.plan(device).draw(Block.all[dice.below(Block.all.size)], dice.below(2) == 0, rect)
-  }
-
+  generated.shuffle_priorities(edit hers.needs, edit dice)
+  generated.draw_at_random(edit hers.plan(device), 3, edit dice)
   hers
 }
 

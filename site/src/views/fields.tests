@@ -1,5 +1,5 @@
-import test_tabs { css, open_blank_tab, open_tab }
-import ../helpers { place_of }
+import test_tabs { css, open_tab }
+import ../helpers { open_touch_screen, place_of }
 import ../rules/geometry { Rect }
 import ../rules/situation { Situation }
 
@@ -46,9 +46,7 @@ test "a number that's still being typed doesn't go to the block that's clicked n
 }
 
 test "a number that's still being typed is kept when a finger drags another block" {
-  tab = open_blank_tab()
-  tab.add_touch_screen()
-  tab.visit("/")
+  tab = open_touch_screen()
   tab.type("Width", "400")
   tab.finger_down(css(".handles"), 100.0, 100.0)
   tab.finger_move(css(".handles"), 100.0, 130.0)
@@ -59,9 +57,7 @@ test "a number that's still being typed is kept when a finger drags another bloc
 
 test "however she next takes hold of a block, what she typed goes to the one it was meant for" {
   set_time_limit(120s)
-  tab = open_blank_tab()
-  tab.add_touch_screen()
-  tab.visit("/")
+  tab = open_touch_screen()
   for is_finger in [false, true] {
     for block in ["Interpreter", "Speaker"] {
       for distance in [0.0, 30.0] {

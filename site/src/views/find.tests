@@ -1,6 +1,8 @@
 import json
 import test_tabs { BrowserTab, css, open_tab }
-import ../helpers { marked, place_of, raise_priority, share_an_edge, verdict, warnings }
+import ../helpers {
+  limits_in, marked, notes, place_of, raise_priority, share_an_edge, verdict, warnings,
+}
 import ../rules/geometry { Rect }
 import ../rules/needs { Needs }
 import ../rules/profile { Profile }
@@ -22,7 +24,7 @@ fn limits_in_guide(tab: BrowserTab) -> Text {
   tab.click("Share")
   advice = tab.texts(css(".setup > p"))[0]
   tab.click("Arrange")
-  advice.replace("I can always see the interpreter and captions. ", "")
+  limits_in(advice)
 }
 
 fn message(tab: BrowserTab) -> Text { tab.texts(css(".finding[role=status] p")).join(" ") }
@@ -55,7 +57,7 @@ test "a press makes the usual laptop work, around the same interpreter and capti
   expect verdict(tab) == "Works for me" and marked(tab).is_empty()
   for when in Situation.all {
     tab.click(when.label)
-    expect tab.texts(css(".adjustments li")) == ["Everything fits as you drew it."]
+    expect notes(tab) == ["Everything fits as you drew it."]
     expect anchors(tab) == [Rect(0, 300, 450, 420), Rect(450, 610, 830, 110)]
   }
 

@@ -1,5 +1,5 @@
-import test_tabs { BrowserTab, css, open_blank_tab, open_tab, wait }
-import ../helpers { place_of, shows_edge }
+import test_tabs { BrowserTab, css, open_tab, wait }
+import ../helpers { open_touch_screen, place_of, shows_edge }
 import ../rules/geometry { Rect }
 
 with test_tabs
@@ -52,9 +52,7 @@ test "Escape abandons a drag" {
 }
 
 test "a touch that's canceled changes nothing" {
-  tab = open_blank_tab()
-  tab.add_touch_screen()
-  tab.visit("/")
+  tab = open_touch_screen()
   tab.finger_down(css(layer), 100.0, 100.0)
   tab.finger_move(css(layer), 160.0, 100.0)
   expect place_of(tab, ".wish") != Rect(0, 0, 450, 300)
@@ -120,9 +118,7 @@ test "a press on a block that's partly out of view scrolls nothing" {
 }
 
 test "only the finger that took hold last moves anything" {
-  tab = open_blank_tab()
-  tab.add_touch_screen()
-  tab.visit("/")
+  tab = open_touch_screen()
   tab.finger_down(css(layer), 100.0, 100.0)
   tab.finger_down(css(layer), 50.0, 50.0, finger: 2)
   tab.finger_move(css(layer), 200.0, 100.0)

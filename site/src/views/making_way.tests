@@ -1,6 +1,6 @@
 // Where blocks go when her drawing doesn't fit, and what Arrange says of them.
 import test_tabs { BrowserTab, css, open_tab }
-import ../helpers { place_of, verdict }
+import ../helpers { notes, place_of, verdict }
 import ../rules/geometry { Rect }
 import ../rules/situation { Situation }
 
@@ -17,8 +17,6 @@ fn type_for(tab: BrowserTab, block: Str, field: Str, pixels: Int) {
   tab.type(field, "{pixels}")
   tab.press("enter")
 }
-
-fn notes(tab: BrowserTab) -> List<Text> { tab.texts(css(".adjustments li")) }
 
 test "the interpreter keeps all that she drew when the other two only fit side by side" {
   tab = open_on("Tablet")

@@ -1,6 +1,6 @@
 // The quiet margin, from its slider to the guide.
 import test_tabs { BrowserTab, css, open_tab }
-import ../helpers { marked, place_of, verdict }
+import ../helpers { marked, notes, place_of, verdict }
 import ../rules/geometry { Rect }
 
 with test_tabs
@@ -107,19 +107,17 @@ test "Arrange notes each margin that's narrowed, though the blocks still fit as 
   tab = open_with_margin(14)
   tab.click("Handover")
   trimmed = "Gallery: trimmed to 830 × 300 to make room."
-  expect tab.texts(css(".adjustments li")) == [trimmed]
+  expect notes(tab) == [trimmed]
   tab.type(slider, "16")
-  expect tab.texts(css(".adjustments li"))
-    == [trimmed, "Second interpreter: margin narrowed to keep your minimum."]
+  expect notes(tab) == [trimmed, "Second interpreter: margin narrowed to keep your minimum."]
 
   // The interpreter's has 30 px of width to spare, at a minimum of 420.
   tab.click("Presentation")
   fits = "Everything fits as you drew it."
-  expect tab.texts(css(".adjustments li")) == [fits]
+  expect notes(tab) == [fits]
   tab.type("Signer's height", "280")
   tab.type("Room beside each shoulder", "38")
-  expect tab.texts(css(".adjustments li"))
-    == [fits, "Interpreter: margin narrowed to keep your minimum."]
+  expect notes(tab) == [fits, "Interpreter: margin narrowed to keep your minimum."]
 }
 
 test "Show minimums shows the picture at her minimum, and takes no margin from that" {
