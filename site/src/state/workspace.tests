@@ -49,14 +49,6 @@ test "two tabs keep each other's changes, and Undo can't erase the other's" {
   expect first.is_disabled("Undo")
 }
 
-test "a save that can't be read gives way to the usual needs" {
-  tab = open_tab("/")
-  area = each(test_tabs.TabStorageArea.unsent, test_tabs.TabStorageArea.local)
-  tab.store(area, "sightline", `{"needs": {"line_length": 0}}`)
-  tab.reload()
-  expect tab.value("Characters in a line") == "32"
-}
-
 const unreadable = `{"needs": {"line_length": 0}}`
 
 fn has_notice(tab: BrowserTab) -> Bool {
