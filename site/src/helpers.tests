@@ -59,7 +59,7 @@ pub fn marked(tab: BrowserTab) -> List<Text> {
 pub fn warnings(tab: BrowserTab) -> List<Text> { tab.texts(css(".shortfall b")) }
 
 // What Arrange says of the blocks and margins that had to give way.
-pub fn notes(tab: BrowserTab) -> List<Text> { tab.texts(css(".adjustments li")) }
+pub fn notes(tab: BrowserTab) -> List<Text> { tab.texts(css(".notes li")) }
 
 // The guide's advice on a screen that has limits, without the sentence that it always opens with.
 pub fn limits_in(advice: Str) -> Text {

@@ -53,7 +53,7 @@
   }
 }
 
-.adjustments {
+.notes {
   display: flex;
   flex-wrap: wrap;
   gap: 0.3rem 1.25rem;
@@ -68,7 +68,7 @@
 }
 
 /* An empty list takes no room, but is still there for a screen reader to watch. */
-.arranging :is(.warnings, .adjustments, .finding):empty { position: absolute; }
+.arranging :is(.warnings, .notes, .finding):empty { position: absolute; }
 
 .starters { --gap: 0.4rem; }
 .switches { --gap: 1.1rem; }

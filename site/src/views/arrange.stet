@@ -1,6 +1,7 @@
 // The screen on which she arranges the blocks.
 import icons { Icon }
 import ../rules/layout { Layout }
+import ../rules/notes
 import ../rules/shortfall
 import ../rules/situation { Situation }
 import ../rules/starters { Starter }
@@ -68,7 +69,7 @@ view Canvas(shown: Layout) {
       <Finding/>
     </section>
     <section class="toolbar" aria-label="Selected block">
-      <BlockFields/><Adjustments shown={shown} has_limits={not @limits.is_empty()}/>
+      <BlockFields/><Notes shown={shown} has_limits={not @limits.is_empty()}/>
     </section>
     <div class="toolbar">
       <HowTo/>
@@ -124,14 +125,14 @@ view Starters() {
   </div>
 }
 
-view Adjustments(shown: Layout, has_limits: Bool) {
-  live notes = editor.showing.adjustments(editor.plan, workspace.wanted, shown)
-  live margins = situation.narrowed_margins(shown, workspace.wanted)
+view Notes(shown: Layout, has_limits: Bool) {
+  live on_blocks = notes.on_blocks(shown, editor.showing, editor.plan, workspace.wanted)
+  live on_margins = notes.on_margins(shown, workspace.wanted)
 
-  <ul class="adjustments" aria-live="polite">
-    if @notes.is_empty() and not has_limits {
+  <ul class="notes" aria-live="polite">
+    if @on_blocks.is_empty() and not has_limits {
       <li class="fine"><Icon name={icons.circle_check}/>"Everything fits as you drew it."</li>
     }
-    for note in @notes + @margins { <li><Icon name={icons.info}/>{note}</li> }
+    for note in @on_blocks + @on_margins { <li><Icon name={icons.info}/>{note}</li> }
   </ul>
 }

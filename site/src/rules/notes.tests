@@ -1,6 +1,5 @@
 import random
 import ../generated
-import ./geometry { Extent }
 import ./starters { Starter }
 
 // Along one axis, a block has moved if it has both left some pixel and taken another.
@@ -16,7 +15,7 @@ test "whatever she draws, a note says just whether its block moved, and any new 
   generated.draw_at_random(edit plan, dice.below(4), edit dice)
   for when in Situation.all {
     shown = layout.lay_out(plan, wanted, when.sample(0)) else panic("these needs fit")
-    notes = when.adjustments(plan, wanted, shown)
+    notes = on_blocks(shown, when, plan, wanted)
     for block in Block.all {
       rect = shown.place_of(block) else continue
       drawn = plan.drawn(block, when.is_sharing)
