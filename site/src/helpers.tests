@@ -56,7 +56,7 @@ pub fn marked(tab: BrowserTab) -> List<Text> {
   tab.texts(css("button[aria-describedby=has-limit]:has(.limit-mark svg)"))
 }
 
-pub fn warnings(tab: BrowserTab) -> List<Text> { tab.texts(css(".shortfall b")) }
+pub fn warnings(tab: BrowserTab) -> List<Text> { tab.texts(css(".limit b")) }
 
 // What Arrange says of the blocks and margins that had to give way.
 pub fn notes(tab: BrowserTab) -> List<Text> { tab.texts(css(".notes li")) }

@@ -11,8 +11,8 @@
   border-bottom: 1px solid var(--border);
 
   .warnings { flex: 1 1 22rem; gap: 0.15rem; }
-  .warnings .shortfall { padding-block: 0.15rem; }
-  .warnings .shortfall > * { line-height: 1.25; }
+  .warnings .limit { padding-block: 0.15rem; }
+  .warnings .limit > * { line-height: 1.25; }
 }
 
 /* It's as high as a warning, so the first of those moves nothing. */

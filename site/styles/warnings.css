@@ -12,7 +12,7 @@
 
 .promises li svg { color: var(--primary-text); }
 
-.warnings .shortfall {
+.warnings .limit {
   margin-inline: -0.5rem;
   padding: 0.4rem 0.5rem;
   border-radius: 0.5rem;

@@ -5,10 +5,10 @@ import ../rules/conflict
 import ../rules/geometry { Extent }
 import ../rules/grants
 import ../rules/layout { Layout }
+import ../rules/limits { Limit }
 import ../rules/meeting { Meeting }
 import ../rules/needs { Needs }
 import ../rules/profile { Device, Profile }
-import ../rules/shortfall { Shortfall }
 import ../rules/situation { Situation }
 import ./diagram { Diagram }
 
@@ -167,26 +167,26 @@ pub fn setup(device: Device, hers: Profile) -> Setup {
   spec placed = anchors.place(plan.anchors, screen, wanted.minimums())
   prove if placed is some(way) { way.is_sound(screen, wanted.minimums()) }
 
-  var shortfalls = List<(Shortfall, Situation)>()
+  var found_limits = List<(Limit, Situation)>()
   for done, when in Situation.all {
     // Once one situation has been laid out, the screen is known to be possible.
     invariant done == 0 or placed is not none
-    invariant if grants.has_own_places(plan, wanted) { shortfalls.is_empty() }
-    invariant every limit in shortfalls { lets_her_down(plan, wanted, limit.1) }
-    invariant if shortfalls.is_empty() {
+    invariant if grants.has_own_places(plan, wanted) { found_limits.is_empty() }
+    invariant every limit in found_limits { lets_her_down(plan, wanted, limit.1) }
+    invariant if found_limits.is_empty() {
       every earlier in Situation.all[..done] { sample_falls_short(plan, wanted, earlier, false) }
     } else {
-      sample_falls_short(plan, wanted, shortfalls[0].1, true)
+      sample_falls_short(plan, wanted, found_limits[0].1, true)
     }
 
     invariant every earlier in Situation.all[..done] {
-      shortfalls.any(limit => limit.1 == earlier) or always_suits_her(plan, wanted, earlier)
+      found_limits.any(limit => limit.1 == earlier) or always_suits_her(plan, wanted, earlier)
     }
 
     shown = layout.lay_out(plan, wanted, when.sample(0))
       else return Setup { ..found, verdict: :impossible, advice: conflict.reason(screen, wanted) }
     found.diagrams.push(diagram.of(shown, when, screen, wanted))
-    kinds = shortfall.with_full_gallery(shown, when.is_sharing, wanted)
+    kinds = limits.with_full_gallery(shown, when.is_sharing, wanted)
     prove sample_falls_short(plan, wanted, when, not kinds.is_empty())
     prove if grants.has_own_places(plan, wanted) { kinds.is_empty() } by {
       grants.own_places_are_kept(plan, wanted, when.sample(0))
@@ -200,13 +200,13 @@ pub fn setup(device: Device, hers: Profile) -> Setup {
       lets_her_down(plan, wanted, when)
     }
 
-    shortfalls.extend(kinds.map(kind => (kind, when)))
+    found_limits.extend(kinds.map(kind => (kind, when)))
   }
 
-  if shortfalls.is_empty() { return found }
+  if found_limits.is_empty() { return found }
 
-  limited = Situation.all.filter(when => shortfalls.any(limit => limit.1 == when))
-  Setup { ..found, verdict: :limited, limited, advice: describe_limits(shortfalls) }
+  limited = Situation.all.filter(when => found_limits.any(limit => limit.1 == when))
+  Setup { ..found, verdict: :limited, limited, advice: describe_limits(found_limits) }
 }
 
 pub proof fn margin_changes_no_verdict(device: Device, hers: Profile, other: Profile) {
@@ -228,11 +228,11 @@ pub proof fn margin_changes_no_verdict(device: Device, hers: Profile, other: Pro
   }
 }
 
-fn describe_limits(shortfalls: [(Shortfall, Situation)]) -> Text {
+fn describe_limits(found_limits: [(Limit, Situation)]) -> Text {
   var advice = "I can always see the interpreter and captions."
-  for kind in Shortfall.all {
+  for kind in Limit.all {
     times =
-      Situation.all.filter(when => shortfalls.has((kind, when))).map(when => "in {when.label}")
+      Situation.all.filter(when => found_limits.has((kind, when))).map(when => "in {when.label}")
     if not times.is_empty() { advice.add(" {kind.label} {listed(times)}.") }
   }
 
@@ -245,7 +245,7 @@ fn listed(items: [Text]) -> Text {
   if last < 1 { items.join("") } else { "{items[..last].join(", ")} and {items[last]}" }
 }
 
-// The situation's sample is laid out, and `answer` is whether it has a shortfall.
+// The situation's sample is laid out, and `answer` is whether it has a limit.
 spec fn sample_falls_short(
   plan: Arrangement,
   wanted: Needs,
@@ -254,7 +254,7 @@ spec fn sample_falls_short(
 ) -> Bool {
   layout.lay_out(plan, wanted, when.sample(0)) returns _
     and layout.lay_out(plan, wanted, when.sample(0)) is some(shown)
-    and answer != shortfall.with_full_gallery(shown, when.is_sharing, wanted).is_empty()
+    and answer != limits.with_full_gallery(shown, when.is_sharing, wanted).is_empty()
 }
 
 spec fn always_suits_her(plan: Arrangement, wanted: Needs, when: Situation) -> Bool {

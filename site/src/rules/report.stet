@@ -3,9 +3,9 @@ import fields
 import ./arrangement { Arrangement }
 import ./captions
 import ./layout { Layout }
+import ./limits { Limit }
 import ./needs { Needs }
 import ./script { Scene }
-import ./shortfall { Shortfall }
 
 pub data Reading {
   step: Int,
@@ -16,7 +16,7 @@ pub data Reading {
   speaker_width: Int?,
   shown: Int,
   overflow: Int,
-  shortfalls: List<Shortfall>,
+  limits: List<Limit>,
 }
 
 pub Reading is fields.Fields
@@ -46,7 +46,7 @@ fn measure(step: Int, scene: Scene, shown: Layout, wanted: Needs) -> Reading {
     speaker_width: shown.seating.speaker()?.width,
     shown: shown.seating.faces.size,
     overflow: shown.seating.overflow.size,
-    shortfalls: shortfall.as_drawn(shown, scene.now.is_sharing, wanted),
+    limits: limits.as_drawn(shown, scene.now.is_sharing, wanted),
   }
 }
 
@@ -80,7 +80,7 @@ pub fn summary(all: [Reading]) -> Text {
 }
 
 // "2 steps", or none if it never happens.
-fn steps_with(kind: Shortfall, all: [Reading]) -> Text? {
-  count = all.count(reading => reading.shortfalls.has(kind))
+fn steps_with(kind: Limit, all: [Reading]) -> Text? {
+  count = all.count(reading => reading.limits.has(kind))
   if count == 0 { none } else { count.with_noun("step", "steps") }
 }

@@ -1,8 +1,8 @@
 // The screen on which she arranges the blocks.
 import icons { Icon }
 import ../rules/layout { Layout }
+import ../rules/limits
 import ../rules/notes
-import ../rules/shortfall
 import ../rules/situation { Situation }
 import ../rules/starters { Starter }
 import ../state/editor
@@ -45,7 +45,7 @@ view Canvas(shown: Layout) {
   // With this on at actual size, she can judge by eye whether her minimums are large enough.
   var is_at_minimums = false
   live drawn = if @is_at_minimums { shown.at_minimums(workspace.wanted) } else { shown }
-  live limits = shortfall.with_full_gallery(shown, editor.showing.is_sharing, workspace.wanted)
+  live limits_here = limits.with_full_gallery(shown, editor.showing.is_sharing, workspace.wanted)
 
   <Frame>
     <Stage
@@ -61,15 +61,15 @@ view Canvas(shown: Layout) {
     <section class="judgment" aria-label="Verdict">
       <Verdict/>
       <Warnings
-        kinds={@limits}
-        speaker={shortfall.speaker_with_full_gallery(shown, workspace.wanted)}
+        kinds={@limits_here}
+        speaker={limits.speaker_with_full_gallery(shown, workspace.wanted)}
         is_gallery_full
         aria-live="polite"
       ></Warnings>
       <Finding/>
     </section>
     <section class="toolbar" aria-label="Selected block">
-      <BlockFields/><Notes shown={shown} has_limits={not @limits.is_empty()}/>
+      <BlockFields/><Notes shown={shown} has_limits={not @limits_here.is_empty()}/>
     </section>
     <div class="toolbar">
       <HowTo/>

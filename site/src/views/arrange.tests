@@ -25,7 +25,7 @@ fn warnings_by_situation(tab: BrowserTab) -> List<Text> {
 test "with the usual needs, she's warned that the speaker is too small in a handover with slides" {
   tab = open_tab("/")
   expect warnings_by_situation(tab) == ["Handover with slides: {too_small}"]
-  expect tab.texts(css(".shortfall .hint"))
+  expect tab.texts(css(".limit .hint"))
     == ["They're 138 px wide and 110 high with the gallery full. Your minimum is 200 × 150."]
   expect notes(tab) == ["Speaker: no room, so they come first in the gallery."]
 }
@@ -34,7 +34,7 @@ test "a warning comes with a change, and goes with its undoing" {
   tab = open_tab("/")
   tab.type("Speaker: minimum width", "500")
   expect warnings(tab) == [too_small]
-  expect tab.texts(css(".shortfall .hint"))
+  expect tab.texts(css(".limit .hint"))
     == ["They're 138 px wide and 110 high with the gallery full. Your minimum is 500 × 375."]
   tab.click("Undo")
   expect warnings(tab).is_empty()
@@ -54,7 +54,7 @@ test "the speaker is judged with the gallery full, and not as they're drawn" {
   tab.click("Handover")
   expect place_of(tab, ".speaking").extent() == Extent { width: 207, height: 203 }
   expect warnings(tab) == [too_small]
-  expect tab.texts(css(".shortfall .hint"))
+  expect tab.texts(css(".limit .hint"))
     == ["They're 138 px wide and 101 high with the gallery full. Your minimum is 200 × 150."]
 }
 
@@ -64,7 +64,7 @@ test "she's told once of slides or a speaker that aren't shown" {
   expect warnings_by_situation(tab)
     == ["Presentation: The slides aren't shown", "Handover with slides: The slides aren't shown"]
   tab.click("Presentation")
-  expect tab.texts(css(".shortfall .hint")) == ["There's no room. Your minimum is 900 × 507."]
+  expect tab.texts(css(".limit .hint")) == ["There's no room. Your minimum is 900 × 507."]
   expect notes(tab).is_empty()
 
   tab.click("Undo")
@@ -134,7 +134,7 @@ test "a warning follows a drag before it's dropped, and neither covers the stage
   // In the middle of its column, the interpreter leaves no room for the speaker.
   tab.point_at(css(".handles"), 200.0 * scale, 340.0 * scale)
   expect warnings(tab) == [too_small] and marked(tab).has("Presentation")
-  expect not tab.bounding_box(css(".shortfall")).overlaps(tab.bounding_box(css(".window")))
+  expect not tab.bounding_box(css(".limit")).overlaps(tab.bounding_box(css(".window")))
   expect tab.bounding_boxes(steady) == before
   tab.press("escape")
   expect warnings(tab).is_empty() and tab.bounding_boxes(steady) == before

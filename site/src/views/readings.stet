@@ -3,8 +3,8 @@ import icons { Icon }
 import extra/data_table { column }
 import ../rules/captions
 import ../rules/layout { Layout }
+import ../rules/limits
 import ../rules/report { Reading }
-import ../rules/shortfall
 import ../state/rehearsal
 import ../state/workspace
 import ./steady { Steady }
@@ -40,7 +40,7 @@ pub view RightNow(shown: Layout) {
       </Promise>
     </ul>
     <Warnings
-      kinds={shortfall.as_drawn(shown, rehearsal.scene.now.is_sharing, @wanted)}
+      kinds={limits.as_drawn(shown, rehearsal.scene.now.is_sharing, @wanted)}
       speaker={shown.seating.speaker()}
     >
       <p class="hint">"No warnings at the moment."</p>
@@ -94,7 +94,7 @@ view Cell(reading: Reading, field: Str) {
     "slide_width" => <Steady longest="No room">
       if reading.slide_width is some(width) {
         "{width} px"
-      } else if reading.shortfalls.has(:no_slides) {
+      } else if reading.limits.has(:no_slides) {
         <span class="badge danger">"No room"</span>
       } else {
         "–"
@@ -102,7 +102,7 @@ view Cell(reading: Reading, field: Str) {
     </Steady>
     "speaker_width" => <Steady longest="Too small 000 px">
       if reading.speaker_width is some(width) {
-        if reading.shortfalls.has(:small_speaker) {
+        if reading.limits.has(:small_speaker) {
           <span class="badge warning">"Too small"</span>" "
         }
         "{width} px"

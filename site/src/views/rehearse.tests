@@ -176,7 +176,7 @@ test "a speaker who's below her minimum is reported, for as long as that lasts" 
   tab.type("Speaker: minimum width", "500")
   tab.click("Step 6")
   expect warnings(tab) == ["The speaker is too small"]
-  expect tab.texts(css(".shortfall .hint"))
+  expect tab.texts(css(".limit .hint"))
     == ["They're 138 px wide and 110 high. Your minimum is 500 × 375."]
   expect steps_marked(tab, "Too small") == [5, 6, 7, 8, 9, 10]
   expect tab.has_text(css(".report > p"), "The speaker is too small in 6 steps.")
@@ -224,14 +224,14 @@ test "the slides and the speaker each have a warning, which doesn't look like a 
   tab.click("Step 5")
   expect warnings(tab) == ["The slides aren't shown"]
   tab.click("Step 9")
-  expect tab.texts(css(".shortfall :is(b, .hint)")) == [
+  expect tab.texts(css(".limit :is(b, .hint)")) == [
     "The slides aren't shown",
     "There's no room. Your minimum is 480 × 270.",
     "The speaker is too small",
     "They're 130 px wide and 90 high. Your minimum is 200 × 150.",
   ]
   tick = tab.attribute(css(".promises li:first-child path"), "d") else panic("there's no tick")
-  expect tab.count(css(".shortfall path:not([d='{tick}'])")) == 2
+  expect tab.count(css(".limit path:not([d='{tick}'])")) == 2
 }
 
 test "even the smallest slides give way to a handover on the phone, and she's warned" {
@@ -300,7 +300,7 @@ test "at 1280 × 720, both warnings can be seen without scrolling" {
   tab = open_rehearsal()
   tab.resize(1280, 720)
   for button in ["Phone", "Characters in a line: 23", "Step 9"] { tab.click(button) }
-  boxes = tab.bounding_boxes(css(".shortfall"))
+  boxes = tab.bounding_boxes(css(".limit"))
   expect tab.bounding_box(css(".masthead")).y == 0.0
   expect boxes.size == 2 and boxes.all(box => box.y + box.height <= 720.0)
 }

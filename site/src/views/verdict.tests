@@ -40,7 +40,7 @@ test "at 1280 × 720, the verdict, the button and both warnings can be seen with
   for button in ["Phone", "Characters in a line: 23", "Handover with slides"] { tab.click(button) }
   for _ in ["to scale", "at actual size"] {
     tab.scroll_by(css(".masthead"), 0.0, -2000.0)
-    boxes = tab.bounding_boxes(css(".screen-verdict :is(.badge, button), .shortfall"))
+    boxes = tab.bounding_boxes(css(".screen-verdict :is(.badge, button), .limit"))
     expect tab.bounding_box(css(".masthead")).y == 0.0
     expect boxes.size == 4 and boxes.all(box => box.y + box.height <= 720.0)
     tab.click("Actual size")

@@ -1,12 +1,12 @@
 // The warnings that Arrange and Rehearse both give.
 import icons { Icon }
 import ../rules/geometry { Extent }
-import ../rules/shortfall { Shortfall }
+import ../rules/limits { Limit }
 import ../state/workspace
 
 // `speaker` is the size of the tile that was judged. The children show while there's no warning.
 pub view Warnings(
-  kinds: List<Shortfall>,
+  kinds: List<Limit>,
   speaker: Extent?,
   children: view(),
   is_gallery_full: Bool = false,
@@ -16,7 +16,7 @@ pub view Warnings(
     if kinds.is_empty() { children() }
     for kind in kinds {
       least = workspace.wanted.least(if kind == :no_slides { :slides } else { :speaker })
-      <p class="shortfall">
+      <p class="limit">
         <Icon name={icons.triangle_alert}/><b>{kind.label}</b>
         <span class="hint">
           if kind == :small_speaker and speaker is some(tile) {
