@@ -12,6 +12,14 @@ pub data Area { key block: Block, rect: Rect, font_size: Int }
 pub data Diagram { key title: Text, areas: List<Area>, description: Text, remark: Text }
 
 pub fn of(shown: Layout, when: Situation, screen: Extent, wanted: Needs) -> Diagram {
+  proved require every block: Block {
+    if shown.picture_of(block) is some(rect) {
+      rect.is_on(screen) and rect.width > 0 and rect.height > 0
+    }
+  }
+
+  claim never panics
+
   areas = Block.all.filter_map(block => {
     rect = try shown.picture_of(block)
     some(Area { block, rect, font_size: font_size(block, rect, screen) })

@@ -2,6 +2,7 @@ import ../generated
 import ../helpers { limits_in, limits_named }
 import ../rules/blocks { Block }
 import ../rules/geometry { Rect }
+import ../rules/layout
 import ../rules/needs { Priorities, Setting }
 import ../rules/starters { Starter }
 

@@ -1,9 +1,9 @@
 // What she's looking at and holding while she arranges.
-import ../guide/guide { Setup }
 import ../rules/arrangement { Arrangement }
 import ../rules/blocks { Block }
 import ../rules/geometry { Rect }
 import ../rules/grips { Grip }
+import ../rules/judgment
 import ../rules/layout
 import ../rules/profile { Device }
 import ../rules/situation { Situation }
@@ -33,7 +33,7 @@ pub live plan = if @drag is some(held) and held.to != held.from {
 }
 
 pub live preview = layout.lay_out(@plan, workspace.wanted, @showing.sample(sample_guests))
-pub live judged = judge(@plan)
+pub live judged = judgment.of(@plan, workspace.wanted)
 
 // In a handover the other blocks make way by her priorities, so she only places the anchors.
 pub live movable =
@@ -81,13 +81,6 @@ pub fn drop(pointer_id: Int) {
 }
 
 pub fn cancel_drag() { @last_drag = none }
-
-// What the guide would say of the screen on show, if it were drawn like this.
-fn judge(drawing: Arrangement) -> Setup {
-  var hers = copy workspace.current
-  hers.plan(workspace.device) = drawing
-  guide.setup(workspace.device, hers)
-}
 
 fn redrawn(block: Block, rect: Rect) -> Arrangement {
   var changed = workspace.plan

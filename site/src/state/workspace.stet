@@ -2,10 +2,10 @@
 import storage
 import extra/undo
 import ../guide/finding { Finding }
-import ../guide/guide
 import ../rules/arrangement { Arrangement, ScreenSide }
 import ../rules/conflict { Remedy }
 import ../rules/finder
+import ../rules/judgment
 import ../rules/needs { Needs, Priorities, Setting }
 import ../rules/profile { Device, Profile }
 import ../rules/starters { Starter }
@@ -92,7 +92,7 @@ fn redraw_for(chosen: Needs) {
   report(finding.of(found, chosen, not works()))
 }
 
-fn works() -> Bool { guide.setup(@device, @current).verdict == :works }
+fn works() -> Bool { judgment.of(@plan, @wanted).verdict == :works }
 
 fn report(latest: Finding) {
   @latest_finding = latest

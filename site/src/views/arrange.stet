@@ -86,7 +86,7 @@ view Canvas(shown: Layout) {
 view SituationPicker() {
   <div class="segmented situations" role="group" aria-label="Situation">
     for choice in Situation.all {
-      has_limit = editor.judged.limited.has(choice)
+      has_limit = editor.judged.has_limit(choice)
       <button
         type="button"
         aria-pressed={choice == editor.showing}

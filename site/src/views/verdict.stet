@@ -1,6 +1,6 @@
 // The guide's verdict on the screen that she's arranging, and the search for a layout that works.
-import ../guide/guide
 import ../rules/conflict { Remedy }
+import ../rules/judgment
 import ../state/editor
 import ../state/workspace
 import ./steady { Steady }
@@ -9,7 +9,7 @@ pub view Verdict() {
   live verdict = editor.judged.verdict
 
   <div class="row screen-verdict">
-    <Steady longest={guide.Verdict.limited.label}>
+    <Steady longest={judgment.Verdict.limited.label}>
       <span class="badge {tone(@verdict)}" role="status">{@verdict.label}</span>
     </Steady>
     if @verdict != :impossible {
@@ -62,7 +62,7 @@ view Offers(offers: List<Remedy>) {
   }
 }
 
-table tone(verdict: guide.Verdict) -> Literal {
+table tone(verdict: judgment.Verdict) -> Literal {
   :works      => "success"
   :limited    => "warning"
   :impossible => "danger"
