@@ -53,8 +53,8 @@ fn position(rect: Rect, screen: Extent) -> Text {
 }
 
 fn remark(shown: Layout, when: Situation, wanted: Needs) -> Text {
-  var faces = if shown.shared.speaker is none { 0 } else { 1 }
-  if shown.shared.gallery is some(area) { faces += seating.capacity(area, wanted.least(:gallery)) }
+  var faces = if shown.content.speaker is none { 0 } else { 1 }
+  if shown.content.gallery is some(area) { faces += seating.capacity(area, wanted.least(:gallery)) }
 
   people = if faces == 0 {
     "No room for faces."
@@ -62,7 +62,7 @@ fn remark(shown: Layout, when: Situation, wanted: Needs) -> Text {
     "Room for {faces.with_noun("face", "faces")}."
   }
 
-  if when.is_sharing and shown.shared.slides is none {
+  if when.is_sharing and shown.content.slides is none {
     "No room for slides. {people}"
   } else {
     people

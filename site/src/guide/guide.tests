@@ -178,7 +178,7 @@ test "the guide names just the limits that a crowded meeting runs into" (
     least = hers.needs.speaker_width
     is_small = tile is some(rect) and (rect.width < least or 4 * rect.height < 3 * least)
     var met = List<Text>()
-    if when.is_sharing and shown.shared.slides is none { met.push("The slides aren't shown") }
+    if when.is_sharing and shown.content.slides is none { met.push("The slides aren't shown") }
     if is_small { met.push("The speaker is too small") }
     if tile is none { met.push("The speaker isn't shown") }
     expect limits_named(advice, when) == met

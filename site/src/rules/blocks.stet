@@ -12,5 +12,5 @@ pub table Block | label: Str {
 
 pub Block is Json
 
-// An anchor keeps its place for the whole meeting. The other blocks share what's left.
+// An anchor keeps its place for the whole meeting. The other three blocks are the content.
 pub fn Block.is_anchor(self) -> Bool { self is :interpreter | :captions | :partner }

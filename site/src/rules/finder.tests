@@ -189,6 +189,6 @@ test "without slides, the speaker and gallery use their room, and outlast a hand
   plan = on_laptop(wanted).plan
   area = plan.talking.speaker.extent().area() + plan.talking.gallery.extent().area()
   expect area > plan.slides.extent().area() + plan.sharing.gallery.extent().area()
-  shown = shown_in(:handover, plan, wanted).shared
+  shown = shown_in(:handover, plan, wanted).content
   expect shown.speaker is not none and shown.gallery is not none
 }

@@ -1,6 +1,7 @@
 // Judges how well one drawing works for her. Arrange and the guide both give this verdict.
 import ./anchors { Anchors }
 import ./arrangement { Arrangement }
+import ./corollaries
 import ./grants
 import ./layout { Layout }
 import ./limits { Limit }
@@ -111,7 +112,7 @@ pub proof fn margin_changes_no_verdict(plan: Arrangement, wanted: Needs, other: 
   if of(plan, wanted) returns first and of(plan, other) returns second {
     prove first.outcomes.size == second.outcomes.size
     prove every at, outcome in first.outcomes { outcome.limits == second.outcomes[at].limits } by {
-      layout.margin_moves_nothing(plan, wanted, other, Situation.all[at].sample(0))
+      corollaries.margin_moves_nothing(plan, wanted, other, Situation.all[at].sample(0))
     }
   }
 }
@@ -121,7 +122,7 @@ spec fn suits_her(laid_out: Layout?, wanted: Needs, now: Meeting) -> Bool {
   shown = laid_out else return false
   face = shown.seating.faces.first() else return false
   least = wanted.least(:speaker)
-  (not now.is_sharing or shown.shared.slides is not none)
+  (not now.is_sharing or shown.content.slides is not none)
     and face.person == now.speaker()
     and face.rect.width >= least.width
     and face.rect.height >= least.height

@@ -23,22 +23,22 @@ fn layout_after(events: [meeting.Event], wanted: Needs = Needs {}) -> Layout {
 }
 
 test "blocks are where she drew them, and slides only while they're shared" {
-  expect layout_after([]).shared
-    == Shared { speaker: plan.talking.speaker, gallery: plan.talking.gallery }
-  expect layout_after([:share]).shared
-    == Shared { slides: plan.slides, speaker: plan.sharing.speaker, gallery: plan.sharing.gallery }
+  expect layout_after([]).content
+    == Content { speaker: plan.talking.speaker, gallery: plan.talking.gallery }
+  expect layout_after([:share]).content
+    == Content { slides: plan.slides, speaker: plan.sharing.speaker, gallery: plan.sharing.gallery }
 }
 
 test "the gallery makes way for a handover" {
   layout = layout_after([:advance_handover])
   block = Rect(0, 0, 400, 300)
   expect layout.partner == Signer { interpreter: :theo, rect: block, picture: block }
-  expect layout.shared.gallery == Rect(400, 0, 800, 300)
+  expect layout.content.gallery == Rect(400, 0, 800, 300)
 }
 
 test "with slides first, a speaker who's displaced joins the gallery" {
   layout = layout_after([:join(3), :speak(2), :share, :advance_handover])
-  expect layout.shared == Shared { slides: plan.slides, gallery: plan.sharing.gallery }
+  expect layout.content == Content { slides: plan.slides, gallery: plan.sharing.gallery }
   expect layout.seating.faces.map(face => face.person) == [2, 1, 0, 3]
 }
 
@@ -47,10 +47,10 @@ test "with the speaker first, it's the slides that give way" {
     priorities: [:speaker, :slides, :gallery],
   })
 
-  expect layout.shared.speaker == Rect(400, 0, 300, 300)
+  expect layout.content.speaker == Rect(400, 0, 300, 300)
 
   // Below the speaker a slide is 533 px wide, and beside it only 500.
-  expect layout.shared.slides == Rect(400, 300, 800, 300)
+  expect layout.content.slides == Rect(400, 300, 800, 300)
 }
 
 test "a screen with room for only one interpreter is impossible before any handover" {
@@ -78,7 +78,7 @@ test "however she draws and whatever happens, every tile is on the screen and of
     layout.signer.rect,
     layout.captions,
     layout.partner?.rect,
-    layout.shared.slides,
+    layout.content.slides,
     layout.seating.counter,
   ]
   tiles = others.filter_map(tile => tile) + layout.seating.faces.map(face => face.rect)

@@ -16,16 +16,16 @@ pub table Limit | label: Str {
 
 // For the rehearsal, which judges the tiles that are on the screen.
 pub fn as_drawn(shown: Layout, is_sharing: Bool, wanted: Needs) -> List<Limit> {
-  find(is_sharing, shown.shared.slides, shown.seating.speaker(), wanted)
+  find(is_sharing, shown.content.slides, shown.seating.speaker(), wanted)
 }
 
 // For the guide and Arrange, which can't know the crowd.
 pub fn with_full_gallery(shown: Layout, is_sharing: Bool, wanted: Needs) -> List<Limit> {
-  find(is_sharing, shown.shared.slides, speaker_with_full_gallery(shown, wanted), wanted)
+  find(is_sharing, shown.content.slides, speaker_with_full_gallery(shown, wanted), wanted)
 }
 
 pub fn speaker_with_full_gallery(shown: Layout, wanted: Needs) -> Extent? {
-  seating.smallest_speaker(shown.shared.speaker, shown.shared.gallery, wanted.least(:gallery))
+  seating.smallest_speaker(shown.content.speaker, shown.content.gallery, wanted.least(:gallery))
 }
 
 // `speaker` is the size of their tile, whether that's their own block or a place in the gallery.

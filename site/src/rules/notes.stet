@@ -32,7 +32,7 @@ pub fn on_margins(shown: Layout, wanted: Needs) -> List<Text> {
 // Slides or a speaker that aren't shown at all are a limit, which has a warning and needs no note.
 fn no_room(block: Block, shown: Layout) -> Text? {
   match block {
-    :speaker if shown.shared.gallery is not none =>
+    :speaker if shown.content.gallery is not none =>
       "Speaker: no room, so they come first in the gallery."
     :gallery => "Gallery: no room, so they're in the overflow count."
     else => none

@@ -42,7 +42,7 @@ fn measure(step: Int, scene: Scene, shown: Layout, wanted: Needs) -> Reading {
     interpreters,
     caption_size: captions.text_size(shown.captions.extent(), wanted),
     // A slide keeps its shape, so it may not fill its block.
-    slide_width: shown.shared.slides.map(rect => min(rect.width, rect.height * 16 / 9)),
+    slide_width: shown.content.slides.map(rect => min(rect.width, rect.height * 16 / 9)),
     speaker_width: shown.seating.speaker()?.width,
     shown: shown.seating.faces.size,
     overflow: shown.seating.overflow.size,

@@ -21,7 +21,7 @@ pub view Stage(
 ) {
   <div class="window" style.--width={screen.width} style.--height={screen.height}>
     <div class="stage" role="group" aria-label="Meeting screen">
-      if shown.shared.slides is some(rect) {
+      if shown.content.slides is some(rect) {
         <Placed rect={rect} class="tile slides"><Slide number={slide}/></Placed>
       }
       for at, face in shown.seating.faces { <PersonTile face={face} is_speaker={at == 0}/> }

@@ -88,7 +88,7 @@ test "on every screen and starter, each tile is drawn where the proved layout pu
 fn tiles_of(shown: Layout) -> List<Rect> {
   faces = shown.seating.faces.map(face => face.rect)
   above = [shown.seating.counter, shown.partner?.rect, shown.signer.rect, shown.captions]
-  [shown.shared.slides].filter_map(tile => tile) + faces + above.filter_map(tile => tile)
+  [shown.content.slides].filter_map(tile => tile) + faces + above.filter_map(tile => tile)
 }
 
 test "nothing else on the page lies over an interpreter or the captions" {
