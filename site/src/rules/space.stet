@@ -1,4 +1,6 @@
-// Finds room for a block among those that have been placed already.
+// Finds room for a block among those that have been placed already. The free space is cut into
+// rooms, the block is fitted into each that's large enough, and the least disturbing place wins.
+// That's the rule for every block but the active interpreter, who has active_interpreter.stet.
 import ./geometry { Extent, Rect }
 
 pub fn is_free(rect: Rect, screen: Extent, taken: [Rect]) -> Bool {
@@ -24,41 +26,28 @@ pub fn nearest_free(wish: Rect, least: Extent, screen: Extent, taken: [Rect]) ->
     .min_by(place => disturbance(wish, place))
 }
 
-// The free place that sticks out of `wish` the least, and then is the largest.
-pub fn closest_part(wish: Rect, least: Extent, screen: Extent, taken: [Rect]) -> Rect? {
-  require least.width > 0 and least.height > 0 and wish.extent().holds(least)
-  claim if result is some(part) { is_free(part, screen, taken) and part.extent().holds(least) }
+// Losing size counts for more than moving does. A block that's only trimmed hasn't moved.
+pub fn disturbance(wish: Rect, rect: Rect) -> Int {
+  lost = max(wish.width - rect.width, 0) + max(wish.height - rect.height, 0)
+  rect.overhang(wish) + 3 * lost
+}
+
+// Keeping a pixel costs at most one of moving, so a block keeps all that the room has space for.
+fn squeeze(wish: Rect, least: Extent, room: Rect) -> Rect {
+  require least.width > 0 and least.height > 0 and room.extent().holds(least)
+  claim result.is_inside(room)
+    and result.extent().holds(least)
+    and is_no_larger(result, wish, least)
   claim every rival: Rect {
-    if is_free(rival, screen, taken) and rival.extent().holds(least) {
-      result is some(part) and is_as_close(part, rival, wish)
+    if rival.is_inside(room) and rival.extent().holds(least) {
+      disturbance(wish, result) <= disturbance(wish, rival)
     }
   }
 
-  rooms_for(least, screen, taken)
-    .map(room => part_in(room, wish, least))
-    .min_by(part => (part.overhang(wish), -part.extent().area()))
-}
-
-// The part of `wish` that's in the room, grown to `least` if it's smaller.
-fn part_in(room: Rect, wish: Rect, least: Extent) -> Rect {
-  require least.width > 0 and least.height > 0
-  require wish.extent().holds(least) and room.extent().holds(least)
-  claim result.is_inside(room) and result.extent().holds(least)
-  claim every rival: Rect {
-    if rival.is_inside(room) and rival.extent().holds(least) { is_as_close(result, rival, wish) }
-  }
-
-  width = max(min(wish.right(), room.right()) - max(wish.x, room.x), least.width)
-  height = max(min(wish.bottom(), room.bottom()) - max(wish.y, room.y), least.height)
+  width = min(max(wish.width, least.width), room.width)
+  height = min(max(wish.height, least.height), room.height)
   x = wish.x.clamp(room.x, room.right() - width)
   Rect(x, wish.y.clamp(room.y, room.bottom() - height), width, height)
-}
-
-// `rect` has moved less far from `wish` than `rival` has, or else as far and is no smaller.
-pub spec fn is_as_close(rect: Rect, rival: Rect, wish: Rect) -> Bool {
-  rect.overhang(wish) < rival.overhang(wish)
-    or (rect.overhang(wish) == rival.overhang(wish)
-      and rect.width * rect.height >= rival.width * rival.height)
 }
 
 // Places of this size in the top left and bottom right corners of each gap. Whatever side of
@@ -79,7 +68,7 @@ pub fn corners(size: Extent, screen: Extent, taken: [Rect]) -> List<Rect> {
     + rooms.map(room => size.at(room.right() - size.width, room.bottom() - size.height))
 }
 
-fn rooms_for(least: Extent, screen: Extent, taken: [Rect]) -> List<Rect> {
+pub fn rooms_for(least: Extent, screen: Extent, taken: [Rect]) -> List<Rect> {
   free_rooms(screen, taken).filter(room => room.extent().holds(least))
 }
 
@@ -97,18 +86,6 @@ fn free_rooms(screen: Extent, taken: [Rect]) -> List<Rect> {
   }
 
   rooms
-}
-
-spec fn covers_free_space(rooms: [Rect], screen: Extent, taken: [Rect]) -> Bool {
-  every rect: Rect {
-    if rect.width > 0 and rect.height > 0 and is_free(rect, screen, taken) {
-      is_in_one(rect, rooms)
-    }
-  }
-}
-
-spec fn is_in_one(rect: Rect, rooms: [Rect]) -> Bool {
-  any room in rooms { rect.is_inside(room) }
 }
 
 fn rooms_around(obstacle: Rect, room: Rect) -> List<Rect> {
@@ -136,31 +113,21 @@ fn rooms_around(obstacle: Rect, room: Rect) -> List<Rect> {
   sides.filter(side => side.width > 0 and side.height > 0)
 }
 
-// Keeping a pixel costs at most one of moving, so a block keeps all that the room has space for.
-fn squeeze(wish: Rect, least: Extent, room: Rect) -> Rect {
-  require least.width > 0 and least.height > 0 and room.extent().holds(least)
-  claim result.is_inside(room)
-    and result.extent().holds(least)
-    and is_no_larger(result, wish, least)
-  claim every rival: Rect {
-    if rival.is_inside(room) and rival.extent().holds(least) {
-      disturbance(wish, result) <= disturbance(wish, rival)
-    }
-  }
-
-  width = min(max(wish.width, least.width), room.width)
-  height = min(max(wish.height, least.height), room.height)
-  x = wish.x.clamp(room.x, room.right() - width)
-  Rect(x, wish.y.clamp(room.y, room.bottom() - height), width, height)
-}
-
-// Losing size counts for more than moving does. A block that's only trimmed hasn't moved.
-pub fn disturbance(wish: Rect, rect: Rect) -> Int {
-  lost = max(wish.width - rect.width, 0) + max(wish.height - rect.height, 0)
-  rect.overhang(wish) + 3 * lost
-}
+// The rest of this file is only for the claims.
 
 // It's no wider or taller than `wish`, except to reach `least`.
 pub spec fn is_no_larger(rect: Rect, wish: Rect, least: Extent) -> Bool {
   rect.width <= max(wish.width, least.width) and rect.height <= max(wish.height, least.height)
+}
+
+spec fn covers_free_space(rooms: [Rect], screen: Extent, taken: [Rect]) -> Bool {
+  every rect: Rect {
+    if rect.width > 0 and rect.height > 0 and is_free(rect, screen, taken) {
+      is_in_one(rect, rooms)
+    }
+  }
+}
+
+spec fn is_in_one(rect: Rect, rooms: [Rect]) -> Bool {
+  any room in rooms { rect.is_inside(room) }
 }
