@@ -19,8 +19,7 @@ pub fn of(found: Found, wanted: Needs, has_limits: Bool) -> Finding {
     "The interpreter and captions stayed where they were."
   }
 
-  var others =
-    grants.by_priority(wanted, true).filter_map(spot => setback(spot.block, found.grants.of(spot)))
+  var others = wanted.priorities.filter_map(block => setback(block, found.grants.of(block)))
   if others.is_empty() {
     others.push("The slides, speaker and gallery have their own places.")
   }
@@ -35,9 +34,10 @@ fn setback(block: Block, grant: Grant) -> Text? {
   name = block.label.lower_ascii()
   match (grant, block) {
     (:own, _) => none
-    (:shared, :slides) =>
+    (:with_partner, :slides) =>
       "The slides share the second interpreter's place, and give way in a handover."
-    (:shared, _) => "The {name} shares the second interpreter's place, and gives way in a handover."
+    (:with_partner, _) =>
+      "The {name} shares the second interpreter's place, and gives way in a handover."
     (:left_out, :slides) => "The slides are left out."
     (:left_out, _) => "The {name} is left out."
   }

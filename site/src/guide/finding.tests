@@ -4,7 +4,7 @@ import ../rules/profile { Profile }
 test "each block that shares a place or is left out is named, in her order" {
   found = Found {
     plan: Profile {}.laptop,
-    grants: Grants { slides: :own, speaker: :left_out, gallery: :shared },
+    grants: Grants { slides: :own, speaker: :left_out, gallery: :with_partner },
     has_moved: true,
   }
 

@@ -3,7 +3,7 @@ import ./anchors { Anchors }
 import ./arrangement { Arrangement }
 import ./conflict { Remedy }
 import ./geometry { Extent, Rect }
-import ./grants { Grants, Spot }
+import ./grants { Grants, Spot, SpotGrants }
 import ./growth { Draft, Shape }
 import ./layout
 import ./needs { Needs }
@@ -19,7 +19,7 @@ pub fn find(plan: Arrangement, wanted: Needs) -> Found? {
   spec before = anchors.place(plan.anchors, screen, wanted.minimums())
   claim (result is none) == (before is none)
   claim if result is some(found) { found.plan.screen() == screen }
-  claim if result is some(found) { found.grants.are_met(found.plan, wanted, true) }
+  claim if result is some(found) { found.grants.alone().are_met(found.plan, wanted, true) }
   claim if result is some(found) { found.grants.deny_only_the_impossible(screen, wanted) }
   claim if result is some(found) and found.grants == grants.all_own {
     grants.has_own_places(found.plan, wanted)
@@ -29,7 +29,7 @@ pub fn find(plan: Arrangement, wanted: Needs) -> Found? {
   claim if result is some(found) and before is some(was) {
     if found.has_moved {
       every rival: Arrangement {
-        not (keeps(rival, screen, was) and found.grants.are_met(rival, wanted, true))
+        not (keeps(rival, screen, was) and found.grants.alone().are_met(rival, wanted, true))
       }
     } else {
       keeps(found.plan, screen, was)
@@ -37,10 +37,11 @@ pub fn find(plan: Arrangement, wanted: Needs) -> Found? {
   }
 
   shown = try anchors.place(plan.anchors, plan.screen(), wanted.minimums())
-  asked = Puzzle(plan, wanted, puzzle.grant_by_priority(plan, wanted))
+  granted = puzzle.grant_by_priority(plan, wanted)
+  asked = Puzzle(plan, wanted, granted)
   staying = around(shown.interpreter, shown.captions, asked)
   draft = staying else moved(shown.interpreter, asked)
-  Found { plan: with_talking(draft).drawing(), grants: asked.grants, has_moved: staying is none }
+  Found { plan: with_talking(draft).drawing(), grants: granted, has_moved: staying is none }
 }
 
 // Each slider that could alone give all three blocks their own places, at the highest value that
@@ -63,7 +64,7 @@ fn around(interpreter: Rect, captions: Rect, asked: Puzzle) -> Draft? {
 }
 
 fn moved(from: Rect, asked: Puzzle) -> Draft {
-  proved require asked == Puzzle(asked.plan, asked.wanted, asked.grants)
+  proved require asked == Puzzle(asked.plan, asked.wanted, asked.grants.sharing)
   claim answers(result, asked)
 
   loose = with_most_contact(asked.tied(:interpreter, :in_quarter_of(from)))
@@ -115,14 +116,14 @@ fn fullest(asked: Puzzle, spots: [Spot]) -> Draft? {
 
 // Without slides, the speaker and gallery go by her priorities again.
 fn granting_talking(asked: Puzzle) -> Puzzle {
-  claim result == asked.with_grants(result.grants) and extends(result.grants, asked.grants)
+  claim result == asked.with_grants(result.grants) and result.grants.sharing == asked.grants.sharing
+  claim result.grants.keeps_own_places()
 
-  if asked.grants.speaker == :own and asked.grants.gallery == :own {
-    return asked.with_grants(Grants {
-      ..asked.grants,
-      talking_speaker: :own,
-      talking_gallery: :own,
-    })
+  // If both have their own places with slides, those would do without, so a search is spared. The
+  // proof relies on this, since `grant` doesn't claim the best for an interpreter who has to move.
+  sharing = asked.grants.sharing
+  if sharing.speaker == :own and sharing.gallery == :own {
+    return asked.with_grants(SpotGrants { sharing, talking_speaker: :own, talking_gallery: :own })
   }
 
   var whole = asked
@@ -133,41 +134,39 @@ fn granting_talking(asked: Puzzle) -> Puzzle {
 
 // Hands out the room that the speaker and gallery have when no slides are shared.
 fn with_talking(sharing: Draft) -> Draft {
-  claim every asked: Puzzle {
-    if answers(sharing, asked) { answers(result, asked) }
-  }
-
+  claim answers(result, sharing.puzzle)
   claim result.place(:interpreter) == sharing.place(:interpreter)
     and result.place(:captions) == sharing.place(:captions)
 
-  var asked = sharing.puzzle
-  for done, spot in Spot.all {
-    invariant done < 1
-      or asked.tethers[Int(Spot.interpreter)] == :pinned(sharing.place(:interpreter))
-    invariant done < 2 or asked.tethers[Int(Spot.captions)] == :pinned(sharing.place(:captions))
-
-    if spot.is_sharing and asked.grants.has(spot) {
-      asked = asked.tied(spot, :pinned(sharing.place(spot)))
-    }
-  }
-
+  asked = with_sharing_pinned(sharing)
   var drafts = talking_drafts(asked)
-
-  // The slides' room may take in the second interpreter's place. These two can use that as well,
-  // so long as a handover still finds a gap for each that could have had a place of its own.
-  if asked.grants.slides == :shared {
-    owners = grants.by_priority(asked.wanted, false).filter(spot => asked.grants.of(spot) == :own)
-    for spot in owners {
-      asked = asked.with_grants(asked.grants.giving(spot, :shared))
-    }
-
-    drafts.extend(talking_drafts(asked).filter(draft => shows_in_handover(draft, owners)))
-  }
+  if asked.grants.sharing.slides == :with_partner { drafts.extend(drafts_with_partner(asked)) }
 
   drafts.max_by(draft => draft.area_used()) else panic("there's one for each shape")
 }
 
+// The draft's puzzle, with every place that's used with slides pinned where the draft has it.
+fn with_sharing_pinned(draft: Draft) -> Puzzle {
+  claim answers(draft, result) and result.grants == draft.puzzle.grants
+  claim result.tethers[Int(Spot.interpreter)] == :pinned(draft.place(:interpreter))
+    and result.tethers[Int(Spot.captions)] == :pinned(draft.place(:captions))
+
+  var asked = draft.puzzle
+  for done, spot in Spot.all {
+    invariant done < 1 or asked.tethers[Int(Spot.interpreter)] == :pinned(draft.place(:interpreter))
+    invariant done < 2 or asked.tethers[Int(Spot.captions)] == :pinned(draft.place(:captions))
+
+    if spot.is_sharing and asked.grants.has(spot) {
+      asked = asked.tied(spot, :pinned(draft.place(spot)))
+    }
+  }
+
+  asked
+}
+
+// Grows the speaker and gallery without slides, once for each shape of gallery.
 fn talking_drafts(asked: Puzzle) -> List<Draft> {
+  proved require asked.grants.keeps_own_places()
   claim every draft in result { draft.puzzle == asked }
 
   first = growth.start(asked) else panic("their minimums were held for them")
@@ -178,10 +177,31 @@ fn talking_drafts(asked: Puzzle) -> List<Draft> {
   })
 }
 
+// Where the slides use the second interpreter's place, the speaker and gallery can use it as well,
+// so long as a handover still finds a gap for each that could have had a place of its own.
+fn drafts_with_partner(asked: Puzzle) -> List<Draft> {
+  proved require asked.grants.sharing.slides == :with_partner
+  claim every draft in result {
+    answers(draft, asked) and draft.puzzle.tethers == asked.tethers
+  }
+
+  owners = grants.by_priority(asked.wanted, false).filter(spot => asked.grants.of(spot) == :own)
+  var looser = asked.grants
+  for spot in owners {
+    invariant looser.sharing == asked.grants.sharing
+
+    looser = looser.giving(spot, :with_partner)
+  }
+
+  talking_drafts(asked.with_grants(looser)).filter(draft => shows_in_handover(draft, owners))
+}
+
 fn shows_in_handover(draft: Draft, spots: [Spot]) -> Bool {
   shown = layout.lay_out(draft.drawing(), draft.puzzle.wanted, Situation.handover.sample(0))
   spots.all(spot => shown?.place_of(spot.block) is not none)
 }
+
+// The rest of this file is only for the claims.
 
 spec fn keeps(plan: Arrangement, screen: Extent, was: Anchors) -> Bool {
   plan.screen() == screen
@@ -189,15 +209,9 @@ spec fn keeps(plan: Arrangement, screen: Extent, was: Anchors) -> Bool {
     and plan.anchors.captions == was.captions
 }
 
+// The draft is for the same screen and needs, and grants the same with slides.
 spec fn answers(draft: Draft, asked: Puzzle) -> Bool {
   draft.puzzle.plan == asked.plan
     and draft.puzzle.wanted == asked.wanted
-    and extends(draft.puzzle.grants, asked.grants)
-}
-
-// It's the same with slides. If all three have their own places then, so do both without them.
-spec fn extends(whole: Grants, sharing: Grants) -> Bool {
-  (whole.slides, whole.speaker, whole.gallery) == (sharing.slides, sharing.speaker, sharing.gallery)
-    and (sharing != grants.all_own
-      or (whole.talking_speaker, whole.talking_gallery) == (:own, :own))
+    and draft.puzzle.grants.sharing == asked.grants.sharing
 }

@@ -29,10 +29,6 @@ fn shown_in(when: Situation, plan: Arrangement, wanted: Needs) -> Layout {
   layout.lay_out(plan, wanted, when.sample(0)) else panic("it's possible")
 }
 
-fn grant_of(block: Block, found: Found) -> grants.Grant {
-  found.grants.of(grants.spot_of(block, true))
-}
-
 fn is_in_quarter(rect: Rect, from: Rect, screen: Extent) -> Bool {
   (rect.x + rect.right() - screen.width) * (from.x + from.right() - screen.width) >= 0
     and (rect.y + rect.bottom() - screen.height) * (from.y + from.bottom() - screen.height) >= 0
@@ -68,7 +64,7 @@ fn check_grants(trial: Trial) {
   expect plan.screen() == trial.before.screen()
   expect plan.anchors.is_sound(plan.screen(), wanted.minimums())
   for block in wanted.priorities {
-    (drawn, grant) = (plan.drawn(block, true), grant_of(block, trial.found))
+    (drawn, grant) = (plan.drawn(block, true), trial.found.grants.of(block))
     if grant == :left_out {
       expect shown.place_of(block) is none and drawn == trial.before.drawn(block, true)
     } else {

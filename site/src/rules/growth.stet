@@ -14,9 +14,12 @@ pub type Shape = square | wide | tall
 pub type Draft { pub readonly puzzle: Puzzle, places: List<Rect> }
   claim @places.size == Spot.all.size and @puzzle.has_apart(@places)
   claim every spot: Spot { @puzzle.allows(spot, @places[Int(spot)]) }
+  claim @puzzle.grants.keeps_own_places()
 
 // Every block starts at its minimum.
 pub fn start(asked: Puzzle) -> Draft? {
+  proved require asked.grants.keeps_own_places()
+
   Draft { puzzle: asked, places: try asked.solve(asked.least_sizes()) }
 }
 

@@ -2,7 +2,7 @@
 // tethers, sizes or places has one for every spot, in the order of `Spot.all`.
 import ./arrangement { Arrangement }
 import ./geometry { Extent, Rect }
-import ./grants { Grant, Grants, Spot }
+import ./grants { Grants, Spot, SpotGrants }
 import ./needs { Needs }
 import ./packing { Link, Piece, Rule }
 
@@ -12,7 +12,7 @@ pub type Puzzle {
   // The drawing that's to be replaced.
   pub readonly plan: Arrangement,
   pub readonly wanted: Needs,
-  pub readonly grants: Grants,
+  pub readonly grants: SpotGrants,
   pub readonly tethers: List<Tether> = List.filled(Spot.all.size, Tether.free),
   // The captions have to touch the interpreter along this many pixels.
   pub readonly contact: u16 = 0,
@@ -24,11 +24,12 @@ pub type Puzzle {
     }
   }
 
+// It starts as a puzzle about the layout with slides alone.
 pub fn Puzzle.new(plan: Arrangement, wanted: Needs, granted: Grants) -> Puzzle {
-  Puzzle { plan, wanted, grants: granted }
+  Puzzle { plan, wanted, grants: granted.alone() }
 }
 
-pub fn Puzzle.with_grants(take self, granted: Grants) -> Puzzle {
+pub fn Puzzle.with_grants(take self, granted: SpotGrants) -> Puzzle {
   Puzzle { ..self, grants: granted }
 }
 
@@ -51,14 +52,15 @@ pub fn Puzzle.grant(edit self, spot: Spot) {
   claim if @contact == 0 {
     every rival: Arrangement {
       (@grants.of(spot) == :own or not @with_grants(@grants.giving(spot, :own)).is_met_by(rival))
-        and (@grants.has(spot) or not @with_grants(@grants.giving(spot, :shared)).is_met_by(rival))
+        and (@grants.has(spot)
+          or not @with_grants(@grants.giving(spot, :with_partner)).is_met_by(rival))
     }
   }
 
   @grants = @grants.giving(spot, :own)
   if @fits() { return }
 
-  @grants = @grants.giving(spot, :shared)
+  @grants = @grants.giving(spot, :with_partner)
   if not @fits() { @grants = @grants.giving(spot, :left_out) }
 }
 
@@ -205,17 +207,18 @@ fn Puzzle.pairs(self, sizes: [Extent]) -> List<(Spot, Spot)> {
 // Goes down her priorities, with slides shared.
 pub fn grant_by_priority(plan: Arrangement, wanted: Needs) -> Grants {
   claim result.deny_only_the_impossible(plan.screen(), wanted)
-  claim not result.has(:talking_speaker) and not result.has(:talking_gallery)
 
-  var asked = Puzzle(plan, wanted, Grants {})
+  var asked = Puzzle(plan, wanted, grants.all_left_out)
   for done, block in wanted.priorities {
-    invariant asked == Puzzle(plan, wanted, asked.grants.only(wanted.priorities[..done]))
-    invariant every rank in 0..done { asked.grants.is_best_for(rank, plan.screen(), wanted) }
+    invariant asked == Puzzle(plan, wanted, asked.grants.sharing.only(wanted.priorities[..done]))
+    invariant every rank in 0..done {
+      asked.grants.sharing.is_best_for(rank, plan.screen(), wanted)
+    }
 
     asked.grant(grants.spot_of(block, true))
   }
 
-  asked.grants
+  asked.grants.sharing
 }
 
 // It leaves out the captions' contact with the interpreter, which is only tested.

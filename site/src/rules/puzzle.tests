@@ -5,7 +5,7 @@ const laptop = Profile {}.laptop
 test "a block gets its own place, or else shares one, or else is left out" {
   expect grant_by_priority(laptop, Needs {}) == grants.all_own
   expect grant_by_priority(laptop, Needs { signer_height: 420 })
-    == Grants { ..grants.all_own, slides: :shared }
+    == Grants { ..grants.all_own, slides: :with_partner }
   expect grant_by_priority(Profile {}.phone, Needs { line_length: 23 })
     == Grants { ..grants.all_own, slides: :left_out }
 }
