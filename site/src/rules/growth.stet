@@ -7,6 +7,10 @@ import ./puzzle { Puzzle }
 // The gallery gains a face while the others gain this percentage of their minimums.
 const percent_a_face = 10
 
+// The pixels that a block gains in a turn while gaps are filled. Long strides cross a wide gap in
+// few turns, and the last has to be 1, so that no pixel is left. Others would give other layouts.
+const strides = [64, 16, 4, 1]
+
 // The way that the gallery would rather grow.
 pub type Shape = square | wide | tall
 
@@ -77,11 +81,15 @@ pub fn Draft.grow(edit self, spots: [Spot], shape: Shape) {
     }
 
     growing = going_on
-    percent += 1 + percent / 5
+    percent = next_percent(percent)
   }
 
   @fill(spots)
 }
+
+// Each round asks for about a fifth more than the last. The first rounds are small, so that a tight
+// screen is shared out evenly, and yet the largest window takes about 40 rounds and not thousands.
+fn next_percent(percent: Int) -> Int { percent + 1 + percent / 5 }
 
 // Returns false if the block can't keep up.
 fn Draft.take_turn(edit self, spot: Spot, percent: Int, shape: Shape) -> Bool {
@@ -111,19 +119,19 @@ fn Draft.take_turn(edit self, spot: Spot, percent: Int, shape: Shape) -> Bool {
 // any did.
 pub fn Draft.fill(edit self, spots: [Spot]) -> ignorable Bool {
   var has_grown = false
-  for step in [64, 16, 4, 1] {
-    while @stretch_each(spots, step) { has_grown = true }
+  for stride in strides {
+    while @stretch_each(spots, stride) { has_grown = true }
   }
 
   has_grown
 }
 
-fn Draft.stretch_each(edit self, spots: [Spot], step: Int) -> Bool {
+fn Draft.stretch_each(edit self, spots: [Spot], stride: Int) -> Bool {
   var has_grown = false
   for spot in spots {
     if not @puzzle.grants.has(spot) { continue }
-    if @stretch(spot, @place(spot).width + step, 0) { has_grown = true }
-    if @stretch(spot, 0, @place(spot).height + step) { has_grown = true }
+    if @stretch(spot, @place(spot).width + stride, 0) { has_grown = true }
+    if @stretch(spot, 0, @place(spot).height + stride) { has_grown = true }
   }
 
   has_grown
