@@ -13,12 +13,8 @@ pub data Diagram { key title: Text, areas: List<Area>, description: Text, remark
 
 pub fn of(shown: Layout, when: Situation, screen: Extent, wanted: Needs) -> Diagram {
   proved require every block: Block {
-    if shown.picture_of(block) is some(rect) {
-      rect.is_on(screen) and rect.width > 0 and rect.height > 0
-    }
+    if shown.picture_of(block) is some(rect) { is_visible(rect, screen) }
   }
-
-  claim never panics
 
   areas = Block.all.filter_map(block => {
     rect = try shown.picture_of(block)
@@ -47,6 +43,9 @@ fn font_size(block: Block, rect: Rect, screen: Extent) -> Int {
 }
 
 fn position(rect: Rect, screen: Extent) -> Text {
+  proved require is_visible(rect, screen)
+  claim never panics
+
   row = ["top", "middle", "bottom"][rect.center_y() * 3 / screen.height]
   column = ["left", "center", "right"][rect.center_x() * 3 / screen.width]
   if row == "middle" and column == "center" { "center" } else { "{row} {column}" }
@@ -67,4 +66,8 @@ fn remark(shown: Layout, when: Situation, wanted: Needs) -> Text {
   } else {
     people
   }
+}
+
+spec fn is_visible(rect: Rect, screen: Extent) -> Bool {
+  rect.is_on(screen) and rect.width > 0 and rect.height > 0
 }

@@ -93,12 +93,17 @@ fn setup(device: Device, hers: Profile) -> Setup {
 
   (plan, wanted) = (hers.plan(device), hers.needs)
   (screen, judged) = (plan.screen(), judgment.of(plan, wanted))
+  var diagrams = List<Diagram>()
+  for outcome in judged.outcomes {
+    diagrams.push(diagram.of(outcome.shown, outcome.when, screen, wanted))
+  }
+
   Setup {
     heading: "{device.label}, {screen.label()}",
     screen,
     verdict: judged.verdict,
     advice: advise(judged, screen, wanted),
-    diagrams: judged.outcomes.map(it => diagram.of(it.shown, it.when, screen, wanted)),
+    diagrams,
   }
 }
 

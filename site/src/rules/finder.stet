@@ -19,7 +19,7 @@ pub fn find(plan: Arrangement, wanted: Needs) -> Found? {
   spec before = anchors.place(plan.anchors, screen, wanted.minimums())
   claim (result is none) == (before is none)
   claim if result is some(found) { found.plan.screen() == screen }
-  claim if result is some(found) { found.grants.alone().are_met(found.plan, wanted, true) }
+  claim if result is some(found) { found.grants.are_met(found.plan, wanted) }
   claim if result is some(found) { found.grants.deny_only_the_impossible(screen, wanted) }
   claim if result is some(found) and found.grants == grants.all_own {
     grants.has_own_places(found.plan, wanted)
@@ -29,7 +29,7 @@ pub fn find(plan: Arrangement, wanted: Needs) -> Found? {
   claim if result is some(found) and before is some(was) {
     if found.has_moved {
       every rival: Arrangement {
-        not (keeps(rival, screen, was) and found.grants.alone().are_met(rival, wanted, true))
+        not (keeps(rival, screen, was) and found.grants.are_met(rival, wanted))
       }
     } else {
       keeps(found.plan, screen, was)

@@ -121,6 +121,10 @@ pub spec fn SpotGrants.are_met(self, plan: Arrangement, wanted: Needs, is_sharin
   }
 }
 
+pub spec fn Grants.are_met(self, plan: Arrangement, wanted: Needs) -> Bool {
+  @alone().are_met(plan, wanted, true)
+}
+
 spec fn SpotGrants.places(self, block: Block, is_sharing: Bool) -> Bool {
   not block.is_anchor() and (is_sharing or block != :slides) and @has(spot_of(block, is_sharing))
 }
