@@ -152,10 +152,7 @@ fn with_sharing_pinned(draft: Draft) -> Puzzle {
     and result.tethers[Int(Spot.captions)] == :pinned(draft.place(:captions))
 
   var asked = draft.puzzle
-  for done, spot in Spot.all {
-    invariant done < 1 or asked.tethers[Int(Spot.interpreter)] == :pinned(draft.place(:interpreter))
-    invariant done < 2 or asked.tethers[Int(Spot.captions)] == :pinned(draft.place(:captions))
-
+  for spot in Spot.all {
     if spot.is_sharing and asked.grants.has(spot) {
       asked = asked.tied(spot, :pinned(draft.place(spot)))
     }

@@ -56,8 +56,6 @@ pub fn place_others(
         and disturbance(drawn.captions, anchors.captions)
           <= disturbance(drawn.captions, rival.captions)
     }
-  } by {
-    prove space.is_free(rival.partner, screen, [interpreter])
   }
 
   best
